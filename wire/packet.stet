@@ -1,0 +1,98 @@
+// The packet format. Every packet describes its book, so a school can tune in at any time.
+//
+//   2 bytes   "F1", which names this format and the code behind it
+//   2 bytes   the size of a symbol, which isn't 0
+//   2 bytes   the number of symbols in a block, which isn't 0
+//   6 bytes   the size of the book
+//   8 bytes   the book's fingerprint, which is its XXH64
+//   8 bytes   the packet's number
+//   a symbol  the payload
+//   4 bytes   the CRC-32C of all the above
+//
+// Numbers are little-endian.
+
+must not panic
+
+import crc
+import xxh
+import ./layout { Layout, SymbolCount, SymbolSize }
+
+const format_tag: u16 = 0x3146
+const header_size = 28
+const checksum_size = 4
+
+// How many bytes a packet has besides its payload.
+pub const overhead = header_size + checksum_size
+
+// One book, cut in one way. Packets can only be combined if they agree on all of this.
+pub data Broadcast { layout: Layout, fingerprint: u64 }
+
+pub data Packet { broadcast: Broadcast, number: u64, payload: [u8] }
+
+pub fn fingerprint(book: [u8]) -> u64 { xxh.xxh64(book) }
+
+pub fn write(broadcast: Broadcast, number: u64, payload: [u8]) -> List<u8> {
+  require payload.size == broadcast.layout.symbol_size
+
+  layout = broadcast.layout
+  var bytes = List<u8>()
+  bytes.reserve(payload.size + overhead)
+  bytes.put_le16(format_tag)
+  bytes.put_le16(u16(layout.symbol_size))
+  bytes.put_le16(u16(layout.block_symbols))
+  bytes.put_le32(u32(layout.book_size % (1 << 32)))
+  bytes.put_le16(u16(layout.book_size / (1 << 32)))
+  bytes.put_le64(broadcast.fingerprint)
+  bytes.put_le64(number)
+  bytes.extend(payload)
+  bytes.put_le32(crc.crc32c(0, bytes))
+  bytes
+}
+
+// Returns none if the checksum is wrong, or the bytes aren't a packet of this format.
+pub fn parse(bytes: [u8]) -> Packet? {
+  claim if not passes_checksum(bytes) { result is none }
+  claim if result is some(packet) { packet.payload.size == packet.broadcast.layout.symbol_size }
+
+  if bytes.size < overhead { return none }
+  end = bytes.size - checksum_size
+  if crc.crc32c(0, bytes[..end]) != bytes.load_le32(end) { return none }
+  if bytes.load_le16(0) != format_tag { return none }
+
+  layout = Layout {
+    symbol_size: try SymbolSize.of(bytes.load_le16(2)),
+    block_symbols: try SymbolCount.of(bytes.load_le16(4)),
+    book_size: Int(bytes.load_le32(6)) + Int(bytes.load_le16(10)) * (1 << 32),
+  }
+
+  if end - header_size != layout.symbol_size { return none }
+  Packet {
+    broadcast: Broadcast { layout, fingerprint: bytes.load_le64(12) },
+    number: bytes.load_le64(20),
+    payload: bytes[header_size..end],
+  }
+}
+
+// Whether the last four bytes are the CRC-32C of the rest.
+pub spec fn passes_checksum(bytes: [u8]) -> Bool {
+  bytes.size >= 4 and crc.crc32c_of(0, bytes[..bytes.size - 4]) == bytes.load_le32(bytes.size - 4)
+}
+
+pub proof fn reads_back(broadcast: Broadcast, number: u64, payload: [u8]) {
+  require payload.size == broadcast.layout.symbol_size
+
+  claim parse(write(broadcast, number, payload)) is some(packet)
+    and packet.broadcast == broadcast
+    and packet.number == number
+    and packet.payload == payload
+}
+
+// A change to any one byte of a packet makes it fail its checksum.
+pub proof fn damage_shows(bytes: [u8], at: Size, byte: u8) {
+  require passes_checksum(bytes), at < bytes.size, byte != bytes[at]
+
+  claim not passes_checksum(bytes.with_item_at(at, byte))
+
+  end = bytes.size - 4
+  if at < end { crc.crc32c_shows_change(0, bytes[..end], at, byte) }
+}
