@@ -1,0 +1,29 @@
+test "a packet has a few different columns, two of them dense" (count: SymbolCount, round: u64) {
+  code = Code.new(count)
+  columns = code.packet_columns(round)
+  expect 3 <= columns.size <= 34 and Set.of(columns).size == columns.size
+  expect columns.all(column => column < code.column_count())
+  expect columns.count(column => column >= code.first_dense()) == 2
+}
+
+test "degrees follow the soliton distribution" {
+  code = Code.new(5000)
+  degrees = List.filled_by(20_000, round => code.packet_columns(u64(round)).size - 2)
+
+  // Each count may be four standard deviations from its mean.
+  for (degree, mean) in [(1, 156), (2, 9922), (3, 3307), (4, 1654), (10, 220), (32, 640)] {
+    expect (degrees.count(it => it == degree) - mean).abs() <= 4 * mean.isqrt()
+  }
+}
+
+test "each source symbol is in three different sparse sums" {
+  count = each(1, 2, 50, 300)
+  sums = Code.new(count).sparse_sums()
+  expect sums.sum(sum => sum.size) == 3 * count
+  for column in 0..count { expect sums.count(sum => sum.has(u32(column))) == 3 }
+}
+
+test "a column's two dense taps differ" (column: u32) {
+  [first, second] = dense_taps(column)
+  expect first != second and first < dense_count and second < dense_count
+}
