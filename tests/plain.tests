@@ -1,0 +1,23 @@
+// Slow and obvious versions, for the real code to be compared with. They share only the choice of
+// equations with it.
+
+import ../code/equations { Code, dense_count, dense_taps }
+
+// Returns the precode as plain equations. The symbols at each one's columns add up to zero.
+pub fn precode_equations(code: Code) -> List<List<u32>> {
+  var rows = List<List<u32>>()
+  for i, columns in code.sparse_sums() { rows.push(columns + [u32(code.source_count + i)]) }
+
+  for parity in 0..dense_count {
+    // A column is in the running sum at its own taps, and at all later ones.
+    var row: List<u32> = [u32(code.first_dense() + parity)], is_included = false
+    for column in reverse 0..code.first_dense() {
+      if dense_taps(column).has(parity) { is_included = not is_included }
+      if is_included { row.push(u32(column)) }
+    }
+
+    rows.push(row)
+  }
+
+  rows
+}
