@@ -21,3 +21,28 @@ pub fn precode_equations(code: Code) -> List<List<u32>> {
 
   rows
 }
+
+// Gaussian elimination, with a Bool for each coefficient.
+pub type Gauss { pub readonly rank: Size = 0, rows: List<List<Bool>?> }
+
+pub fn Gauss.new(unknowns: Size) -> Gauss { Gauss { rows: List.filled_by(unknowns, _ => none) } }
+
+// Adds an equation, and returns whether that raised the rank.
+pub fn Gauss.add(edit self, columns: [u32]) -> Bool {
+  var row = List.filled(@rows.size, false)
+  for column in columns { row[column] = not row[column] }
+  for leader in 0..row.size {
+    if not row[leader] { continue }
+    earlier = @rows[leader] else {
+      @rows[leader] = row
+      @rank += 1
+      return true
+    }
+
+    for i in leader..row.size { row[i] = row[i] != earlier[i] }
+  }
+
+  false
+}
+
+pub fn Gauss.is_solved(self) -> Bool { @rank == @rows.size }

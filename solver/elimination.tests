@@ -1,0 +1,39 @@
+import random
+import ../tests/plain { Gauss }
+
+test "it accepts what plain elimination does, and its recipes isolate each unknown" (seed: u32) {
+  unknowns = each(1, 5, 64, 65)
+  density = each(0.05, 0.5)
+  var rng = random.new(seed), accepted = List<List<u32>>()
+  var elimination = Elimination.new(unknowns), gauss = Gauss.new(unknowns)
+  while not gauss.is_solved() {
+    var columns = List<u32>(), bits = List.filled(bit_row_size(unknowns), u8(0))
+    for unknown in 0..unknowns {
+      if rng.chance(density) {
+        columns.push(u32(unknown))
+        flip_bit(edit bits, unknown)
+      }
+    }
+
+    is_new = gauss.add(columns)
+    expect elimination.accept(bits) == is_new
+    expect elimination.is_complete() == gauss.is_solved()
+    if is_new { accepted.push(columns) }
+  }
+
+  for unknown in 0..unknowns {
+    var sum = List.filled(unknowns, 0)
+    for equation in elimination.recipe(unknown) {
+      for column in accepted[equation] { sum[column] ^= 1 }
+    }
+
+    expect sum.sum() == 1 and sum[unknown] == 1
+  }
+}
+
+test "once it's complete, it accepts nothing more" {
+  var elimination = Elimination.new(1)
+  expect elimination.accept([1, 0, 0, 0, 0, 0, 0, 0])
+  expect not elimination.accept([1, 0, 0, 0, 0, 0, 0, 0])
+  expect elimination.recipe(0) == [0]
+}
