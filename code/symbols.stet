@@ -22,6 +22,12 @@ pub inline fn Symbols.at(self, index: Int) -> edit [u8] {
   @bytes[index * @symbol_size..(index + 1) * @symbol_size]
 }
 
+// Returns the first `size` bytes.
+pub fn Symbols.into_bytes(take self, size: Size) -> List<u8> {
+  @bytes.truncate(size)
+  @bytes
+}
+
 // Adds the symbols at these indexes to `sum`. Here and elsewhere, to add is to exclusive-or.
 pub fn Symbols.add_to(self, edit sum: [u8], indexes: [u32]) {
   require sum.size == @symbol_size

@@ -46,3 +46,10 @@ pub fn Gauss.add(edit self, columns: [u32]) -> Bool {
 }
 
 pub fn Gauss.is_solved(self) -> Bool { @rank == @rows.size }
+
+// Returns the system that a block has before any packet arrives.
+pub fn Gauss.of_precode(code: Code) -> Gauss {
+  var gauss = Gauss.new(code.column_count())
+  for columns in precode_equations(code) { _ = gauss.add(columns) }
+  gauss
+}

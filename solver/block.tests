@@ -1,0 +1,68 @@
+import random
+import ../wire/layout { SymbolCount }
+import ../tests/plain { Gauss }
+
+// Which packets get through. The unfair choices make peeling stall, or leave the rank short.
+type Luck = fair | only_heavy | only_pairs | never_first_symbols
+
+fn Luck.allows(self, code: Code, columns: [u32]) -> Bool {
+  match self {
+    :fair => true
+    :only_heavy => columns.size - 2 >= min(6, code.first_dense())
+    :only_pairs => columns.size - 2 == 2
+    :never_first_symbols => columns.all(column => column >= code.source_count * 2 / 3)
+  }
+}
+
+// Feeds a block until it's solvable, and compares it with plain elimination after every packet.
+// The luck turns fair in the end, since an unfair choice of packets may never be enough.
+fn expect_exact_decoding(source_count: SymbolCount, luck: Luck, seed: Int) {
+  code = Code.new(source_count)
+  var rng = random.new(seed)
+  source = rng.bytes(source_count * 2)
+  sent = precode.with_parity(code, source, 2)
+
+  var block = Block.new(code, 2), gauss = Gauss.of_precode(code), rounds = List<u64>()
+  while not gauss.is_solved() {
+    round = if rng.chance(0.1) and rng.choice(rounds) is some(repeat) { repeat } else { rng.next() }
+    columns = code.packet_columns(round)
+    if rounds.size < 2 * source_count + 10 and not luck.allows(code, columns) { continue }
+    rounds.push(round)
+
+    var payload = [u8(0); 2]
+    sent.add_to(edit payload, columns)
+    is_new = gauss.add(columns)
+    is_kept = block.receive(round, payload)
+    expect is_kept or not is_new
+    expect block.is_solvable() == gauss.is_solved()
+  }
+
+  expect block.solve(source.size) == source
+}
+
+type SmallCount = Int where 1 <= it <= 40
+
+test "a small block decodes exactly when plain elimination would" (
+  count: SmallCount,
+  luck: Luck,
+  seed: u32,
+) {
+  expect_exact_decoding(count, luck, seed)
+}
+
+test "so does one whose remainder takes several words" {
+  expect_exact_decoding(300, each(Luck.all), each(1, 2))
+}
+
+test "a block that stays stuck stores no more than it can use" {
+  code = Code.new(90)
+  var block = Block.new(code, 1)
+  for round in 0..20_000 {
+    if code.packet_columns(u64(round)).all(column => column >= 80) {
+      _ = block.receive(u64(round), [0])
+    }
+  }
+
+  expect not block.is_solvable()
+  expect 90 <= block.payloads.size - code.sparse_count <= 2 * 90
+}
