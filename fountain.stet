@@ -1,10 +1,13 @@
-// A fountain code. An Encoder turns a book into an endless stream of packets.
+// A fountain code. An Encoder turns a book into an endless stream of packets, and a Decoder
+// rebuilds the book from whichever of them it's given, once it has slightly more than the book's
+// own size.
 
 pub module
 
 import ./code/equations { Code }
 import ./code/precode
 import ./code/symbols { Symbols }
+import ./solver/assembly { Assembly }
 import ./wire/layout { BookSize, Layout }
 import ./wire/packet { Broadcast }
 
@@ -54,3 +57,48 @@ pub fn Encoder.packet(self, number: u64) -> List<u8> {
   @blocks[turn.block].add_to(edit payload, @code.packet_columns(turn.round))
   packet.write(@broadcast, number, payload)
 }
+
+// What a decoder did with a packet.
+pub type Outcome =
+  | kept        // It was stored, and the book needs more.
+  | finished    // It completed the book.
+  | not_needed  // It's a duplicate, follows from other packets, or is for a block that's decoded.
+  | damaged     // It failed its checksum or isn't a packet, and was dropped.
+  | other_book  // It's for another book, or this one with other Options, and was dropped.
+  | restarted   // The book came out with the wrong fingerprint, so all packets were dropped.
+
+// Rebuilds one book, which is that of the first sound packet that it receives.
+pub type Decoder { assembly: Assembly? = none }
+
+pub fn Decoder.new() -> Decoder { Decoder {} }
+
+// Takes whatever was heard as one packet. Any bytes are safe to pass, in any order.
+pub fn Decoder.receive(edit self, bytes: [u8]) -> Outcome {
+  claim if not packet.passes_checksum(bytes) { result == :damaged }
+  claim if result is :damaged | :other_book { identical(self, old self) }
+
+  heard = packet.parse(bytes) else return :damaged
+  if @assembly is none { @assembly = Assembly.new(heard.broadcast) }
+  edit assembly = @assembly else panic("it was just made")
+  if heard.broadcast != assembly.broadcast { return :other_book }
+  if not assembly.receive(heard.number, heard.payload) { return :not_needed }
+  if not assembly.has_every_block() { return :kept }
+  if assembly.finish() { :finished } else { :restarted }
+}
+
+// Returns the book, once it's finished.
+pub fn Decoder.book(self) -> [u8]? {
+  assembly = try @assembly
+  if assembly.book is some(book) { book[..] } else { none }
+}
+
+// Returns none until a sound packet has arrived.
+pub fn Decoder.progress(self) -> Progress? {
+  assembly = try @assembly
+  Progress {
+    decoded_blocks: assembly.decoded_count(),
+    block_count: assembly.broadcast.layout.block_count(),
+  }
+}
+
+pub data Progress { decoded_blocks: Size, block_count: Size }

@@ -1,4 +1,5 @@
 import random
+import ./tests/plain { Gauss }
 
 fn made_up_book(size: Size, seed: Int = 1) -> List<u8> {
   var rng = random.new(seed)
@@ -21,4 +22,127 @@ test "a packet is the sum of the symbols that its number picks" (number: u64) {
   bytes = encoder.packet(number)
   expect bytes.size == 4 + packet_overhead
   expect packet.parse(bytes) is some(sent) and sent.number == number and sent.payload == expected
+}
+
+const small = Options { symbol_size: 4, max_block_symbols: 10 }
+
+// Gives the decoder the stream from its start, and returns the first outcome that ends a book.
+fn listen(edit decoder: Decoder, encoder: Encoder) -> Outcome {
+  for number in 0..(encoder.block_symbols() + 60) * encoder.block_count() {
+    outcome = decoder.receive(encoder.packet(u64(number)))
+    if outcome is :finished | :restarted { return outcome }
+    expect decoder.book() is none
+  }
+
+  panic("sixty spare packets for each block weren't enough")
+}
+
+test "books at the edges of a symbol and a block are rebuilt" {
+  book = made_up_book(each(0, 1, 3, 4, 5, 39, 40, 41, 80, 81, 203))
+  options = each(small, Options {}, Options { symbol_size: 1, max_block_symbols: 1 })
+  var decoder = Decoder.new()
+  expect decoder.book() is none and decoder.progress() is none
+  expect listen(edit decoder, Encoder.new(book, options)) == :finished
+  expect decoder.book() == book
+}
+
+type Tiny = Int where 1 <= it <= 12
+type ShortBook = List<u8> where it.size <= 100
+
+test "in any order and with any repeats, each block decodes when plain elimination would" (
+  book: ShortBook,
+  symbol_size: Tiny,
+  max_block_symbols: Tiny,
+  numbers: List<u64>,
+  seed: u32,
+) {
+  encoder = Encoder.new(book, Options { symbol_size, max_block_symbols })
+  var models = List.filled(encoder.block_count(), Gauss.of_precode(encoder.code))
+  var decoder = Decoder.new(), rng = random.new(seed), sent = List<u64>()
+  while decoder.book() is none {
+    number = numbers.get(sent.size)
+      else if rng.chance(0.3) and rng.choice(sent) is some(repeat) { repeat } else { rng.next() }
+    outcome = decoder.receive(encoder.packet(number))
+    turn = encoder.broadcast.layout.turn(number)
+    is_new = models[turn.block].add(encoder.code.packet_columns(turn.round))
+    solved = models.count(model => model.is_solved())
+    expect decoder.progress() == Progress { decoded_blocks: solved, block_count: models.size }
+    expect (outcome == :finished) == (solved == models.size)
+    if is_new { expect outcome is :kept | :finished } else { expect outcome is :kept | :not_needed }
+    if sent.has(number) { expect outcome == :not_needed }
+    sent.push(number)
+  }
+
+  expect decoder.book() == book
+}
+
+test "a finished book stays as it is" {
+  book = made_up_book(100)
+  encoder = Encoder.new(book, small)
+  var decoder = Decoder.new()
+  expect listen(edit decoder, encoder) == :finished
+  for number in 0..200 {
+    expect decoder.receive(encoder.packet(u64(number))) == :not_needed
+  }
+
+  expect decoder.book() == book
+  expect decoder.progress() == Progress { decoded_blocks: 3, block_count: 3 }
+}
+
+test "damaged packets are dropped, and their good copies still count" {
+  book = made_up_book(100)
+  encoder = Encoder.new(book, small)
+  var decoder = Decoder.new()
+  expect decoder.receive([]) == :damaged
+  for number in 0..100 {
+    var bytes = encoder.packet(u64(number))
+    bytes[number % bytes.size] ^= 0x10
+    expect decoder.receive(bytes) == :damaged
+  }
+
+  expect decoder.progress() is none
+  expect listen(edit decoder, encoder) == :finished and decoder.book() == book
+}
+
+test "packets of another broadcast are never mixed in" {
+  book = made_up_book(100)
+  encoder = Encoder.new(book, small)
+  other = each(
+    Encoder.new(made_up_book(100, seed: 2), small),
+    Encoder.new(book, Options { ..small, symbol_size: 5 }),
+    Encoder.new(book, Options { ..small, max_block_symbols: 25 }),
+  )
+
+  var decoder = Decoder.new()
+  for number in 0..100 {
+    _ = decoder.receive(encoder.packet(u64(number)))
+    expect decoder.receive(other.packet(u64(number))) == :other_book
+  }
+
+  expect decoder.book() == book
+}
+
+test "a wrong packet with a good checksum costs a restart, and never a wrong book" {
+  book = made_up_book(100)
+  encoder = Encoder.new(book, small)
+  var decoder = Decoder.new()
+  expect decoder.receive(packet.write(encoder.broadcast, 0, "oops")) == :kept
+  expect listen(edit decoder, encoder) == :restarted
+  expect decoder.book() is none and decoder.progress()?.decoded_blocks == 0
+  expect listen(edit decoder, encoder) == :finished and decoder.book() == book
+}
+
+test "made-up packets can't crash a decoder, whatever their header announces" (
+  book_size: BookSize,
+  block_symbols: SymbolCount,
+  sent: List<(u64, u8)>,
+) {
+  cut = Layout { book_size, symbol_size: 1, block_symbols }
+  var decoder = Decoder.new()
+  for (number, byte) in sent {
+    bytes = packet.write(Broadcast { layout: cut, fingerprint: 7 }, number, [byte])
+    expect decoder.receive(bytes) is :kept | :not_needed | :restarted
+  }
+
+  expect decoder.book() is none
 }
