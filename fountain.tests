@@ -1,4 +1,5 @@
 import random
+import ./channel { Channel, Conditions }
 import ./tests/plain { Gauss }
 
 fn made_up_book(size: Size, seed: Int = 1) -> List<u8> {
@@ -145,4 +146,25 @@ test "made-up packets can't crash a decoder, whatever their header announces" (
   }
 
   expect decoder.book() is none
+}
+
+test "a book gets through a channel that does everything wrong" (seed: u32) {
+  book = made_up_book(3000)
+  encoder = Encoder.new(book, Options { symbol_size: 16, max_block_symbols: 100 })
+  conditions = Conditions {
+    loss: 0.4,
+    outage: 0.01,
+    outage_length: 20,
+    duplication: 0.2,
+    damage: 0.1,
+    max_delay: 30,
+  }
+
+  var radio = Channel.new(conditions, seed), decoder = Decoder.new()
+  for number in 0..2000 {
+    for bytes in radio.carry(encoder.packet(u64(number))) { _ = decoder.receive(bytes) }
+    if decoder.book() is not none { break }
+  }
+
+  expect decoder.book() == book
 }
