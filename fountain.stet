@@ -12,7 +12,6 @@ import ./wire/layout { BookSize, Layout }
 import ./wire/packet { Broadcast }
 
 pub type SymbolCount = layout.SymbolCount
-
 pub type SymbolSize = layout.SymbolSize
 
 // A packet is this many bytes longer than a symbol.
@@ -74,8 +73,14 @@ pub fn Decoder.new() -> Decoder { Decoder {} }
 
 // Takes whatever was heard as one packet. Any bytes are safe to pass, in any order.
 pub fn Decoder.receive(edit self, bytes: [u8]) -> Outcome {
+  // It drops as damaged what fails its checksum, and never a packet that parses.
   claim if not packet.passes_checksum(bytes) { result == :damaged }
+  claim (result == :damaged) == (packet.parse(bytes) is none)
   claim if result is :damaged | :other_book { identical(self, old self) }
+
+  // A book appears just when this says so, and nothing that's heard later can change it.
+  claim (result == :finished) == ((old self).book() is none and @book() is not none)
+  claim if (old self).book() is not none { identical(self, old self) }
 
   heard = packet.parse(bytes) else return :damaged
   if @assembly is none { @assembly = Assembly.new(heard.broadcast) }
