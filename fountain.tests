@@ -1,3 +1,4 @@
+import codec
 import random
 import ./channel { Channel, Conditions }
 import ./tests/plain { Gauss }
@@ -167,4 +168,15 @@ test "a book gets through a channel that does everything wrong" (seed: u32) {
   }
 
   expect decoder.book() == book
+}
+
+// These were recorded from the first version. A school's decoder may be older than the encoder that
+// it hears, so if they change, the format needs a new tag.
+test "the stream stays the same from one version to the next" {
+  expect codec.hex(Encoder.new("A short textbook", small).packet(5))
+    == "46310400040010000000000088cebbb62f0d96e2050000000000000035450b1c00b0973a"
+
+  encoder = Encoder.new(made_up_book(6000), Options { symbol_size: 2, max_block_symbols: 1000 })
+  stream = List.filled_by(500, number => encoder.packet(u64(number))).flatten()
+  expect packet.fingerprint(stream) == 16408026527845044159
 }
