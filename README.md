@@ -1,2 +1,62 @@
 # fountain
-A fountain code, for sending a book over a one-way broadcast. SPEC.md says what it's to do.
+A fountain code, for sending a book over a one-way broadcast. The encoder makes an endless stream of packets. Each school rebuilds the book from whichever ones it catches, in any order, once it has slightly more than the book's own size.
+
+Add it to your program with `stet add DIR school/fountain`, where DIR is this folder.
+
+```stet
+import school/fountain { Decoder, Encoder }
+import school/fountain/channel { Channel, Conditions }
+
+fn main() {
+  book = "Water runs downhill. ".repeat(100_000)
+  encoder = Encoder.new(book)
+
+  var radio = Channel.new(Conditions { loss: 0.3, damage: 0.01 }, seed: 1)
+  var decoder = Decoder.new(), number = u64(0)
+  while decoder.book() is none {
+    for heard in radio.carry(encoder.packet(number)) { _ = decoder.receive(heard) }
+    number += 1
+  }
+
+  Console.print("Identical: {decoder.book() == book.bytes}, after {number} packets were sent")
+}
+```
+
+| Call | What it does |
+|-|-|
+| `Encoder.new(book, options)` | Cuts the book into blocks and adds parity. By default a symbol has 1,024 bytes, and a block up to 8,192 symbols. `Options` can set either from 1 to 65,535. |
+| `encoder.packet(number)` | Returns any packet of the stream. It's one symbol and 32 bytes long. |
+| `decoder.receive(bytes)` | Takes one packet, and returns `:kept`, `:finished`, `:not_needed`, `:damaged`, `:other_book` or `:restarted` (see fountain.stet). A decoder needs no settings, and follows the first book that it hears. |
+| `decoder.book()` | Returns the book, or none until it's finished. |
+| `decoder.progress()` | Says how many of the blocks are decoded. |
+| `radio.carry(packet)` | Returns what one school hears, after loss, outages, duplication, damage and delay. `drain()` returns the packets that are still on their way. |
+
+The checksum and the fingerprint catch accidents, and not forgery. Someone who can transmit could send a different book, or pick packets that take minutes to solve.
+
+## The demo
+A dozen schools, each with its own bad reception, rebuild a made-up ten-megabyte book:
+
+    stet build demo/main.stet -o tmp/demo && tmp/demo
+
+That takes about 0.4 s in all, on one core of a recent Xeon. A decoder needs two to three times the book's size in memory.
+
+## How it works
+- **Precode** (code/). A block gets a few percent of sparse parity symbols, and 32 dense ones.
+- **Packets** (code/equations.stet, wire/). A packet's number picks its block, then 1 to 32 symbols by a soliton distribution, and two dense parity symbols. The format is at the top of wire/packet.stet.
+- **Decoding** (solver/). The decoder peels, inactivates a symbol whenever it stalls, and eliminates over the inactive ones, which are about 150 of 5,000. If the rank is short, each later packet goes straight into that small system.
+
+With the default options, a block needs under two packets more than it has symbols, on average. The largest blocks need about 0.1% more. A book of several blocks takes another percent or so on a lossy channel, while the unluckiest block catches up.
+
+## What's proved
+- A packet that fails its checksum is dropped, and leaves the decoder exactly as it was. Changing any one byte of a packet makes it fail.
+- A packet that's written parses back to the same header and payload, and isn't dropped as damaged. No bytes can make the parser panic.
+- A book's blocks cover each of its bytes exactly once.
+- `receive` returns `:finished` exactly when the book appears, and nothing that's heard afterward changes it.
+
+**Checked on every book:** it's only handed over if it has the 64-bit fingerprint that its packets announced.
+
+**Only tested:**
+- That the finished book is identical to the original, under generated orders and duplicates of packets.
+- That a block decodes exactly when plain Gaussian elimination would. The two are compared after every packet, on blocks of up to 300 symbols, with fair and unfair choices of packets.
+- That the rest of the decoder doesn't panic, whatever a header announces.
+- How many spare packets blocks need (test/overhead.stet), the time at full size (test/full_size.stet), and the channel.
