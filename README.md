@@ -38,7 +38,7 @@ A dozen schools, each with its own bad reception, rebuild a made-up ten-megabyte
 
     stet build demo/main.stet -o tmp/demo && tmp/demo
 
-That takes about 0.4 s in all, on one core of a recent Xeon. A decoder needs two to three times the book's size in memory.
+That takes about 0.4 s in all, on one core of a recent Xeon. With the default options, a decoder needs about twice the book's size in memory.
 
 ## How it works
 - **Precode** (code/). A block gets a few percent of sparse parity symbols, and 32 dense ones.

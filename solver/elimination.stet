@@ -27,6 +27,7 @@ pub fn Elimination.is_complete(self) -> Bool { @rank == @has_row.size }
 // Offers an equation, as a bit for each unknown. Returns false if earlier ones already imply it.
 pub fn Elimination.accept(edit self, equation: [u8]) -> Bool {
   require 2 * equation.size == @rows.symbol_size
+  require has_no_bits_from(equation, @has_row.size)
 
   var row = copy equation
   row.grow_by(equation.size, 0)
@@ -57,6 +58,10 @@ pub fn bit_row_size(bits: Size) -> Size { bits.ceil_div(64) * 8 }
 pub fn flip_bit(edit row: [u8], bit: Size) { row[bit / 8] ^= u8(1) << (bit % 8) }
 
 fn has_bit(row: [u8], bit: Size) -> Bool { (row[bit / 8] >> (bit % 8)) & 1 == 1 }
+
+fn has_no_bits_from(row: [u8], first: Size) -> Bool {
+  every bit in first..row.size * 8 { not has_bit(row, bit) }
+}
 
 fn set_bits(row: [u8]) -> List<u32> {
   var bits = List<u32>()
