@@ -46,3 +46,76 @@ test "a seed repeats a run, under any conditions" (conditions: Conditions, seed:
 test "different seeds lose different packets" {
   expect heard_of(100, Conditions { loss: 0.5 }, 1) != heard_of(100, Conditions { loss: 0.5 }, 2)
 }
+
+// The plain channel, in which every copy goes through one heap.
+type PlainChannel {
+  conditions: Conditions,
+  rng: random.Rng,
+  now: Int = 0,
+  outage_end: Int = 0,
+  in_flight: Heap<(Int, List<u8>)> = Heap(),
+}
+
+fn PlainChannel.carry(edit self, packet: [u8]) -> List<List<u8>> {
+  if @now >= @outage_end and @rng.chance(@conditions.outage) {
+    @outage_end = @now + @conditions.outage_length
+  }
+
+  if @now >= @outage_end and not @rng.chance(@conditions.loss) {
+    @launch(packet)
+    if @rng.chance(@conditions.duplication) { @launch(packet) }
+  }
+
+  @now += 1
+  @arrivals(@now - 1)
+}
+
+fn PlainChannel.launch(edit self, packet: [u8]) {
+  var bytes = copy packet
+  if not bytes.is_empty() and @rng.chance(@conditions.damage) {
+    at = @rng.below(bytes.size)
+    bytes[at] ^= u8(@rng.between(1, 255))
+  }
+
+  @in_flight.push((@now + @rng.between(0, @conditions.max_delay), bytes), (a, b) => a.0 < b.0)
+}
+
+fn PlainChannel.arrivals(edit self, until: Int) -> List<List<u8>> {
+  var heard = List<List<u8>>()
+  while @in_flight.peek() is some(next) and next.0 <= until {
+    (_, bytes) = @in_flight.pop((a, b) => a.0 < b.0) else panic("it was just seen")
+    heard.push(bytes)
+  }
+
+  heard
+}
+
+fn expect_plain_run(conditions: Conditions, seed: Int, count: Size) {
+  var channel = Channel.new(conditions, seed)
+  var plain = PlainChannel { conditions, rng: random.new(seed) }
+  for number in 0..count {
+    packet = u32(number).le_bytes()
+    expect channel.carry(packet[..number % 5]) == plain.carry(packet[..number % 5])
+  }
+
+  expect channel.drain() == plain.arrivals(Int.max_value())
+}
+
+test "it does what the plain channel does, under any conditions" (
+  conditions: Conditions,
+  seed: Int,
+) {
+  expect_plain_run(conditions, seed, 50)
+}
+
+test "it does so over a long run, where many copies are due at once" {
+  conditions = Conditions {
+    loss: each(0.0, 0.3),
+    outage: each(0.0, 0.002),
+    duplication: each(0.0, 0.5),
+    damage: each(0.0, 0.25),
+    max_delay: each(0, 1, 50, 500),
+  }
+
+  expect_plain_run(conditions, 1, 2000)
+}

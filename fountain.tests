@@ -9,20 +9,18 @@ fn made_up_book(size: Size, seed: Int = 1) -> List<u8> {
 }
 
 test "a packet is the sum of the symbols that its number picks" (number: u64) {
-  book = made_up_book(100)
-  encoder = Encoder.new(book, Options { symbol_size: 4, max_block_symbols: 10 })
+  size = each(4, 9, 33, 200, 1024)
+  book = made_up_book(25 * size)
+  encoder = Encoder.new(book, Options { symbol_size: SymbolSize(size), max_block_symbols: 10 })
   expect encoder.block_count() == 3 and encoder.block_symbols() == 9
 
   turn = encoder.broadcast.layout.turn(number)
-  source = book[turn.block * 36..].first_items(36)
-  block = precode.with_parity(Code.new(9), source, 4)
-  var expected = [u8(0); 4]
-  for column in Code.new(9).packet_columns(turn.round) {
-    for i in 0..4 { expected[i] ^= block.at(column)[i] }
-  }
+  source = book[turn.block * 9 * size..].first_items(9 * size)
+  block = plain.with_parity(Code.new(9), source, size)
+  expected = plain.sum_of(block, plain.packet_columns(Code.new(9), turn.round))
 
   bytes = encoder.packet(number)
-  expect bytes.size == 4 + packet_overhead
+  expect bytes.size == size + packet_overhead
   expect packet.parse(bytes) is some(sent) and sent.number == number and sent.payload == expected
 }
 
@@ -61,17 +59,26 @@ test "in any order and with any repeats, each block decodes when plain eliminati
   encoder = Encoder.new(book, Options { symbol_size, max_block_symbols })
   var models = List.filled(encoder.block_count(), Gauss.of_precode(encoder.code))
   var decoder = Decoder.new(), rng = random.new(seed), sent = List<u64>()
+  var kept_counts = List.filled(models.size, 0)
   while decoder.book() is none {
     number = numbers.get(sent.size)
       else if rng.chance(0.3) and rng.choice(sent) is some(repeat) { repeat } else { rng.next() }
     outcome = decoder.receive(encoder.packet(number))
     turn = encoder.broadcast.layout.turn(number)
-    is_new = models[turn.block].add(encoder.code.packet_columns(turn.round))
+    is_new = models[turn.block].add(plain.packet_columns(encoder.code, turn.round))
     solved = models.count(model => model.is_solved())
     expect decoder.progress() == Progress { decoded_blocks: solved, block_count: models.size }
     expect (outcome == :finished) == (solved == models.size)
-    if is_new { expect outcome is :kept | :finished } else { expect outcome is :kept | :not_needed }
-    if sent.has(number) { expect outcome == :not_needed }
+
+    // Until a block has as many packets as symbols, it only turns away exact repeats.
+    is_filling = kept_counts[turn.block] < encoder.block_symbols()
+    if is_new or (is_filling and not sent.has(number)) {
+      expect outcome is :kept | :finished
+      kept_counts[turn.block] += 1
+    } else {
+      expect outcome == :not_needed
+    }
+
     sent.push(number)
   }
 

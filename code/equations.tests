@@ -1,3 +1,13 @@
+import ../tests/plain
+
+test "a packet's columns are those of the plain version" (count: SymbolCount, first: u32) {
+  // Small blocks draw the same column twice far more often.
+  code = Code.new(each(count, count % 40 + 1))
+  for round in u64(first)..u64(first) + 100 {
+    expect code.packet_columns(round) == plain.packet_columns(code, round)
+  }
+}
+
 test "a packet has a few different columns, two of them dense" (count: SymbolCount, round: u64) {
   code = Code.new(count)
   columns = code.packet_columns(round)
