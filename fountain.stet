@@ -4,9 +4,10 @@
 
 pub module
 
-import ./code/equations { Code }
+import parallel
+import ./code/equations { Code, max_packet_columns }
 import ./code/precode
-import ./code/symbols { Symbols }
+import ./code/symbols
 import ./solver/assembly { Assembly }
 import ./wire/layout { BookSize, Layout }
 import ./wire/packet { Broadcast }
@@ -26,35 +27,58 @@ pub data Options {
   max_block_symbols: SymbolCount = 8192,
 }
 
-pub type Encoder { broadcast: Broadcast, code: Code, blocks: List<Symbols> }
+pub type Encoder {
+  broadcast: Broadcast,
+  code: Code,
+
+  // Each block's source and parity symbols. One large list gets huge pages, which speed up reads.
+  blocks: List<u8>,
+}
 
 // The encoder keeps its own copy of the book.
 pub fn Encoder.new(book: [u8], options: Options = Options {}) -> Encoder {
   cut = Layout.new(BookSize(book.size), options.symbol_size, options.max_block_symbols)
   code = Code.new(cut.block_symbols)
-  blocks = List.filled_by(cut.block_count(), block => {
+  stride = code.column_count() * cut.symbol_size
+  var blocks = List<u8>()
+  blocks.reserve_exact(cut.block_count() * stride)
+  for block in 0..cut.block_count() {
     (start, end) = cut.span(block)
-    precode.with_parity(code, book[start..end], cut.symbol_size)
-  })
-
-  Encoder {
-    broadcast: Broadcast { layout: cut, fingerprint: packet.fingerprint(book) },
-    code,
-    blocks,
+    blocks.extend(book[start..end])
+    blocks.grow_to((block + 1) * stride, 0)
   }
+
+  (fingerprint, _) = parallel.both_complete(
+    () => packet.fingerprint(book),
+    () => blocks.parallel_chunks(
+      stride,
+      (_, edit block) => precode.add_parity(code, edit block, cut.symbol_size),
+    ),
+  )
+  Encoder { broadcast: Broadcast { layout: cut, fingerprint }, code, blocks }
 }
 
-pub fn Encoder.block_count(self) -> Size { @blocks.size }
+pub fn Encoder.block_count(self) -> Size { @broadcast.layout.block_count() }
 
 // How many symbols each block has. No school can decode a block from fewer packets than this.
 pub fn Encoder.block_symbols(self) -> Size { @code.source_count }
 
 // Returns the packet with this number, which is the same every time. Send 0, 1, 2 and so on.
 pub fn Encoder.packet(self, number: u64) -> List<u8> {
+  size = @broadcast.layout.symbol_size
   turn = @broadcast.layout.turn(number)
-  var payload = List.filled(@broadcast.layout.symbol_size, u8(0))
-  @blocks[turn.block].add_to(edit payload, @code.packet_columns(turn.round))
-  packet.write(@broadcast, number, payload)
+  block = @blocks.chunk(turn.block, @code.column_count() * size)
+  drawn = @code.packet(turn.round)
+  var room = [u32(0); max_packet_columns]
+  edit columns = room[..drawn.count]
+  drawn.write_to(edit columns)
+
+  // The symbols are seldom in the cache, so start fetching them all before any is added.
+  for column in columns { symbols.prefetch(block, Int(column) * size) }
+  var bytes = List.filled(size + packet.overhead, u8(0))
+  symbols.sum_of(edit bytes[packet.header_size..][..size], block, columns)
+  packet.seal(@broadcast, number, edit bytes)
+  bytes
 }
 
 // What a decoder did with a packet.

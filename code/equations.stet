@@ -19,6 +19,9 @@ const sparse_sums_per_source = 3
 const dense_symbols_per_packet = 2
 const max_degree = 32
 
+// No packet is the sum of more columns than this.
+pub const max_packet_columns = max_degree + dense_symbols_per_packet
+
 // The shape of the code for one size of block.
 pub data Code { source_count: SymbolCount, sparse_count: Size }
 
@@ -33,14 +36,17 @@ pub fn Code.first_dense(self) -> Size { @source_count + @sparse_count }
 
 pub fn Code.column_count(self) -> Size { @first_dense() + dense_count }
 
+// Returns the sparse parity symbols that include this source column, counted from the first one.
+pub inline fn Code.sparse_parities(self, column: Size) -> [Size; sparse_sums_per_source] {
+  var draws = Draws.new(:sparse_parity, u64(column))
+  draws.pick_few<sparse_sums_per_source>(@sparse_count)
+}
+
 // Returns the source columns that each sparse parity symbol is the sum of.
 pub fn Code.sparse_sums(self) -> List<List<u32>> {
-  var sums = List.filled(@sparse_count, List<u32>()), picked = List<u32>()
+  var sums = List.filled(@sparse_count, List<u32>())
   for column in 0..@source_count {
-    var draws = Draws.new(:sparse_parity, u64(column))
-    picked.clear()
-    draws.pick(sparse_sums_per_source, 0, @sparse_count, edit picked)
-    for parity in picked { sums[parity].push(u32(column)) }
+    for parity in @sparse_parities(column) { sums[parity].push(u32(column)) }
   }
 
   sums
@@ -55,13 +61,32 @@ pub fn dense_taps(column: Size) -> [Size; 2] {
   [first, (first + 1 + draws.below(dense_count - 1)) % dense_count]
 }
 
-// Returns the columns that a block's packet in this round is the sum of. No column is repeated.
-pub fn Code.packet_columns(self, round: u64) -> List<u32> {
-  var draws = Draws.new(:packet, round), columns = List<u32>()
+// A packet's columns, counted but not yet drawn, so that the caller can find room for them.
+pub type PacketColumns { pub readonly count: Size, first_dense: Size, draws: Draws }
+
+// Returns the columns that a block's packet in this round is the sum of.
+pub inline fn Code.packet(self, round: u64) -> PacketColumns {
+  var draws = Draws.new(:packet, round)
   degree = min(draws.degree(), @first_dense())
-  columns.reserve(degree + dense_symbols_per_packet)
-  draws.pick(degree, 0, @first_dense(), edit columns)
-  draws.pick(dense_symbols_per_packet, @first_dense(), dense_count, edit columns)
+  PacketColumns { count: degree + dense_symbols_per_packet, first_dense: @first_dense(), draws }
+}
+
+// No column is repeated, and the dense ones come last.
+pub inline fn PacketColumns.write_to(self, edit columns: [u32]) {
+  require columns.size == @count
+
+  var draws = @draws
+  degree = @count - dense_symbols_per_packet
+  draws.pick(@first_dense, edit columns[..degree])
+  [first, second] = draws.pick_few<dense_symbols_per_packet>(dense_count)
+  columns[degree] = u32(@first_dense + first)
+  columns[degree + 1] = u32(@first_dense + second)
+}
+
+pub fn Code.packet_columns(self, round: u64) -> List<u32> {
+  packet = @packet(round)
+  var columns = List.filled(packet.count, u32(0))
+  packet.write_to(edit columns)
   columns
 }
 
@@ -70,11 +95,11 @@ type Purpose = sparse_parity | dense_parity | packet
 
 type Draws { state: u64 }
 
-fn Draws.new(purpose: Purpose, index: u64) -> Draws {
+inline fn Draws.new(purpose: Purpose, index: u64) -> Draws {
   Draws { state: splitmix.mix(splitmix.mix(index) +% u64(Int(purpose))) }
 }
 
-fn Draws.below(edit self, limit: Size) -> Size {
+inline fn Draws.below(edit self, limit: Size) -> Size {
   require limit > 0
 
   Int(splitmix.next(edit @state).mul_high(u64(limit)))
@@ -82,19 +107,43 @@ fn Draws.below(edit self, limit: Size) -> Size {
 
 // The ideal soliton distribution, in which degree d has a chance of 1 / (d (d - 1)). Its tail is
 // folded into max_degree, and one packet in 128 has degree 1, so that peeling can start.
-fn Draws.degree(edit self) -> Size {
+inline fn Draws.degree(edit self) -> Size {
   if @below(128) == 0 { return 1 }
   scale = 1 << 32
   min(scale / (@below(scale - 1) + 1) + 1, max_degree)
 }
 
-// Appends `count` different numbers from `first..first + choices`, by Floyd's sampling algorithm.
-fn Draws.pick(edit self, count: Size, first: Size, choices: Size, edit picked: List<u32>) {
+// Fills `picked` with different numbers below `choices`, by Floyd's sampling algorithm.
+inline fn Draws.pick(edit self, choices: Size, edit picked: [u32]) {
+  require picked.size <= choices
+
+  // A number can only be a repeat if both its halves have been seen, which saves most searches.
+  var lows = u64(0), highs = u64(0)
+  for i in 0..picked.size {
+    last = choices - picked.size + i
+    var drawn = @below(last + 1)
+    if (lows >> (drawn & 63)) & (highs >> ((drawn >> 6) & 63)) & 1 == 1 {
+      if picked[..i].has(u32(drawn)) { drawn = last }
+    }
+
+    picked[i] = u32(drawn)
+    lows |= u64(1) << (drawn & 63)
+    highs |= u64(1) << ((drawn >> 6) & 63)
+  }
+}
+
+// The same for a small fixed count, with no branch.
+inline fn Draws.pick_few<count>(edit self, choices: Size) -> [Size; count] {
   require count <= choices
 
-  start = picked.size
-  for last in choices - count..choices {
-    drawn = u32(first + @below(last + 1))
-    picked.push(if picked[start..].has(drawn) { u32(first + last) } else { drawn })
+  var picked = [Size(0); count]
+  for i in 0..count {
+    last = choices - count + i
+    drawn = @below(last + 1)
+    var repeats = 0
+    for earlier in 0..i { repeats |= Int(picked[earlier] == drawn) }
+    picked[i] = drawn + repeats * (last - drawn)
   }
+
+  picked
 }

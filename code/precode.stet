@@ -4,20 +4,27 @@ import ./equations { Code, dense_count, dense_taps }
 import ./symbols { Symbols, add }
 import ../wire/layout { SymbolSize }
 
-// Returns a symbol for every column: the source, padded with zeros, and then its parity.
-pub fn with_parity(code: Code, source: [u8], symbol_size: SymbolSize) -> Symbols {
-  require source.size <= code.source_count * symbol_size
+// Takes a symbol for every column: the source, and then zeros. Replaces the zeros with its parity.
+pub simd fn add_parity(code: Code, edit block: [u8], size: SymbolSize) {
+  require block.size == code.column_count() * size
 
-  var block = Symbols.padded(source, code.column_count(), symbol_size)
-  for i, columns in code.sparse_sums() {
-    var sum = List.filled(symbol_size, u8(0))
-    block.add_to(edit sum, columns)
-    block.at(code.source_count + i).copy_from(sum)
+  // The source is read once, in order, while the parity stays in the cache.
+  var running = List.filled(size, u8(0))
+  for column in 0..code.first_dense() {
+    block.edit_split((column + 1) * size, (before, after) => {
+      symbol = before.chunk(column, size)
+      if column < code.source_count {
+        for parity in code.sparse_parities(column) {
+          add(edit after.chunk(code.source_count + parity - column - 1, size), symbol)
+        }
+      }
+
+      add(edit running, symbol)
+      for tap in dense_taps(column) {
+        add(edit after.chunk(code.first_dense() + tap - column - 1, size), running)
+      }
+    })
   }
-
-  dense = dense_sums(code, block)
-  for i in 0..dense_count { block.at(code.first_dense() + i).copy_from(dense.at(i)) }
-  block
 }
 
 // Returns what the dense parity symbols should be, given the symbols before them.

@@ -67,3 +67,44 @@ simd fn add_many(edit sum: [u8], table: [u8], indexes: [u32]) {
     add(edit sum[at..], table[start + at..start + sum.size])
   }
 }
+
+// Sets `sum` to the sum of the symbols at these indexes of a table, whose symbols are as long as
+// it.
+pub simd fn sum_of(edit sum: [u8], table: [u8], indexes: [u32]) {
+  require sum.size < 1 << 16
+
+  if sum.size >= 256 {
+    sum_in_stripes<256>(edit sum, table, indexes)
+  } else if sum.size >= 128 {
+    sum_in_stripes<128>(edit sum, table, indexes)
+  } else if sum.size >= 32 {
+    sum_in_stripes<32>(edit sum, table, indexes)
+  } else if sum.size >= 8 {
+    sum_in_stripes<8>(edit sum, table, indexes)
+  } else {
+    sum_in_stripes<1>(edit sum, table, indexes)
+  }
+}
+
+// A stripe of the sum stays in vector registers while all of its terms are added. The last stripe
+// may overlap the one before it.
+inline fn sum_in_stripes<width>(edit sum: [u8], table: [u8], indexes: [u32]) {
+  require sum.size < 1 << 16
+
+  for next in 0..sum.size by width {
+    at = min(next, sum.size - width)
+    var stripe = [u8(0); width]
+    for index in indexes {
+      term = table[Int(index) * sum.size + at..][..width]
+      for k in 0..width { stripe[k] ^= term[k] }
+    }
+
+    edit out = sum[at..at + width]
+    for k in 0..width { out[k] = stripe[k] }
+  }
+}
+
+// Starts fetching the 256 bytes from `at` on into the cache.
+pub inline fn prefetch(table: [u8], at: Int) {
+  for line in 0..4 { table.prefetch(at + line * 64) }
+}

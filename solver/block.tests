@@ -20,7 +20,7 @@ fn expect_exact_decoding(source_count: SymbolCount, luck: Luck, seed: Int) {
   code = Code.new(source_count)
   var rng = random.new(seed)
   source = rng.bytes(source_count * 2)
-  sent = precode.with_parity(code, source, 2)
+  sent = plain.with_parity(code, source, 2)
 
   var block = Block.new(code, 2), gauss = Gauss.of_precode(code), rounds = List<u64>()
   while not gauss.is_solved() {
@@ -29,8 +29,7 @@ fn expect_exact_decoding(source_count: SymbolCount, luck: Luck, seed: Int) {
     if rounds.size < 2 * source_count + 10 and not luck.allows(code, columns) { continue }
     rounds.push(round)
 
-    var payload = [u8(0); 2]
-    sent.add_to(edit payload, columns)
+    payload = plain.sum_of(sent, columns)
     is_new = gauss.add(columns)
     is_kept = block.receive(round, payload)
     expect is_kept or not is_new

@@ -18,7 +18,7 @@ import xxh
 import ./layout { Layout, SymbolCount, SymbolSize }
 
 const format_tag: u16 = 0x3146
-const header_size = 28
+pub const header_size = 28
 const checksum_size = 4
 
 // How many bytes a packet has besides its payload.
@@ -34,19 +34,26 @@ pub fn fingerprint(book: [u8]) -> u64 { xxh.xxh64(book) }
 pub fn write(broadcast: Broadcast, number: u64, payload: [u8]) -> List<u8> {
   require payload.size == broadcast.layout.symbol_size
 
-  layout = broadcast.layout
-  var bytes = List<u8>()
-  bytes.reserve(payload.size + overhead)
-  bytes.put_le16(format_tag)
-  bytes.put_le16(u16(layout.symbol_size))
-  bytes.put_le16(u16(layout.block_symbols))
-  bytes.put_le32(u32(layout.book_size % (1 << 32)))
-  bytes.put_le16(u16(layout.book_size / (1 << 32)))
-  bytes.put_le64(broadcast.fingerprint)
-  bytes.put_le64(number)
-  bytes.extend(payload)
-  bytes.put_le32(crc.crc32c(0, bytes))
+  var bytes = List.filled(payload.size + overhead, u8(0))
+  bytes[header_size..header_size + payload.size].copy_from(payload)
+  seal(broadcast, number, edit bytes)
   bytes
+}
+
+// Writes the header and the checksum around a payload that's already in its place.
+pub fn seal(broadcast: Broadcast, number: u64, edit bytes: [u8]) {
+  require bytes.size == broadcast.layout.symbol_size + overhead
+
+  layout = broadcast.layout
+  bytes.store_le16(0, format_tag)
+  bytes.store_le16(2, u16(layout.symbol_size))
+  bytes.store_le16(4, u16(layout.block_symbols))
+  bytes.store_le32(6, u32(layout.book_size % (1 << 32)))
+  bytes.store_le16(10, u16(layout.book_size / (1 << 32)))
+  bytes.store_le64(12, broadcast.fingerprint)
+  bytes.store_le64(20, number)
+  end = bytes.size - checksum_size
+  bytes.store_le32(end, crc.crc32c(0, bytes[..end]))
 }
 
 // Returns none if the checksum is wrong, or the bytes aren't a packet of this format.
