@@ -10,6 +10,7 @@ import ./elimination { Elimination, bit_row_size, flip_bit }
 import ./peeling { Plan }
 import ../code/equations { Code, dense_count }
 import ../code/precode
+import ../code/rows { Rows }
 import ../code/symbols { Symbols, add }
 import ../wire/layout { SymbolSize }
 
@@ -123,7 +124,9 @@ fn dense_errors(code: Code, symbols: Symbols) -> Symbols {
 }
 
 fn Remainder.new(code: Code, rows: [List<u32>]) -> Remainder {
-  plan = peeling.plan(rows, code.first_dense(), code.column_count())
+  sparse = Rows.of(rows.map(row => row.filter(column => column < code.first_dense())))
+  var plan = peeling.plan(sparse, code.first_dense())
+  for column in code.first_dense()..code.column_count() { plan.inactive.push(u32(column)) }
   var remainder = Remainder {
     dependence: trace_dependence(plan, rows, code.column_count()),
     elimination: Elimination.new(plan.inactive.size),

@@ -1,16 +1,17 @@
-import ../code/equations { Code }
+import ../code/equations { Code, dense_count }
+import ../tests/plain
 
 type Column = u32 where it < 12
 
 test "a chain peels with nothing inactivated" {
-  planned = plan([[1, 2], [0], [0, 1]], 3, 3)
+  planned = plan(Rows.of([[1, 2], [0], [0, 1]]), 3)
   expect planned.steps.map(step => (step.row, step.column)) == [(1, 0), (2, 1), (0, 2)]
   expect planned.inactive == [] and planned.spare_rows == []
 }
 
 test "when it stalls, it inactivates a column of the largest cluster" {
   // Starting from the pair 0 and 1 would take a second inactivation.
-  planned = plan([[0, 1], [2, 3], [3, 4], [4, 2], [2, 3, 0]], 5, 5)
+  planned = plan(Rows.of([[0, 1], [2, 3], [3, 4], [4, 2], [2, 3, 0]]), 5)
   expect planned.inactive is [column] and column >= 2
   expect planned.steps.size == 4 and planned.spare_rows.size == 1
 }
@@ -19,8 +20,7 @@ test "a plan uses each row and column once, and each step needs only what's know
   drawn: List<List<Column>>,
 ) {
   rows = drawn.map(row => Set.of(row).keys().map(column => u32(column)))
-  planned = plan(rows, 10, 12)
-  expect planned.inactive.has(10) and planned.inactive.has(11)
+  planned = plan(Rows.of(rows), 12)
 
   var known = copy planned.inactive, used = copy planned.spare_rows
   for step in planned.steps {
@@ -35,7 +35,8 @@ test "a plan uses each row and column once, and each step needs only what's know
 
 test "a block of thousands of symbols leaves a small remainder" {
   code = Code.new(5000)
-  var rows = List.filled_by(5000, round => code.packet_columns(u64(round)))
-  for i, sum in code.sparse_sums() { rows.push(sum + [u32(5000 + i)]) }
-  expect plan(rows, code.first_dense(), code.column_count()).inactive.size <= 200
+  var rows = List.filled_by(5000, round => plain.packet_columns(code, u64(round)))
+  for edit row in rows { row.retain(column => column < code.first_dense()) }
+  for i, sum in plain.sparse_sums(code) { rows.push(sum + [u32(5000 + i)]) }
+  expect plan(Rows.of(rows), code.first_dense()).inactive.size + dense_count <= 200
 }
