@@ -68,10 +68,9 @@ pub fn Encoder.packet(self, number: u64) -> List<u8> {
   size = @broadcast.layout.symbol_size
   turn = @broadcast.layout.turn(number)
   block = @blocks.chunk(turn.block, @code.column_count() * size)
-  drawn = @code.packet(turn.round)
   var room = [u32(0); max_packet_columns]
-  edit columns = room[..drawn.count]
-  drawn.write_to(edit columns)
+  count = @code.packet_columns(turn.round, edit room)
+  columns = room[..count]
 
   // The symbols are seldom in the cache, so start fetching them all before any is added.
   for column in columns { symbols.prefetch(block, Int(column) * size) }

@@ -15,7 +15,7 @@ import ../wire/layout { SymbolCount }
 
 pub const dense_count = 32
 
-const sparse_sums_per_source = 3
+pub const sparse_sums_per_source = 3
 const dense_symbols_per_packet = 2
 const max_degree = 32
 
@@ -42,16 +42,6 @@ pub inline fn Code.sparse_parities(self, column: Size) -> [Size; sparse_sums_per
   draws.pick_few<sparse_sums_per_source>(@sparse_count)
 }
 
-// Returns the source columns that each sparse parity symbol is the sum of.
-pub fn Code.sparse_sums(self) -> List<List<u32>> {
-  var sums = List.filled(@sparse_count, List<u32>())
-  for column in 0..@source_count {
-    for parity in @sparse_parities(column) { sums[parity].push(u32(column)) }
-  }
-
-  sums
-}
-
 // The dense parity comes from a running sum of the columns before it. After each column, the sum so
 // far is added to the two parity symbols that this returns, counted from the first dense one. That
 // takes three additions for each column, where independent random sums would take sixteen.
@@ -62,32 +52,33 @@ pub fn dense_taps(column: Size) -> [Size; 2] {
 }
 
 // A packet's columns, counted but not yet drawn, so that the caller can find room for them.
-pub type PacketColumns { pub readonly count: Size, first_dense: Size, draws: Draws }
+pub type PacketColumns { pub readonly degree: Size, first_dense: Size, draws: Draws }
 
 // Returns the columns that a block's packet in this round is the sum of.
 pub inline fn Code.packet(self, round: u64) -> PacketColumns {
   var draws = Draws.new(:packet, round)
   degree = min(draws.degree(), @first_dense())
-  PacketColumns { count: degree + dense_symbols_per_packet, first_dense: @first_dense(), draws }
+  PacketColumns { degree, first_dense: @first_dense(), draws }
 }
 
-// No column is repeated, and the dense ones come last.
-pub inline fn PacketColumns.write_to(self, edit columns: [u32]) {
-  require columns.size == @count
+// Fills `sparse` with the columns before the dense ones, none of them repeated. Returns the two
+// dense ones, counted from the first.
+pub inline fn PacketColumns.draw(self, edit sparse: [u32]) -> [Size; dense_symbols_per_packet] {
+  require sparse.size == @degree
 
   var draws = @draws
-  degree = @count - dense_symbols_per_packet
-  draws.pick(@first_dense, edit columns[..degree])
-  [first, second] = draws.pick_few<dense_symbols_per_packet>(dense_count)
-  columns[degree] = u32(@first_dense + first)
-  columns[degree + 1] = u32(@first_dense + second)
+  draws.pick(@first_dense, edit sparse)
+  draws.pick_few<dense_symbols_per_packet>(dense_count)
 }
 
-pub fn Code.packet_columns(self, round: u64) -> List<u32> {
+// Writes all of a packet's columns at the start of `room`, and returns how many there are.
+pub inline fn Code.packet_columns(self, round: u64, edit room: [u32; max_packet_columns]) -> Size {
   packet = @packet(round)
-  var columns = List.filled(packet.count, u32(0))
-  packet.write_to(edit columns)
-  columns
+  for i, dense in packet.draw(edit room[..packet.degree]) {
+    room[packet.degree + i] = u32(@first_dense() + dense)
+  }
+
+  packet.degree + dense_symbols_per_packet
 }
 
 // Each purpose has its own streams of random numbers.

@@ -1,16 +1,22 @@
 import ../tests/plain
 
+fn columns_of(code: Code, round: u64) -> List<u32> {
+  var room = [u32(0); max_packet_columns]
+  count = code.packet_columns(round, edit room)
+  room[..count]
+}
+
 test "a packet's columns are those of the plain version" (count: SymbolCount, first: u32) {
   // Small blocks draw the same column twice far more often.
   code = Code.new(each(count, count % 40 + 1))
   for round in u64(first)..u64(first) + 100 {
-    expect code.packet_columns(round) == plain.packet_columns(code, round)
+    expect columns_of(code, round) == plain.packet_columns(code, round)
   }
 }
 
 test "a packet has a few different columns, two of them dense" (count: SymbolCount, round: u64) {
   code = Code.new(count)
-  columns = code.packet_columns(round)
+  columns = columns_of(code, round)
   expect 3 <= columns.size <= 34 and Set.of(columns).size == columns.size
   expect columns.all(column => column < code.column_count())
   expect columns.count(column => column >= code.first_dense()) == 2
@@ -18,19 +24,12 @@ test "a packet has a few different columns, two of them dense" (count: SymbolCou
 
 test "degrees follow the soliton distribution" {
   code = Code.new(5000)
-  degrees = List.filled_by(20_000, round => code.packet_columns(u64(round)).size - 2)
+  degrees = List.filled_by(20_000, round => columns_of(code, u64(round)).size - 2)
 
   // Each count may be four standard deviations from its mean.
   for (degree, mean) in [(1, 156), (2, 9922), (3, 3307), (4, 1654), (10, 220), (32, 640)] {
     expect (degrees.count(it => it == degree) - mean).abs() <= 4 * mean.isqrt()
   }
-}
-
-test "each source symbol is in three different sparse sums" {
-  count = each(1, 2, 50, 300)
-  sums = Code.new(count).sparse_sums()
-  expect sums.sum(sum => sum.size) == 3 * count
-  for column in 0..count { expect sums.count(sum => sum.has(u32(column))) == 3 }
 }
 
 test "a column's two dense taps differ" (column: u32) {

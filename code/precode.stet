@@ -1,7 +1,8 @@
-// Works out a block's parity symbols.
+// Works out a block's parity symbols, and the equations that they give a decoder.
 
-import ./equations { Code, dense_count, dense_taps }
-import ./symbols { Symbols, add }
+import ./equations { Code, dense_count, dense_taps, sparse_sums_per_source }
+import ./rows { Rows }
+import ./symbols { Symbols, add, add_stripe }
 import ../wire/layout { SymbolSize }
 
 // Takes a symbol for every column: the source, and then zeros. Replaces the zeros with its parity.
@@ -27,14 +28,43 @@ pub simd fn add_parity(code: Code, edit block: [u8], size: SymbolSize) {
   }
 }
 
-// Returns what the dense parity symbols should be, given the symbols before them.
-pub fn dense_sums(code: Code, block: Symbols) -> Symbols {
-  var sums = Symbols.zeros(dense_count, block.symbol_size)
-  var running = List.filled(block.symbol_size, u8(0))
-  for column in 0..code.first_dense() {
-    add(edit running, block.at(column))
-    for tap in dense_taps(column) { add(edit sums.at(tap), running) }
+// The precode's equations, as a decoder needs them. All of a book's blocks share them.
+pub data Precode {
+  code: Code,
+  sparse: Rows,         // each is a sparse parity symbol and its source, which add up to zero
+  taps: List<[u8; 2]>,  // for each column before the dense ones
+}
+
+pub fn Precode.new(code: Code) -> Precode {
+  var users = Rows.sized_by(code.first_dense(), column => {
+    if column < code.source_count { sparse_sums_per_source } else { 1 }
+  })
+
+  for column in 0..code.source_count {
+    for i, parity in code.sparse_parities(column) { users.at(column)[i] = u32(parity) }
   }
 
-  sums
+  for parity in 0..code.sparse_count { users.at(code.source_count + parity)[0] = u32(parity) }
+  taps = List.filled_by(code.first_dense(), column => {
+    [first, second] = dense_taps(column)
+    [u8(first), u8(second)]
+  })
+
+  Precode { code, sparse: users.transposed(code.sparse_count), taps }
+}
+
+// Returns how far each dense equation is from holding, given a block's symbols of this width.
+pub inline fn Precode.dense_errors<width>(self, block: Symbols) -> [[u8; width]; dense_count] {
+  var errors = [[u8(0); width]; dense_count], running = [u8(0); width]
+  for column, [first, second] in @taps {
+    add_stripe<width>(edit running, block.fixed<width>(column))
+    add_stripe<width>(edit errors[first], running)
+    add_stripe<width>(edit errors[second], running)
+  }
+
+  for i in 0..dense_count {
+    add_stripe<width>(edit errors[i], block.fixed<width>(@taps.size + i))
+  }
+
+  errors
 }

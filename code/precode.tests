@@ -19,3 +19,13 @@ test "a block keeps its source, and satisfies every equation of the precode" (se
     expect sum == [0, 0, 0]
   }
 }
+
+test "each source symbol is in three different sparse sums, which are the plain version's" {
+  count = each(1, 2, 50, 300)
+  code = Code.new(count)
+  sparse = Precode.new(code).sparse
+  sums = List.filled_by(sparse.count(), row => copy sparse.at(row))
+  expect sums.sum(sum => sum.size) == 3 * count + code.sparse_count
+  for column in 0..count { expect sums.count(sum => sum.has(u32(column))) == 3 }
+  expect sums == plain.precode_equations(code)[..code.sparse_count]
+}

@@ -3,7 +3,7 @@ type Column = u32 where it < 6
 test "transposing lists the rows that include each column" (drawn: List<List<Column>>) {
   lists = drawn.map(row => Set.of(row).keys().map(column => u32(column)))
   rows = Rows.of(lists)
-  expect rows.count() == lists.size and rows.total_size() == lists.sum(row => row.size)
+  expect rows.count() == lists.size and rows.columns == lists.flatten()
   for row, columns in lists { expect rows.at(row) == columns }
 
   users = rows.transposed(6)

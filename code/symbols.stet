@@ -1,4 +1,8 @@
-// Symbols, and the exclusive-or loops in which both coders spend most of their time.
+// Symbols, and the exclusive-or loops in which both coders spend most of their time. Here and
+// elsewhere, to add is to exclusive-or.
+//
+// A stripe is the same few bytes of every symbol. Its width is a constant, so a sum of stripes
+// stays in vector registers while all of its terms are added.
 
 import ../wire/layout { SymbolSize }
 
@@ -9,63 +13,32 @@ pub fn Symbols.zeros(count: Size, symbol_size: SymbolSize) -> Symbols {
   Symbols { symbol_size, bytes: List.filled(count * symbol_size, u8(0)) }
 }
 
-// Returns `count` symbols that begin with these bytes, and go on with zeros.
-pub fn Symbols.padded(start: [u8], count: Size, symbol_size: SymbolSize) -> Symbols {
-  require start.size <= count * symbol_size
-
-  var symbols = Symbols.zeros(count, symbol_size)
-  symbols.bytes[..start.size].copy_from(start)
-  symbols
-}
-
 pub inline fn Symbols.at(self, index: Int) -> edit [u8] {
   @bytes[index * @symbol_size..(index + 1) * @symbol_size]
 }
 
-// Returns the first `size` bytes.
-pub fn Symbols.into_bytes(take self, size: Size) -> List<u8> {
-  @bytes.truncate(size)
-  @bytes
+// The same, for symbols whose size is known to be `width`.
+pub inline fn Symbols.fixed<width>(self, index: Int) -> edit [u8] {
+  @bytes[index * width..index * width + width]
 }
 
-// Adds the symbols at these indexes to `sum`. Here and elsewhere, to add is to exclusive-or.
-pub fn Symbols.add_to(self, edit sum: [u8], indexes: [u32]) {
+// Sets `sum` to the sum of the symbols at these indexes.
+pub fn Symbols.sum_into(self, edit sum: [u8], indexes: [u32]) {
   require sum.size == @symbol_size
 
-  add_many(edit sum, @bytes, indexes)
+  sum_of(edit sum, @bytes, indexes)
+}
+
+pub inline fn add_stripe<width>(edit sum: [u8], term: [u8]) {
+  require sum.size == width, term.size == width
+
+  for k in 0..width { sum[k] ^= term[k] }
 }
 
 pub simd fn add(edit sum: [u8], symbol: [u8]) {
   require sum.size == symbol.size
 
   for i in 0..sum.size { sum[i] ^= symbol[i] }
-}
-
-// This much of a sum stays in vector registers while all of its terms are added.
-const stripe_size = 128
-
-simd fn add_many(edit sum: [u8], table: [u8], indexes: [u32]) {
-  require sum.size < 1 << 16
-
-  var at: Size = 0
-  while at + stripe_size <= sum.size {
-    var stripe = [u8(0); stripe_size]
-    for k in 0..stripe_size { stripe[k] = sum[at + k] }
-    for index in indexes {
-      start = Int(index) * sum.size + at
-      term = table[start..start + stripe_size]
-      for k in 0..stripe_size { stripe[k] ^= term[k] }
-    }
-
-    for k in 0..stripe_size { sum[at + k] = stripe[k] }
-    at += stripe_size
-  }
-
-  if at == sum.size { return }
-  for index in indexes {
-    start = Int(index) * sum.size
-    add(edit sum[at..], table[start + at..start + sum.size])
-  }
 }
 
 // Sets `sum` to the sum of the symbols at these indexes of a table, whose symbols are as long as
@@ -86,8 +59,7 @@ pub simd fn sum_of(edit sum: [u8], table: [u8], indexes: [u32]) {
   }
 }
 
-// A stripe of the sum stays in vector registers while all of its terms are added. The last stripe
-// may overlap the one before it.
+// The last stripe may overlap the one before it.
 inline fn sum_in_stripes<width>(edit sum: [u8], table: [u8], indexes: [u32]) {
   require sum.size < 1 << 16
 

@@ -16,16 +16,16 @@ fn Luck.allows(self, code: Code, columns: [u32]) -> Bool {
 
 // Feeds a block until it's solvable, and compares it with plain elimination after every packet.
 // The luck turns fair in the end, since an unfair choice of packets may never be enough.
-fn expect_exact_decoding(source_count: SymbolCount, luck: Luck, seed: Int) {
+fn expect_exact_decoding(source_count: SymbolCount, luck: Luck, seed: Int, size: SymbolSize = 2) {
   code = Code.new(source_count)
   var rng = random.new(seed)
-  source = rng.bytes(source_count * 2)
-  sent = plain.with_parity(code, source, 2)
+  source = rng.bytes(source_count * size)
+  sent = plain.with_parity(code, source, size)
 
-  var block = Block.new(code, 2), gauss = Gauss.of_precode(code), rounds = List<u64>()
+  var block = Block.new(code, size), gauss = Gauss.of_precode(code), rounds = List<u64>()
   while not gauss.is_solved() {
     round = if rng.chance(0.1) and rng.choice(rounds) is some(repeat) { repeat } else { rng.next() }
-    columns = code.packet_columns(round)
+    columns = plain.packet_columns(code, round)
     if rounds.size < 2 * source_count + 10 and not luck.allows(code, columns) { continue }
     rounds.push(round)
 
@@ -53,15 +53,23 @@ test "so does one whose remainder takes several words" {
   expect_exact_decoding(300, each(Luck.all), each(1, 2))
 }
 
+test "so does one whose remainder takes several stripes" {
+  expect_exact_decoding(500, :only_heavy, 1)
+}
+
+test "symbols are solved whole, however they fall into stripes" {
+  expect_exact_decoding(12, :fair, 1, each(1, 32, 33, 64, 65, 129, 200, 256, 257, 600, 1024))
+}
+
 test "a block that stays stuck stores no more than it can use" {
   code = Code.new(90)
   var block = Block.new(code, 1)
   for round in 0..20_000 {
-    if code.packet_columns(u64(round)).all(column => column >= 80) {
+    if plain.packet_columns(code, u64(round)).all(column => column >= 80) {
       _ = block.receive(u64(round), [0])
     }
   }
 
   expect not block.is_solvable()
-  expect 90 <= block.payloads.size - code.sparse_count <= 2 * 90
+  expect 90 <= block.payloads.size <= 2 * 90
 }

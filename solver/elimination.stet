@@ -29,9 +29,9 @@ pub fn Elimination.accept(edit self, equation: [u8]) -> Bool {
   require 2 * equation.size == @rows.symbol_size
   require has_no_bits_from(equation, @has_row.size)
 
-  var row = copy equation
-  row.grow_by(equation.size, 0)
-  @rows.add_to(edit row, set_bits(equation).filter(unknown => @has_row[unknown]))
+  var row = List.filled(@rows.symbol_size, u8(0))
+  @rows.sum_into(edit row, set_bits(equation).filter(unknown => @has_row[unknown]))
+  add(edit row[..equation.size], equation)
   leader = set_bits(row[..equation.size]).first() else return false
 
   flip_bit(edit row[equation.size..], @rank)
@@ -45,15 +45,16 @@ pub fn Elimination.accept(edit self, equation: [u8]) -> Bool {
   true
 }
 
-// Returns the equations whose sum is this unknown alone, numbered in the order they were accepted.
-pub fn Elimination.recipe(self, unknown: Size) -> List<u32> {
+// Returns a bit for each equation, in the order they were accepted. Those that are set add up to
+// this unknown alone.
+pub fn Elimination.recipe(self, unknown: Size) -> [u8] {
   require @is_complete()
 
-  set_bits(@rows.at(unknown)[@rows.symbol_size / 2..])
+  @rows.at(unknown)[@rows.symbol_size / 2..]
 }
 
-// How many bytes hold this many bits, in whole 64-bit words.
-pub fn bit_row_size(bits: Size) -> Size { bits.ceil_div(64) * 8 }
+// How many bytes hold this many bits, in whole vectors of 32 bytes.
+pub fn bit_row_size(bits: Size) -> Size { bits.ceil_div(256) * 32 }
 
 pub fn flip_bit(edit row: [u8], bit: Size) { row[bit / 8] ^= u8(1) << (bit % 8) }
 
@@ -65,13 +66,16 @@ fn has_no_bits_from(row: [u8], first: Size) -> Bool {
 
 fn set_bits(row: [u8]) -> List<u32> {
   var bits = List<u32>()
+  each_set_bit(row, bit => bits.push(u32(bit)))
+  bits
+}
+
+pub inline fn each_set_bit(row: [u8], visit: fn(Size)) {
   for at in 0..row.size by 8 {
     var word = row.load_le64(at)
     while word != 0 {
-      bits.push(u32(at * 8 + word.trailing_zeros()))
+      visit(at * 8 + word.trailing_zeros())
       word = masks.clear_first_set_bit(word)
     }
   }
-
-  bits
 }

@@ -23,7 +23,7 @@ test "it accepts what plain elimination does, and its recipes isolate each unkno
 
   for unknown in 0..unknowns {
     var sum = List.filled(unknowns, 0)
-    for equation in elimination.recipe(unknown) {
+    for equation in set_bits(elimination.recipe(unknown)) {
       for column in accepted[equation] { sum[column] ^= 1 }
     }
 
@@ -33,7 +33,8 @@ test "it accepts what plain elimination does, and its recipes isolate each unkno
 
 test "once it's complete, it accepts nothing more" {
   var elimination = Elimination.new(1)
-  expect elimination.accept([1, 0, 0, 0, 0, 0, 0, 0])
-  expect not elimination.accept([1, 0, 0, 0, 0, 0, 0, 0])
-  expect elimination.recipe(0) == [0]
+  bits = List.filled_by(bit_row_size(1), at => u8(at == 0))
+  expect elimination.accept(bits)
+  expect not elimination.accept(bits)
+  expect set_bits(elimination.recipe(0)) == [0]
 }
