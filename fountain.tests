@@ -187,3 +187,19 @@ test "the stream stays the same from one version to the next" {
   stream = List.filled_by(500, number => encoder.packet(u64(number))).flatten()
   expect packet.fingerprint(stream) == 16408026527845044159
 }
+
+test "a book whose blocks are large enough to be solved together is rebuilt" {
+  (size, symbol_size, max_block_symbols) =
+    each((300_001, 1024, 100), (200_000, 200, 400), (140_000, 65_535, 1))
+  book = made_up_book(size)
+  encoder = Encoder.new(book, Options {
+    symbol_size: SymbolSize(symbol_size),
+    max_block_symbols: SymbolCount(max_block_symbols),
+  })
+
+  var decoder = Decoder.new()
+  wrong = List.filled(symbol_size, u8(1))
+  expect decoder.receive(packet.write(encoder.broadcast, 0, wrong)) == :kept
+  expect listen(edit decoder, encoder) == :restarted
+  expect listen(edit decoder, encoder) == :finished and decoder.book() == book
+}

@@ -1,16 +1,25 @@
 // Collects the blocks of one book, and puts them together.
+//
+// Payloads are stored end to end, as they come. Once every block is solvable, the blocks are solved
+// on several cores, and the book is written over the payloads.
 
-import ./block { Block }
+import ./block { Block, is_small, payload_padding }
+import ./sparse { Caught }
 import ../code/equations { Code }
+import ../code/precode { Precode }
+import ../wire/layout { Layout }
 import ../wire/packet { Broadcast }
 
-// The blocks are in Maps so that memory follows the packets that arrive, and not the size that a
+// The blocks are in a Map so that memory follows the packets that arrive, and not the size that a
 // header announces.
 pub type Assembly {
   pub readonly broadcast: Broadcast,
   pub readonly book: List<u8>? = none,
-  pending: Map<Size, Block> = Map(),
-  decoded: Map<Size, List<u8>> = Map(),
+  blocks: Map<Size, Block> = Map(),
+  solvable_count: Size = 0,
+  payloads: List<u8> = [],
+  room: Size = 0,            // how many bytes of payloads are reserved
+  precode: Precode? = none,  // made when a block first needs it
 }
   claim if @book is some(book) { packet.fingerprint(book) == @broadcast.fingerprint }
 
@@ -19,41 +28,94 @@ pub fn Assembly.new(broadcast: Broadcast) -> Assembly { Assembly { broadcast } }
 // Returns whether the packet was kept.
 pub fn Assembly.receive(edit self, number: u64, payload: [u8]) -> Bool {
   layout = @broadcast.layout
+  if @book is not none { return false }
   turn = layout.turn(number)
-  if @book is not none or @decoded.has(turn.block) { return false }
+  edit waiting = @blocks.get_or_insert_by(turn.block, () => Block.new())
+  if not waiting.receive(Caught { round: turn.round, payload: @payloads.size }) { return false }
+  is_full = waiting.collected() == layout.block_symbols
+  is_solvable = waiting.is_solvable()
 
-  edit waiting = @pending.get_or_insert_by(
-    turn.block,
-    () => Block.new(Code.new(layout.block_symbols), layout.symbol_size),
-  )
-  if not waiting.receive(turn.round, payload) { return false }
-  if waiting.is_solvable() {
-    (start, end) = layout.span(turn.block)
-    @decoded[turn.block] = waiting.solve(end - start)
-    _ = @pending.swap_remove(turn.block)
-  }
-
+  if @payloads.size + payload.size + payload_padding > @room { @make_room() }
+  @payloads.extend(payload)
+  if is_full { @peel(turn.block) }
+  if is_solvable or (is_full and @blocks[turn.block].is_solvable()) { @note_solvable(turn.block) }
   true
 }
 
-pub fn Assembly.decoded_count(self) -> Size {
-  if @book is none { @decoded.size } else { @broadcast.layout.block_count() }
+// Reserves room for the whole book in a few large steps, so that few payloads are moved. It never
+// reserves over 32 times what has arrived.
+fn Assembly.make_room(edit self) {
+  layout = @broadcast.layout
+  needed = @payloads.size + layout.symbol_size + payload_padding
+  symbols = layout.block_count() * layout.block_symbols
+  @room = (symbols + symbols / 256 + 16) * layout.symbol_size + payload_padding
+  if @room < needed { @room = needed + needed / 2 }
+  while @room / 32 >= needed { @room /= 32 }
+  @payloads.reserve_exact(@room - @payloads.size)
 }
 
-pub fn Assembly.has_every_block(self) -> Bool { @decoded.size == @broadcast.layout.block_count() }
+fn Assembly.peel(edit self, index: Size) {
+  if @precode is none {
+    @precode = Precode.new(Code.new(@broadcast.layout.block_symbols))
+  }
+
+  precode = @precode else panic("it was just made")
+  @blocks[index].peel(precode)
+}
+
+fn Assembly.note_solvable(edit self, index: Size) {
+  @solvable_count += 1
+
+  // A small block's equations take more memory than its symbols, so it doesn't wait for the rest.
+  if is_small(@broadcast.layout) {
+    precode = @precode else panic("a solvable block has been peeled")
+    @payloads.grow_by(payload_padding, 0)
+    @blocks[index].solve(@broadcast.layout, precode, @payloads)
+    @payloads.truncate(@payloads.size - payload_padding)
+  }
+}
+
+pub fn Assembly.decoded_count(self) -> Size { @solvable_count }
+
+pub fn Assembly.has_every_block(self) -> Bool { @solvable_count == @broadcast.layout.block_count() }
 
 // Joins the blocks into the book, and returns whether it has the right fingerprint. If it hasn't, a
 // bad packet got past its checksum. There's no telling which, so the assembly starts again.
 pub fn Assembly.finish(edit self) -> Bool {
   require @has_every_block()
 
-  var book = List<u8>()
-  book.reserve(@broadcast.layout.book_size)
-  for index in 0..@broadcast.layout.block_count() {
-    book.extend(@decoded.swap_remove(index) else panic("every block is decoded"))
+  layout = @broadcast.layout
+  precode = @precode.take() else panic("a solvable block has been peeled")
+  blocks = List.filled_by(
+    @solvable_count,
+    index => @blocks.swap_remove(index) else panic("every block is solvable"),
+  )
+  @blocks = Map()
+  @room = 0
+  book = rebuild(layout, precode, blocks, @payloads.take())
+  if packet.fingerprint(book) != @broadcast.fingerprint {
+    @solvable_count = 0
+    return false
   }
 
-  if packet.fingerprint(book) != @broadcast.fingerprint { return false }
   @book = book
   true
+}
+
+// Solves the blocks, and returns the book in the memory that held their payloads.
+fn rebuild(
+  layout: Layout,
+  precode: Precode,
+  take blocks: List<Block>,
+  take bytes: List<u8>,
+) -> List<u8> {
+  bytes.grow_by(payload_padding, 0)
+  blocks.parallel_each((_, edit block) => block.solve(layout, precode, bytes))
+
+  stored = bytes.size
+  bytes.truncate(layout.book_size)
+  size = layout.block_size()
+  bytes.parallel_chunks(size, (start, edit out) => blocks[start / size].copy_to(layout, edit out))
+  if stored > bytes.size + bytes.size / 8 { bytes.shrink_to_fit() }
+  bytes
 }

@@ -1,61 +1,108 @@
 // Decodes one block.
 //
 // No block can be solved from fewer packets than it has source symbols, so that many are just
-// stored. Then the system is peeled once, and takes each later packet as it comes.
+// noted. Then the system is peeled once, and takes each later packet as it comes.
 
 import parallel
 import ./sparse { Caught, Payloads }
 import ./system { System, stripe_width }
-import ../code/equations { Code }
 import ../code/precode { Precode }
-import ../wire/layout { SymbolSize }
+import ../code/symbols { Symbols }
+import ../wire/layout { Layout }
 
 pub type Block {
-  precode: Precode,
-  symbol_size: SymbolSize,
-  rounds: Set<u64> = Set(),  // of the packets that are stored
-  caught: List<Caught> = [],
-  payloads: List<u8> = [],
-  system: System? = none,
+  rounds: Set<u64> = Set(),  // of the packets that were kept
+  stage: Stage = :collecting([]),
 }
 
-pub fn Block.new(code: Code, symbol_size: SymbolSize) -> Block {
-  Block { precode: Precode.new(code), symbol_size }
-}
+type Stage = collecting(List<Caught>) | peeled(Box<System>) | solved(stripes: List<Symbols>)
+
+pub fn Block.new() -> Block { Block {} }
 
 // Returns whether the packet was kept. It's only dropped if it follows from those that were.
-pub fn Block.receive(edit self, round: u64, payload: [u8]) -> Bool {
-  require payload.size == @symbol_size
+pub fn Block.receive(edit self, packet: Caught) -> Bool {
+  if @rounds.has(packet.round) { return false }
+  match edit @stage {
+    :collecting(caught) => caught.push(packet)
+    :peeled(system) => if system.is_solvable() or not system.add(packet) { return false }
+    :solved(_) => return false
+  }
 
-  if @rounds.has(round) or @is_solvable() { return false }
-  packet = Caught { round, payload: @payloads.size }
-  if edit @system is some(system) and not system.add(packet) { return false }
-
-  @rounds.add(round)
-  @caught.push(packet)
-  @payloads.extend(payload)
-  if @rounds.size == @precode.code.source_count { @system = System.new(@precode, @caught) }
+  @rounds.add(packet.round)
   true
 }
 
-pub fn Block.is_solvable(self) -> Bool { @system is some(system) and system.is_solvable() }
+// How many packets it has noted, if it's still waiting to be peeled.
+pub fn Block.collected(self) -> Size? {
+  if @stage is :collecting(caught) { caught.size } else { none }
+}
 
-// Returns the first `size` bytes of the block's source symbols.
-pub fn Block.solve(edit self, size: Size) -> List<u8> {
-  system = @system else panic("a solvable block has been peeled")
-  width = stripe_width(@symbol_size)
-  @payloads.grow_by(width, 0)
-  stripes = parallel.filled_by(@symbol_size.ceil_div(width), stripe => {
-    system.solve(@precode, Payloads { bytes: @payloads, offset: stripe * width }, width)
-  })
+pub fn Block.peel(edit self, precode: Precode) {
+  :collecting(caught) = @stage else panic("a block is only peeled once")
+  @stage = :peeled(Box.of(System.new(precode, caught)))
+}
 
-  var bytes = List<u8>()
-  for column in 0..@precode.code.source_count {
-    for i, stripe in stripes {
-      bytes.extend(stripe.at(column).first_items(@symbol_size - i * width))
-    }
+pub fn Block.is_solvable(self) -> Bool {
+  match @stage {
+    :collecting(_) => false
+    :peeled(system) => system.is_solvable()
+    :solved(_) => true
+  }
+}
+
+// Solving reads whole stripes, so this many bytes have to follow the last payload.
+pub const payload_padding = 256
+
+// Whether blocks are too small to be worth other cores' help.
+pub fn is_small(layout: Layout) -> Bool { layout.block_size() < 64 * 1024 }
+
+// Works out the block's symbols, unless it has already.
+pub fn Block.solve(edit self, layout: Layout, precode: Precode, payloads: [u8]) {
+  require @is_solvable()
+
+  :peeled(system) = @stage else return
+  width = stripe_width(layout.symbol_size)
+  count = layout.symbol_size.ceil_div(width)
+  if not is_small(layout) {
+    @stage = :solved(parallel.filled_by(count, stripe => {
+      system.solve(precode, Payloads { bytes: payloads, offset: stripe * width }, width)
+    }))
+
+    return
   }
 
-  bytes.truncate(size)
-  bytes
+  // A small block's parity and the ends of its stripes can be far larger than its source.
+  stripes = List.filled_by(count, stripe => {
+    system.solve(precode, Payloads { bytes: payloads, offset: stripe * width }, width)
+  })
+
+  var source = Symbols.zeros(layout.block_symbols, layout.symbol_size)
+  for column in 0..layout.block_symbols { join_stripes(stripes, column, edit source.at(column)) }
+  @stage = :solved([source])
+}
+
+// How many symbols a core copies at a time.
+const symbols_per_copy = 256
+
+// Fills `out` with the first bytes of a solved block's source symbols.
+pub fn Block.copy_to(self, layout: Layout, edit out: [u8]) {
+  require out.size <= layout.block_size()
+
+  :solved(stripes) = @stage else panic("the block was solved")
+  size = layout.symbol_size
+  out.parallel_chunks(symbols_per_copy * size, (start, edit piece) => {
+    for i in 0..piece.size.ceil_div(size) {
+      join_stripes(stripes, start / size + i, edit piece.chunk_up_to(i, size))
+    }
+  })
+}
+
+// Fills `out` with the first bytes of one symbol.
+inline fn join_stripes(stripes: [Symbols], column: Size, edit out: [u8]) {
+  var at: Size = 0
+  for stripe in stripes {
+    part = stripe.at(column).first_items(out.size - at)
+    out[at..at + part.size].copy_from(part)
+    at += part.size
+  }
 }

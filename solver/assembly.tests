@@ -1,5 +1,5 @@
 import random
-import ../wire/layout { SymbolCount }
+import ../wire/layout { BookSize, SymbolCount, SymbolSize }
 import ../tests/plain { Gauss }
 
 // Which packets get through. The unfair choices make peeling stall, or leave the rank short.
@@ -14,6 +14,12 @@ fn Luck.allows(self, code: Code, columns: [u32]) -> Bool {
   }
 }
 
+// In a book of one block, a packet's number is its round.
+fn of_one_block(source: [u8], symbol_size: SymbolSize) -> Assembly {
+  cut = Layout.new(BookSize(source.size), symbol_size, 65_535)
+  Assembly.new(Broadcast { layout: cut, fingerprint: packet.fingerprint(source) })
+}
+
 // Feeds a block until it's solvable, and compares it with plain elimination after every packet.
 // The luck turns fair in the end, since an unfair choice of packets may never be enough.
 fn expect_exact_decoding(source_count: SymbolCount, luck: Luck, seed: Int, size: SymbolSize = 2) {
@@ -22,7 +28,7 @@ fn expect_exact_decoding(source_count: SymbolCount, luck: Luck, seed: Int, size:
   source = rng.bytes(source_count * size)
   sent = plain.with_parity(code, source, size)
 
-  var block = Block.new(code, size), gauss = Gauss.of_precode(code), rounds = List<u64>()
+  var block = of_one_block(source, size), gauss = Gauss.of_precode(code), rounds = List<u64>()
   while not gauss.is_solved() {
     round = if rng.chance(0.1) and rng.choice(rounds) is some(repeat) { repeat } else { rng.next() }
     columns = plain.packet_columns(code, round)
@@ -33,10 +39,10 @@ fn expect_exact_decoding(source_count: SymbolCount, luck: Luck, seed: Int, size:
     is_new = gauss.add(columns)
     is_kept = block.receive(round, payload)
     expect is_kept or not is_new
-    expect block.is_solvable() == gauss.is_solved()
+    expect block.has_every_block() == gauss.is_solved()
   }
 
-  expect block.solve(source.size) == source
+  expect block.finish() and block.book == source
 }
 
 type SmallCount = Int where 1 <= it <= 40
@@ -63,13 +69,13 @@ test "symbols are solved whole, however they fall into stripes" {
 
 test "a block that stays stuck stores no more than it can use" {
   code = Code.new(90)
-  var block = Block.new(code, 1)
+  var block = of_one_block([0; 90], 1)
   for round in 0..20_000 {
     if plain.packet_columns(code, u64(round)).all(column => column >= 80) {
       _ = block.receive(u64(round), [0])
     }
   }
 
-  expect not block.is_solvable()
+  expect not block.has_every_block()
   expect 90 <= block.payloads.size <= 2 * 90
 }
