@@ -49,14 +49,8 @@ test "books at the edges of a symbol and a block are rebuilt" {
 type Tiny = Int where 1 <= it <= 12
 type ShortBook = List<u8> where it.size <= 100
 
-test "in any order and with any repeats, each block decodes when plain elimination would" (
-  book: ShortBook,
-  symbol_size: Tiny,
-  max_block_symbols: Tiny,
-  numbers: List<u64>,
-  seed: u32,
-) {
-  encoder = Encoder.new(book, Options { symbol_size, max_block_symbols })
+// Sends these numbers and then random ones, and compares each outcome with plain elimination's.
+fn expect_exact_decoding(encoder: Encoder, book: [u8], numbers: [u64], seed: Int) {
   var models = List.filled(encoder.block_count(), Gauss.of_precode(encoder.code))
   var decoder = Decoder.new(), rng = random.new(seed), sent = List<u64>()
   var kept_counts = List.filled(models.size, 0)
@@ -83,6 +77,17 @@ test "in any order and with any repeats, each block decodes when plain eliminati
   }
 
   expect decoder.book() == book
+}
+
+test "in any order and with any repeats, each block decodes when plain elimination would" (
+  book: ShortBook,
+  symbol_size: Tiny,
+  max_block_symbols: Tiny,
+  numbers: List<u64>,
+  seed: u32,
+) {
+  encoder = Encoder.new(book, Options { symbol_size, max_block_symbols })
+  expect_exact_decoding(encoder, book, numbers, seed)
 }
 
 test "a finished book stays as it is" {
@@ -202,4 +207,12 @@ test "a book whose blocks are large enough to be solved together is rebuilt" {
   expect decoder.receive(packet.write(encoder.broadcast, 0, wrong)) == :kept
   expect listen(edit decoder, encoder) == :restarted
   expect listen(edit decoder, encoder) == :finished and decoder.book() == book
+}
+
+test "blocks that are peeled early still decode when plain elimination would" {
+  book = made_up_book(4 * 130)
+  encoder = Encoder.new(book, Options { symbol_size: 1, max_block_symbols: 130 })
+  var rng = random.new(each(0..4))
+  numbers = List.filled_by(700, number => u64(number)).filter(_ => rng.chance(0.98))
+  expect_exact_decoding(encoder, book, numbers, 1)
 }

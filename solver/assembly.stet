@@ -3,7 +3,7 @@
 // Payloads are stored end to end, as they come. Once every block is solvable, the blocks are solved
 // on several cores, and the book is written over the payloads.
 
-import ./block { Block, is_small, payload_padding }
+import ./block { Block, early_margin, is_small, payload_padding }
 import ./sparse { Caught }
 import ../code/equations { Code }
 import ../code/precode { Precode }
@@ -15,7 +15,9 @@ import ../wire/packet { Broadcast }
 pub type Assembly {
   pub readonly broadcast: Broadcast,
   pub readonly book: List<u8>? = none,
+  margin: Size,
   blocks: Map<Size, Block> = Map(),
+  nearly_full: List<Size> = [],  // blocks that could be peeled, and haven't been
   solvable_count: Size = 0,
   payloads: List<u8> = [],
   room: Size = 0,            // how many bytes of payloads are reserved
@@ -23,22 +25,21 @@ pub type Assembly {
 }
   claim if @book is some(book) { packet.fingerprint(book) == @broadcast.fingerprint }
 
-pub fn Assembly.new(broadcast: Broadcast) -> Assembly { Assembly { broadcast } }
+pub fn Assembly.new(broadcast: Broadcast) -> Assembly {
+  Assembly { broadcast, margin: early_margin(broadcast.layout) }
+}
 
 // Returns whether the packet was kept.
 pub fn Assembly.receive(edit self, number: u64, payload: [u8]) -> Bool {
   layout = @broadcast.layout
   if @book is not none { return false }
   turn = layout.turn(number)
-  edit waiting = @blocks.get_or_insert_by(turn.block, () => Block.new())
+  edit waiting = @blocks.get_or_insert_by(turn.block, () => Block.new(layout.block_symbols))
   if not waiting.receive(Caught { round: turn.round, payload: @payloads.size }) { return false }
-  is_full = waiting.collected() == layout.block_symbols
-  is_solvable = waiting.is_solvable()
-
+  missing = waiting.missing
   if @payloads.size + payload.size + payload_padding > @room { @make_room() }
   @payloads.extend(payload)
-  if is_full { @peel(turn.block) }
-  if is_solvable or (is_full and @blocks[turn.block].is_solvable()) { @note_solvable(turn.block) }
+  if missing <= @margin { @advance(turn.block) }
   true
 }
 
@@ -54,13 +55,29 @@ fn Assembly.make_room(edit self) {
   @payloads.reserve_exact(@room - @payloads.size)
 }
 
-fn Assembly.peel(edit self, index: Size) {
+// Does what's next for a block that's full or nearly so, and has just kept a packet.
+fn Assembly.advance(edit self, index: Size) {
+  if @blocks[index].missing == @margin and not @blocks[index].is_peeled() {
+    @nearly_full.push(index)
+  }
+
+  if @blocks[index].missing > 0 { return }
+  if not @blocks[index].is_peeled() { @peel_nearly_full() }
+  if @blocks[index].is_solvable() { @note_solvable(index) }
+}
+
+// Peeling a block takes one core. But blocks fill up at about the same time, so when one of them
+// has to be peeled, the other cores peel those that are close behind it.
+fn Assembly.peel_nearly_full(edit self) {
   if @precode is none {
     @precode = Precode.new(Code.new(@broadcast.layout.block_symbols))
   }
 
   precode = @precode else panic("it was just made")
-  @blocks[index].peel(precode)
+  var batch = @nearly_full.map(index => replace(edit @blocks[index], Block.new(0)))
+  batch.parallel_each((_, edit block) => block.peel(precode))
+  for i, block in take batch { @blocks[@nearly_full[i]] = block }
+  @nearly_full.clear()
 }
 
 fn Assembly.note_solvable(edit self, index: Size) {

@@ -1,6 +1,6 @@
 // Decodes one block.
 //
-// No block can be solved from fewer packets than it has source symbols, so that many are just
+// No block can be solved from fewer packets than it has source symbols, so about that many are just
 // noted. Then the system is peeled once, and takes each later packet as it comes.
 
 import parallel
@@ -11,30 +11,43 @@ import ../code/symbols { Symbols }
 import ../wire/layout { Layout }
 
 pub type Block {
-  rounds: Set<u64> = Set(),  // of the packets that were kept
+  // How many more packets it takes before it can be solved, at the least. Until then, it only turns
+  // away repeats, so that what it says doesn't depend on when it's peeled.
+  pub readonly missing: Size,
+  rounds: Set<u64> = Set(),  // of those packets
   stage: Stage = :collecting([]),
 }
 
 type Stage = collecting(List<Caught>) | peeled(Box<System>) | solved(stripes: List<Symbols>)
 
-pub fn Block.new() -> Block { Block {} }
+pub fn Block.new(source_count: Size) -> Block { Block { missing: source_count } }
 
 // Returns whether the packet was kept. It's only dropped if it follows from those that were.
 pub fn Block.receive(edit self, packet: Caught) -> Bool {
-  if @rounds.has(packet.round) { return false }
-  match edit @stage {
-    :collecting(caught) => caught.push(packet)
-    :peeled(system) => if system.is_solvable() or not system.add(packet) { return false }
-    :solved(_) => return false
+  if @missing == 0 {
+    if edit @stage is :peeled(system) and not system.is_solvable() { return system.add(packet) }
+    return false
   }
 
+  if @rounds.has(packet.round) { return false }
   @rounds.add(packet.round)
+  @missing -= 1
+  if @missing == 0 { @rounds = Set() }
+  match edit @stage {
+    :collecting(caught) => caught.push(packet)
+    :peeled(system) => _ = system.add(packet)
+    :solved(_) => panic("a block with packets missing can't be solved")
+  }
+
   true
 }
 
-// How many packets it has noted, if it's still waiting to be peeled.
-pub fn Block.collected(self) -> Size? {
-  if @stage is :collecting(caught) { caught.size } else { none }
+pub fn Block.is_peeled(self) -> Bool { @stage is not :collecting(_) }
+
+// A block may be peeled early, with up to this many packets missing. Each of them costs an inactive
+// column or so.
+pub fn early_margin(layout: Layout) -> Size {
+  min(layout.block_symbols / 32, 3 * layout.block_symbols.isqrt())
 }
 
 pub fn Block.peel(edit self, precode: Precode) {
