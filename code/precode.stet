@@ -2,7 +2,7 @@
 
 import ./equations { Code, dense_count, dense_taps, sparse_sums_per_source }
 import ./rows { Rows }
-import ./symbols { Symbols, add, add_stripe }
+import ./symbols { Symbols, add, plus }
 import ../wire/layout { SymbolSize }
 
 // Takes a symbol for every column: the source, and then zeros. Replaces the zeros with its parity.
@@ -57,13 +57,13 @@ pub fn Precode.new(code: Code) -> Precode {
 pub inline fn Precode.dense_errors<width>(self, block: Symbols) -> [[u8; width]; dense_count] {
   var errors = [[u8(0); width]; dense_count], running = [u8(0); width]
   for column, [first, second] in @taps {
-    add_stripe<width>(edit running, block.fixed<width>(column))
-    add_stripe<width>(edit errors[first], running)
-    add_stripe<width>(edit errors[second], running)
+    running = plus<width>(running, block.load<width>(column))
+    errors[first] = plus<width>(errors[first], running)
+    errors[second] = plus<width>(errors[second], running)
   }
 
   for i in 0..dense_count {
-    add_stripe<width>(edit errors[i], block.fixed<width>(@taps.size + i))
+    errors[i] = plus<width>(errors[i], block.load<width>(@taps.size + i))
   }
 
   errors

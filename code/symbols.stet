@@ -17,9 +17,14 @@ pub inline fn Symbols.at(self, index: Int) -> edit [u8] {
   @bytes[index * @symbol_size..(index + 1) * @symbol_size]
 }
 
-// The same, for symbols whose size is known to be `width`.
-pub inline fn Symbols.fixed<width>(self, index: Int) -> edit [u8] {
-  @bytes[index * width..index * width + width]
+// Returns a symbol whose size is known to be `width`.
+pub inline fn Symbols.load<width>(self, index: Int) -> [u8; width] {
+  stripe_at<width>(@bytes, index * width)
+}
+
+pub inline fn Symbols.store<width>(edit self, index: Int, symbol: [u8; width]) {
+  edit place = @bytes[index * width..index * width + width]
+  for k in 0..width { place[k] = symbol[k] }
 }
 
 // Sets `sum` to the sum of the symbols at these indexes.
@@ -29,10 +34,18 @@ pub fn Symbols.sum_into(self, edit sum: [u8], indexes: [u32]) {
   sum_of(edit sum, @bytes, indexes)
 }
 
-pub inline fn add_stripe<width>(edit sum: [u8], term: [u8]) {
-  require sum.size == width, term.size == width
+// Stripes are passed by value, since one that's passed as a slice is kept in memory.
+pub inline fn stripe_at<width>(bytes: [u8], at: Int) -> [u8; width] {
+  place = bytes[at..at + width]
+  var stripe = [u8(0); width]
+  for k in 0..width { stripe[k] = place[k] }
+  stripe
+}
 
-  for k in 0..width { sum[k] ^= term[k] }
+pub inline fn plus<width>(a: [u8; width], b: [u8; width]) -> [u8; width] {
+  var sum = [u8(0); width]
+  for k in 0..width { sum[k] = a[k] ^ b[k] }
+  sum
 }
 
 pub simd fn add(edit sum: [u8], symbol: [u8]) {

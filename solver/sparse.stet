@@ -7,7 +7,7 @@ import ./peeling
 import ../code/equations { Code, PacketColumns, dense_count }
 import ../code/precode { Precode }
 import ../code/rows { Rows }
-import ../code/symbols { Symbols, add_stripe }
+import ../code/symbols { Symbols, plus, stripe_at }
 
 // A packet that was kept, and where its payload starts among those that the decoder has stored.
 pub data Caught { round: u64, payload: Size }
@@ -95,7 +95,7 @@ pub inline fn Sparse.substitute<width>(
     }
 
     error = @error<width>(step.equation, payloads, has_dense, symbols)
-    add_stripe<width>(edit symbols.fixed<width>(step.column), error)
+    symbols.store<width>(step.column, plus<width>(symbols.load<width>(step.column), error))
   }
 }
 
@@ -110,17 +110,17 @@ pub inline fn Sparse.error<width>(
 ) -> [u8; width] {
   var error = [u8(0); width]
   if payloads is some(stored) and equation.payload is some(at) {
-    add_stripe<width>(edit error, stored.bytes[at + stored.offset..][..width])
+    error = plus<width>(error, stripe_at<width>(stored.bytes, at + stored.offset))
   }
 
   if has_dense {
     for dense in equation.dense {
-      add_stripe<width>(edit error, symbols.fixed<width>(@code.first_dense() + dense))
+      error = plus<width>(error, symbols.load<width>(@code.first_dense() + dense))
     }
   }
 
   for column in @rows.columns[equation.start..][..equation.count] {
-    add_stripe<width>(edit error, symbols.fixed<width>(column))
+    error = plus<width>(error, symbols.load<width>(column))
   }
 
   error

@@ -8,7 +8,7 @@ import ./elimination { Elimination, bit_row_size, flip_bit }
 import ./sparse { Caught, Equation, Payloads, Sparse }
 import ../code/equations { dense_count }
 import ../code/precode { Precode }
-import ../code/symbols { Symbols, add_stripe }
+import ../code/symbols { Symbols, plus }
 
 // The dependence is traced in stripes of this many bytes.
 const trace_width = 32
@@ -118,19 +118,19 @@ simd fn System.solve_stripe<width>(self, precode: Precode, payloads: Payloads) -
   var errors = Symbols.zeros(@accepted.size, width)
   for i, accepted in @accepted {
     match accepted {
-      :dense(parity) => errors.at(i).copy_from(dense[parity])
+      :dense(parity) => errors.store<width>(i, dense[parity])
       :sparse(equation) =>
-        errors.at(i).copy_from(@sparse.error<width>(equation, payloads, false, symbols))
+        errors.store<width>(i, @sparse.error<width>(equation, payloads, false, symbols))
     }
   }
 
   for unknown, column in @sparse.inactive {
     var sum = [u8(0); width]
-    elimination.each_set_bit(
-      @elimination.recipe(unknown),
-      i => add_stripe<width>(edit sum, errors.fixed<width>(i)),
-    )
-    symbols.at(column).copy_from(sum)
+    elimination.each_set_bit(@elimination.recipe(unknown), i => {
+      sum = plus<width>(sum, errors.load<width>(i))
+    })
+
+    symbols.store<width>(column, sum)
   }
 
   // Going through the sparse rows again is far cheaper than adding in each column's dependence.
