@@ -37,28 +37,37 @@ pub fn Channel.carry(edit self, packet: [u8]) -> List<List<u8>> {
     @outage_end = @now + @conditions.outage_length
   }
 
-  if @now >= @outage_end and not @rng.chance(@conditions.loss) {
-    @launch(packet)
-    if @rng.chance(@conditions.duplication) { @launch(packet) }
+  is_through = @now >= @outage_end and not @rng.chance(@conditions.loss)
+  @now += 1
+
+  // With no delay, nothing is ever in flight, and the heap can be left out.
+  if @conditions.max_delay == 0 {
+    if not is_through { return [] }
+    first = @launch(packet)
+    if not @rng.chance(@conditions.duplication) { return [take first.bytes] }
+    second = @launch(packet)
+    return [take first.bytes, take second.bytes]
   }
 
-  heard = @arrivals(@now)
-  @now += 1
-  heard
+  if is_through {
+    @in_flight.push(@launch(packet), is_sooner)
+    if @rng.chance(@conditions.duplication) { @in_flight.push(@launch(packet), is_sooner) }
+  }
+
+  @arrivals(@now)
 }
 
 // Returns the packets that are still on their way, as when a broadcast ends.
 pub fn Channel.drain(edit self) -> List<List<u8>> { @arrivals(Int.max_value()) }
 
-fn Channel.launch(edit self, packet: [u8]) {
+inline fn Channel.launch(edit self, packet: [u8]) -> InFlight {
   var bytes = copy packet
   if not bytes.is_empty() and @rng.chance(@conditions.damage) {
     at = @rng.below(bytes.size)
     bytes[at] ^= u8(@rng.between(1, 255))
   }
 
-  due = @now + @rng.between(0, @conditions.max_delay)
-  @in_flight.push(InFlight { due, bytes }, is_sooner)
+  InFlight { due: @now + @rng.between(0, @conditions.max_delay), bytes }
 }
 
 fn Channel.arrivals(edit self, until: Int) -> List<List<u8>> {
