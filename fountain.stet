@@ -30,6 +30,7 @@ pub data Options {
 pub type Encoder {
   broadcast: Broadcast,
   code: Code,
+  block_count: Size,
 
   // Each block's source and parity symbols. One large list gets huge pages, which speed up reads.
   blocks: List<u8>,
@@ -55,10 +56,15 @@ pub fn Encoder.new(book: [u8], options: Options = Options {}) -> Encoder {
       (_, edit block) => precode.add_parity(code, edit block, cut.symbol_size),
     ),
   )
-  Encoder { broadcast: Broadcast { layout: cut, fingerprint }, code, blocks }
+  Encoder {
+    broadcast: Broadcast { layout: cut, fingerprint },
+    code,
+    block_count: cut.block_count(),
+    blocks,
+  }
 }
 
-pub fn Encoder.block_count(self) -> Size { @broadcast.layout.block_count() }
+pub fn Encoder.block_count(self) -> Size { @block_count }
 
 // How many symbols each block has. No school can decode a block from fewer packets than this.
 pub fn Encoder.block_symbols(self) -> Size { @code.source_count }
@@ -66,7 +72,7 @@ pub fn Encoder.block_symbols(self) -> Size { @code.source_count }
 // Returns the packet with this number, which is the same every time. Send 0, 1, 2 and so on.
 pub fn Encoder.packet(self, number: u64) -> List<u8> {
   size = @broadcast.layout.symbol_size
-  turn = @broadcast.layout.turn(number)
+  turn = layout.turn(number, @block_count)
   block = @blocks.chunk(turn.block, @code.column_count() * size)
   var room = [u32(0); max_packet_columns]
   count = @code.packet_columns(turn.round, edit room)

@@ -14,7 +14,7 @@ test "a packet is the sum of the symbols that its number picks" (number: u64) {
   encoder = Encoder.new(book, Options { symbol_size: SymbolSize(size), max_block_symbols: 10 })
   expect encoder.block_count() == 3 and encoder.block_symbols() == 9
 
-  turn = encoder.broadcast.layout.turn(number)
+  turn = layout.turn(number, encoder.block_count())
   source = book[turn.block * 9 * size..].first_items(9 * size)
   block = plain.with_parity(Code.new(9), source, size)
   expected = plain.sum_of(block, plain.packet_columns(Code.new(9), turn.round))
@@ -58,7 +58,7 @@ fn expect_exact_decoding(encoder: Encoder, book: [u8], numbers: [u64], seed: Int
     number = numbers.get(sent.size)
       else if rng.chance(0.3) and rng.choice(sent) is some(repeat) { repeat } else { rng.next() }
     outcome = decoder.receive(encoder.packet(number))
-    turn = encoder.broadcast.layout.turn(number)
+    turn = layout.turn(number, encoder.block_count())
     is_new = models[turn.block].add(plain.packet_columns(encoder.code, turn.round))
     solved = models.count(model => model.is_solved())
     expect decoder.progress() == Progress { decoded_blocks: solved, block_count: models.size }

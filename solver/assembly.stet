@@ -15,9 +15,11 @@ import ../wire/packet { Broadcast }
 pub type Assembly {
   pub readonly broadcast: Broadcast,
   pub readonly book: List<u8>? = none,
+  block_count: Size,
   margin: Size,
   blocks: Map<Size, Block> = Map(),
-  nearly_full: List<Size> = [],  // blocks that could be peeled, and haven't been
+  positions: [Size; 16] = [0; 16],  // where blocks were last found in that, to save hashing
+  nearly_full: List<Size> = [],     // blocks that could be peeled, and haven't been
   solvable_count: Size = 0,
   payloads: List<u8> = [],
   room: Size = 0,            // how many bytes of payloads are reserved
@@ -26,15 +28,19 @@ pub type Assembly {
   claim if @book is some(book) { packet.fingerprint(book) == @broadcast.fingerprint }
 
 pub fn Assembly.new(broadcast: Broadcast) -> Assembly {
-  Assembly { broadcast, margin: early_margin(broadcast.layout) }
+  Assembly {
+    broadcast,
+    block_count: broadcast.layout.block_count(),
+    margin: early_margin(broadcast.layout),
+  }
 }
 
 // Returns whether the packet was kept.
 pub fn Assembly.receive(edit self, number: u64, payload: [u8]) -> Bool {
-  layout = @broadcast.layout
   if @book is not none { return false }
-  turn = layout.turn(number)
-  edit waiting = @blocks.get_or_insert_by(turn.block, () => Block.new(layout.block_symbols))
+  turn = layout.turn(number, @block_count)
+  position = @position_of(turn.block)
+  edit waiting = @blocks.value_at(position)
   if not waiting.receive(Caught { round: turn.round, payload: @payloads.size }) { return false }
   missing = waiting.missing
   if @payloads.size + payload.size + payload_padding > @room { @make_room() }
@@ -43,13 +49,23 @@ pub fn Assembly.receive(edit self, number: u64, payload: [u8]) -> Bool {
   true
 }
 
+// Returns where a block is in `blocks`, and adds it if it's new.
+inline fn Assembly.position_of(edit self, index: Size) -> Size {
+  slot = index % @positions.size
+  if @positions[slot] >= @blocks.size or @blocks.key_at(@positions[slot]) != index {
+    @positions[slot] = @blocks.position_or_insert(index, Block.new(@broadcast.layout.block_symbols))
+  }
+
+  @positions[slot]
+}
+
 // Reserves room for the whole book in a few large steps, so that few payloads are moved. It never
 // reserves over 32 times what has arrived.
 fn Assembly.make_room(edit self) {
-  layout = @broadcast.layout
-  needed = @payloads.size + layout.symbol_size + payload_padding
-  symbols = layout.block_count() * layout.block_symbols
-  @room = (symbols + symbols / 256 + 16) * layout.symbol_size + payload_padding
+  cut = @broadcast.layout
+  needed = @payloads.size + cut.symbol_size + payload_padding
+  symbols = @block_count * cut.block_symbols
+  @room = (symbols + symbols / 256 + 16) * cut.symbol_size + payload_padding
   if @room < needed { @room = needed + needed / 2 }
   while @room / 32 >= needed { @room /= 32 }
   @payloads.reserve_exact(@room - @payloads.size)
@@ -94,14 +110,14 @@ fn Assembly.note_solvable(edit self, index: Size) {
 
 pub fn Assembly.decoded_count(self) -> Size { @solvable_count }
 
-pub fn Assembly.has_every_block(self) -> Bool { @solvable_count == @broadcast.layout.block_count() }
+pub fn Assembly.has_every_block(self) -> Bool { @solvable_count == @block_count }
 
 // Joins the blocks into the book, and returns whether it has the right fingerprint. If it hasn't, a
 // bad packet got past its checksum. There's no telling which, so the assembly starts again.
 pub fn Assembly.finish(edit self) -> Bool {
   require @has_every_block()
 
-  layout = @broadcast.layout
+  cut = @broadcast.layout
   precode = @precode.take() else panic("a solvable block has been peeled")
   blocks = List.filled_by(
     @solvable_count,
@@ -109,7 +125,7 @@ pub fn Assembly.finish(edit self) -> Bool {
   )
   @blocks = Map()
   @room = 0
-  book = rebuild(layout, precode, blocks, @payloads.take())
+  book = rebuild(cut, precode, blocks, @payloads.take())
   if packet.fingerprint(book) != @broadcast.fingerprint {
     @solvable_count = 0
     return false
@@ -121,18 +137,18 @@ pub fn Assembly.finish(edit self) -> Bool {
 
 // Solves the blocks, and returns the book in the memory that held their payloads.
 fn rebuild(
-  layout: Layout,
+  cut: Layout,
   precode: Precode,
   take blocks: List<Block>,
   take bytes: List<u8>,
 ) -> List<u8> {
   bytes.grow_by(payload_padding, 0)
-  blocks.parallel_each((_, edit block) => block.solve(layout, precode, bytes))
+  blocks.parallel_each((_, edit block) => block.solve(cut, precode, bytes))
 
   stored = bytes.size
-  bytes.truncate(layout.book_size)
-  size = layout.block_size()
-  bytes.parallel_chunks(size, (start, edit out) => blocks[start / size].copy_to(layout, edit out))
+  bytes.truncate(cut.book_size)
+  size = cut.block_size()
+  bytes.parallel_chunks(size, (start, edit out) => blocks[start / size].copy_to(cut, edit out))
   if stored > bytes.size + bytes.size / 8 { bytes.shrink_to_fit() }
   bytes
 }

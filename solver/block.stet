@@ -4,6 +4,7 @@
 // noted. Then the system is peeled once, and takes each later packet as it comes.
 
 import parallel
+import ./rounds { Rounds }
 import ./sparse { Caught, Payloads }
 import ./system { System, stripe_width }
 import ../code/precode { Precode }
@@ -14,7 +15,7 @@ pub type Block {
   // How many more packets it takes before it can be solved, at the least. Until then, it only turns
   // away repeats, so that what it says doesn't depend on when it's peeled.
   pub readonly missing: Size,
-  rounds: Set<u64> = Set(),  // of those packets
+  rounds: Rounds = Rounds.new(),  // of those packets
   stage: Stage = :collecting([]),
 }
 
@@ -23,16 +24,15 @@ type Stage = collecting(List<Caught>) | peeled(Box<System>) | solved(stripes: Li
 pub fn Block.new(source_count: Size) -> Block { Block { missing: source_count } }
 
 // Returns whether the packet was kept. It's only dropped if it follows from those that were.
-pub fn Block.receive(edit self, packet: Caught) -> Bool {
+pub inline fn Block.receive(edit self, packet: Caught) -> Bool {
   if @missing == 0 {
     if edit @stage is :peeled(system) and not system.is_solvable() { return system.add(packet) }
     return false
   }
 
-  if @rounds.has(packet.round) { return false }
-  @rounds.add(packet.round)
+  if not @rounds.add(packet.round) { return false }
   @missing -= 1
-  if @missing == 0 { @rounds = Set() }
+  if @missing == 0 { @rounds = Rounds.new() }
   match edit @stage {
     :collecting(caught) => caught.push(packet)
     :peeled(system) => _ = system.add(packet)

@@ -63,11 +63,13 @@ pub proof fn blocks_tile_the_book(layout: Layout, block: Size) {
 
 // Each round starts at a block that's picked by a hash. In a fixed order, a school that caught only
 // every second packet would never hear of some blocks.
-pub fn Layout.turn(self, number: u64) -> Turn {
-  claim result.block < @block_count()
+pub inline fn turn(number: u64, block_count: Size) -> Turn {
+  require block_count >= 1
 
-  blocks = u64(@block_count())
+  claim result.block < block_count
+
+  blocks = u64(block_count)
   round = number / blocks
-  first = splitmix.mix(round) % blocks
-  Turn { block: Int((first + number % blocks) % blocks), round }
+  place = splitmix.mix(round) % blocks + number % blocks
+  Turn { block: Int(place - blocks * u64(place >= blocks)), round }
 }

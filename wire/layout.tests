@@ -23,15 +23,13 @@ test "padding is at most a symbol for each block" (
 
 test "each round has one packet for every block" (round: u32) {
   blocks = each(1, 2, 7)
-  layout = Layout.new(blocks, 1, 1)
-  turns = List.filled_by(blocks, i => layout.turn(u64(Int(round) * blocks + i)))
-  expect turns.all(turn => turn.round == round)
-  expect turns.map(turn => turn.block).sorted() == List.filled_by(blocks, i => i)
+  turns = List.filled_by(blocks, i => turn(u64(Int(round) * blocks + i), blocks))
+  expect turns.all(it => it.round == round)
+  expect turns.map(it => it.block).sorted() == List.filled_by(blocks, i => i)
 }
 
 test "a school that catches packets at a fixed interval hears of every block" {
-  layout = Layout.new(4, 1, 1)
   interval = each(2, 4, 8)
-  heard = List.filled_by(400, i => layout.turn(u64(i * interval)).block)
+  heard = List.filled_by(400, i => turn(u64(i * interval), 4).block)
   for block in 0..4 { expect heard.count(it => it == block) >= 70 }
 }
