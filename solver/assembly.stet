@@ -65,10 +65,16 @@ fn Assembly.make_room(edit self) {
   cut = @broadcast.layout
   needed = @payloads.size + cut.symbol_size + payload_padding
   symbols = @block_count * cut.block_symbols
-  @room = (symbols + symbols / 256 + 16) * cut.symbol_size + payload_padding
+  spares = 2 * @block_count + symbols / 256 + 16
+  @room = (symbols + spares) * cut.symbol_size + payload_padding
   if @room < needed { @room = needed + needed / 2 }
   while @room / 32 >= needed { @room /= 32 }
-  @payloads.reserve_exact(@room - @payloads.size)
+
+  // A new list gets huge pages, where one that's grown this much doesn't.
+  var larger = List<u8>()
+  larger.reserve_exact(@room)
+  larger.extend(@payloads)
+  @payloads = larger
 }
 
 // Does what's next for a block that's full or nearly so, and has just kept a packet.
