@@ -34,6 +34,19 @@ pub fn Symbols.sum_into(self, edit sum: [u8], indexes: [u32]) {
   sum_of(edit sum, @bytes, indexes)
 }
 
+// Adds `term` to each of the symbols at these indexes, whose size is a multiple of 64.
+pub simd fn Symbols.add_to_each(edit self, indexes: [u32], term: [u8]) {
+  require term.size == @symbol_size, term.size % 64 == 0
+
+  for at in 0..term.size by 64 {
+    stripe = stripe_at<64>(term, at)
+    for index in indexes {
+      edit place = @bytes[Int(index) * term.size + at..][..64]
+      for k in 0..64 { place[k] ^= stripe[k] }
+    }
+  }
+}
+
 // Stripes are passed by value, since one that's passed as a slice is kept in memory.
 pub inline fn stripe_at<width>(bytes: [u8], at: Int) -> [u8; width] {
   place = bytes[at..at + width]
@@ -63,6 +76,8 @@ pub simd fn sum_of(edit sum: [u8], table: [u8], indexes: [u32]) {
     sum_in_stripes<256>(edit sum, table, indexes)
   } else if sum.size >= 128 {
     sum_in_stripes<128>(edit sum, table, indexes)
+  } else if sum.size >= 64 {
+    sum_in_stripes<64>(edit sum, table, indexes)
   } else if sum.size >= 32 {
     sum_in_stripes<32>(edit sum, table, indexes)
   } else if sum.size >= 8 {

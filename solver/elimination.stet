@@ -9,40 +9,49 @@ import ../code/symbols { Symbols, add }
 pub type Elimination {
   // The row that leads with each unknown, if it has one. No other row includes that unknown.
   rows: Symbols,
-  has_row: List<Bool>,
-  rank: Size = 0,
+  leaders: List<u32> = [],  // the unknowns that have a row, in the order they got it
+  unknowns: Size,
 }
 
 pub fn Elimination.new(unknowns: Size) -> Elimination {
   require unknowns > 0
 
-  Elimination {
-    rows: Symbols.zeros(unknowns, 2 * bit_row_size(unknowns)),
-    has_row: List.filled(unknowns, false),
-  }
+  Elimination { rows: Symbols.zeros(unknowns, 2 * bit_row_size(unknowns)), unknowns }
 }
 
-pub fn Elimination.is_complete(self) -> Bool { @rank == @has_row.size }
+pub fn Elimination.is_complete(self) -> Bool { @leaders.size == @unknowns }
 
 // Offers an equation, as a bit for each unknown. Returns false if earlier ones already imply it.
-pub fn Elimination.accept(edit self, equation: [u8]) -> Bool {
+pub simd fn Elimination.accept(edit self, equation: [u8]) -> Bool {
   require 2 * equation.size == @rows.symbol_size
-  require has_no_bits_from(equation, @has_row.size)
+  require has_no_bits_from(equation, @unknowns)
 
-  var row = List.filled(@rows.symbol_size, u8(0))
-  @rows.sum_into(edit row, set_bits(equation).filter(unknown => @has_row[unknown]))
+  var row = List.filled(@rows.symbol_size, u8(0)), picked = List.filled(@leaders.size, u32(0))
+  var count = pick(@leaders, edit picked, unknown => has_bit(equation, unknown))
+  @rows.sum_into(edit row, picked[..count])
   add(edit row[..equation.size], equation)
-  leader = set_bits(row[..equation.size]).first() else return false
+  leader = first_set_bit(row[..equation.size]) else return false
 
-  flip_bit(edit row[equation.size..], @rank)
-  for other in 0..@has_row.size {
-    if has_bit(@rows.at(other), leader) { add(edit @rows.at(other), row) }
+  flip_bit(edit row[equation.size..], @leaders.size)
+  count = pick(@leaders, edit picked, other => has_bit(@rows.at(other), leader))
+  @rows.add_to_each(picked[..count], row)
+  @rows.at(leader).copy_from(row)
+  @leaders.push(u32(leader))
+  true
+}
+
+// Copies the wanted unknowns to the start of `picked`, and returns how many there are. Half are
+// wanted, at random, so it doesn't branch on that.
+inline fn pick(unknowns: [u32], edit picked: [u32], is_wanted: fn(u32) -> Bool) -> Size {
+  require picked.size == unknowns.size
+
+  var count: Size = 0
+  for unknown in unknowns {
+    picked[count] = unknown
+    count += Int(is_wanted(unknown))
   }
 
-  @rows.at(leader).copy_from(row)
-  @has_row[leader] = true
-  @rank += 1
-  true
+  count
 }
 
 // Returns a bit for each equation, in the order they were accepted. Those that are set add up to
@@ -61,13 +70,18 @@ pub fn flip_bit(edit row: [u8], bit: Size) { row[bit / 8] ^= u8(1) << (bit % 8) 
 fn has_bit(row: [u8], bit: Size) -> Bool { (row[bit / 8] >> (bit % 8)) & 1 == 1 }
 
 fn has_no_bits_from(row: [u8], first: Size) -> Bool {
-  every bit in first..row.size * 8 { not has_bit(row, bit) }
+  var stray = u8(0)
+  for byte in row[first.ceil_div(8)..] { stray |= byte }
+  stray == 0 and (first % 8 == 0 or row[first / 8] >> (first % 8) == 0)
 }
 
-fn set_bits(row: [u8]) -> List<u32> {
-  var bits = List<u32>()
-  each_set_bit(row, bit => bits.push(u32(bit)))
-  bits
+fn first_set_bit(row: [u8]) -> Size? {
+  for at in 0..row.size by 8 {
+    word = row.load_le64(at)
+    if word != 0 { return at * 8 + word.trailing_zeros() }
+  }
+
+  none
 }
 
 pub inline fn each_set_bit(row: [u8], visit: fn(Size)) {

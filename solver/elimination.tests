@@ -1,6 +1,12 @@
 import random
 import ../tests/plain { Gauss }
 
+fn set_bits(row: [u8]) -> List<u32> {
+  var bits = List<u32>()
+  each_set_bit(row, bit => bits.push(u32(bit)))
+  bits
+}
+
 test "it accepts what plain elimination does, and its recipes isolate each unknown" (seed: u32) {
   unknowns = each(1, 5, 64, 65)
   density = each(0.05, 0.5)
@@ -37,4 +43,13 @@ test "once it's complete, it accepts nothing more" {
   expect elimination.accept(bits)
   expect not elimination.accept(bits)
   expect set_bits(elimination.recipe(0)) == [0]
+}
+
+test "a bit beyond the unknowns is noticed" {
+  first = each(1, 7, 8, 9, 255, 256)
+  for bit in 0..256 {
+    var row = [u8(0); 32]
+    flip_bit(edit row, bit)
+    expect has_no_bits_from(row, first) == (bit < first)
+  }
 }
