@@ -195,7 +195,7 @@ test "the stream stays the same from one version to the next" {
 
 test "a book whose blocks are large enough to be solved together is rebuilt" {
   (size, symbol_size, max_block_symbols) =
-    each((300_001, 1024, 100), (200_000, 200, 400), (140_000, 65_535, 1))
+    each((300_001, 1024, 100), (200_000, 200, 400), (70_000, 2100, 50), (140_000, 65_535, 1))
   book = made_up_book(size)
   encoder = Encoder.new(book, Options {
     symbol_size: SymbolSize(symbol_size),

@@ -3,8 +3,10 @@
 // Payloads are stored end to end, as they come. Once every block is solvable, the blocks are solved
 // on several cores, and the book is written over the payloads.
 
-import ./block { Block, early_margin, is_small, payload_padding }
+import ./block { Block, early_margin }
+import ./solving { payload_padding }
 import ./sparse { Caught }
+import ./system { System }
 import ../code/equations { Code }
 import ../code/precode { Precode }
 import ../wire/layout { Layout }
@@ -102,6 +104,9 @@ fn Assembly.peel_nearly_full(edit self) {
   @nearly_full.clear()
 }
 
+// Whether blocks are too small to be worth other cores' help.
+fn is_small(cut: Layout) -> Bool { cut.block_size() < 64 * 1024 }
+
 fn Assembly.note_solvable(edit self, index: Size) {
   @solvable_count += 1
 
@@ -148,13 +153,18 @@ fn rebuild(
   take blocks: List<Block>,
   take bytes: List<u8>,
 ) -> List<u8> {
-  bytes.grow_by(payload_padding, 0)
-  blocks.parallel_each((_, edit block) => block.solve(cut, precode, bytes))
-
   stored = bytes.size
+  if is_small(cut) {
+    bytes.clear()
+    for block in take blocks { bytes.extend(block.into_source()) }
+  } else {
+    var systems = List<Box<System>>()
+    for block in take blocks { systems.push(block.into_system()) }
+    bytes.grow_by(payload_padding, 0)
+    solving.solve_in_place(cut, precode, systems, edit bytes)
+  }
+
   bytes.truncate(cut.book_size)
-  size = cut.block_size()
-  bytes.parallel_chunks(size, (start, edit out) => blocks[start / size].copy_to(cut, edit out))
   if stored > bytes.size + bytes.size / 8 { bytes.shrink_to_fit() }
   bytes
 }

@@ -64,7 +64,7 @@ test "so does one whose remainder takes several stripes" {
 }
 
 test "symbols are solved whole, however they fall into stripes" {
-  expect_exact_decoding(12, :fair, 1, each(1, 32, 33, 64, 65, 129, 200, 256, 257, 600, 1024))
+  expect_exact_decoding(12, :fair, 1, each(1, 32, 33, 65, 128, 129, 192, 200, 256, 257, 600, 1024))
 }
 
 test "a block that stays stuck stores no more than it can use" {

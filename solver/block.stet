@@ -3,12 +3,11 @@
 // No block can be solved from fewer packets than it has source symbols, so about that many are just
 // noted. Then the system is peeled once, and takes each later packet as it comes.
 
-import parallel
 import ./rounds { Rounds }
-import ./sparse { Caught, Payloads }
-import ./system { System, stripe_width }
+import ./solving
+import ./sparse { Caught }
+import ./system { System }
 import ../code/precode { Precode }
-import ../code/symbols { Symbols }
 import ../wire/layout { Layout }
 
 pub type Block {
@@ -19,7 +18,7 @@ pub type Block {
   stage: Stage = :collecting([]),
 }
 
-type Stage = collecting(List<Caught>) | peeled(Box<System>) | solved(stripes: List<Symbols>)
+type Stage = collecting(List<Caught>) | peeled(Box<System>) | solved(source: List<u8>)
 
 pub fn Block.new(source_count: Size) -> Block { Block { missing: source_count } }
 
@@ -63,59 +62,18 @@ pub fn Block.is_solvable(self) -> Bool {
   }
 }
 
-// Solving reads whole stripes, so this many bytes have to follow the last payload.
-pub const payload_padding = 256
-
-// Whether blocks are too small to be worth other cores' help.
-pub fn is_small(layout: Layout) -> Bool { layout.block_size() < 64 * 1024 }
-
-// Works out the block's symbols, unless it has already.
+// Works out a solvable block's source symbols, and keeps them in place of its equations.
 pub fn Block.solve(edit self, layout: Layout, precode: Precode, payloads: [u8]) {
-  require @is_solvable()
-
-  :peeled(system) = @stage else return
-  width = stripe_width(layout.symbol_size)
-  count = layout.symbol_size.ceil_div(width)
-  if not is_small(layout) {
-    @stage = :solved(parallel.filled_by(count, stripe => {
-      system.solve(precode, Payloads { bytes: payloads, offset: stripe * width }, width)
-    }))
-
-    return
-  }
-
-  // A small block's parity and the ends of its stripes can be far larger than its source.
-  stripes = List.filled_by(count, stripe => {
-    system.solve(precode, Payloads { bytes: payloads, offset: stripe * width }, width)
-  })
-
-  var source = Symbols.zeros(layout.block_symbols, layout.symbol_size)
-  for column in 0..layout.block_symbols { join_stripes(stripes, column, edit source.at(column)) }
-  @stage = :solved([source])
+  :peeled(system) = @stage else panic("a block is only solved once, after it's peeled")
+  @stage = :solved(solving.solve_block(layout, precode, system, payloads))
 }
 
-// How many symbols a core copies at a time.
-const symbols_per_copy = 256
-
-// Fills `out` with the first bytes of a solved block's source symbols.
-pub fn Block.copy_to(self, layout: Layout, edit out: [u8]) {
-  require out.size <= layout.block_size()
-
-  :solved(stripes) = @stage else panic("the block was solved")
-  size = layout.symbol_size
-  out.parallel_chunks(symbols_per_copy * size, (start, edit piece) => {
-    for i in 0..piece.size.ceil_div(size) {
-      join_stripes(stripes, start / size + i, edit piece.chunk_up_to(i, size))
-    }
-  })
+pub fn Block.into_source(take self) -> List<u8> {
+  :solved(source) = take @stage else panic("the block was solved")
+  source
 }
 
-// Fills `out` with the first bytes of one symbol.
-inline fn join_stripes(stripes: [Symbols], column: Size, edit out: [u8]) {
-  var at: Size = 0
-  for stripe in stripes {
-    part = stripe.at(column).first_items(out.size - at)
-    out[at..at + part.size].copy_from(part)
-    at += part.size
-  }
+pub fn Block.into_system(take self) -> Box<System> {
+  :peeled(system) = take @stage else panic("the block was peeled, and not solved")
+  system
 }

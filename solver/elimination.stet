@@ -70,9 +70,8 @@ pub fn flip_bit(edit row: [u8], bit: Size) { row[bit / 8] ^= u8(1) << (bit % 8) 
 fn has_bit(row: [u8], bit: Size) -> Bool { (row[bit / 8] >> (bit % 8)) & 1 == 1 }
 
 fn has_no_bits_from(row: [u8], first: Size) -> Bool {
-  var stray = u8(0)
-  for byte in row[first.ceil_div(8)..] { stray |= byte }
-  stray == 0 and (first % 8 == 0 or row[first / 8] >> (first % 8) == 0)
+  row[first.ceil_div(8)..].all(byte => byte == 0)
+    and (first % 8 == 0 or row[first / 8] >> (first % 8) == 0)
 }
 
 fn first_set_bit(row: [u8]) -> Size? {

@@ -54,6 +54,7 @@ pub fn System.add(edit self, packet: Caught) -> Bool {
 }
 
 fn System.offer(edit self, equation: Accepted, bits: [u8]) -> Bool {
+  // allow(slow-guard): it reads under 32 bytes, and accepting the equation reads far more.
   is_new = @elimination.accept(bits)
   if is_new { @accepted.push(equation) }
   if @is_solvable() { @dependence = [] }
@@ -86,12 +87,12 @@ simd fn System.in_unknowns(self, equation: Equation) -> List<u8> {
   bits
 }
 
-// Returns the width of the stripes that symbols of this size are solved in.
+// Returns the width of the stripes that symbols of this size are solved in. They're as few as they
+// can be, with up to 256 bytes each, and then as narrow as they can be, in whole vectors.
 pub fn stripe_width(symbol_size: Size) -> Size {
   require symbol_size > 0
 
-  if symbol_size <= 32 { return 32 }
-  symbol_size.ceil_div(symbol_size.ceil_div(256)).round_up(64)
+  symbol_size.ceil_div(symbol_size.ceil_div(256)).round_up(32)
 }
 
 // Returns one stripe of all the block's symbols. Every payload has to have `width` bytes from the
@@ -102,8 +103,11 @@ pub fn System.solve(self, precode: Precode, payloads: Payloads, width: Size) -> 
   match width {
     32 => @solve_stripe<32>(precode, payloads)
     64 => @solve_stripe<64>(precode, payloads)
+    96 => @solve_stripe<96>(precode, payloads)
     128 => @solve_stripe<128>(precode, payloads)
+    160 => @solve_stripe<160>(precode, payloads)
     192 => @solve_stripe<192>(precode, payloads)
+    224 => @solve_stripe<224>(precode, payloads)
     256 => @solve_stripe<256>(precode, payloads)
     else => panic("stripe_width gives no other width")
   }
