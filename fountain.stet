@@ -79,7 +79,7 @@ pub fn Encoder.packet(self, number: u64) -> List<u8> {
   columns = room[..count]
 
   // The symbols are seldom in the cache, so start fetching them all before any is added.
-  for column in columns { symbols.prefetch(block, Int(column) * size) }
+  for column in columns { symbols.prefetch<256>(block, Int(column) * size) }
   var bytes = List.filled(size + packet.overhead, u8(0))
   symbols.sum_of(edit bytes[packet.header_size..][..size], block, columns)
   packet.seal(@broadcast, number, edit bytes)

@@ -1,7 +1,7 @@
 // A sparse matrix of bits, as the columns that each row includes.
 
 // Row r is `columns[starts[r]..starts[r + 1]]`.
-pub type Rows { pub readonly starts: List<u32>, pub readonly columns: List<u32> }
+pub type Rows { pub readonly starts: List<u32>, columns: List<u32> }
 
 // Returns rows of these sizes, for the caller to fill in.
 pub inline fn Rows.sized_by(count: Size, size_of: fn(Int) -> Size) -> Rows {
@@ -22,17 +22,7 @@ pub fn Rows.of(lists: [List<u32>]) -> Rows {
 
 pub inline fn Rows.count(self) -> Size { @starts.size - 1 }
 
-pub fn Rows.push(edit self, columns: [u32]) {
-  @columns.extend(columns)
-  @starts.push(u32(@columns.size))
-}
-
-pub fn Rows.pop(edit self) {
-  require @count() > 0
-
-  _ = @starts.pop()
-  @columns.truncate(@starts[@count()])
-}
+pub fn Rows.into_columns(take self) -> List<u32> { @columns }
 
 pub inline fn Rows.at(self, row: Int) -> edit [u32] { @columns[@starts[row]..@starts[row + 1]] }
 

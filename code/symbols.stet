@@ -104,7 +104,7 @@ inline fn sum_in_stripes<width>(edit sum: [u8], table: [u8], indexes: [u32]) {
   }
 }
 
-// Starts fetching the 256 bytes from `at` on into the cache.
-pub inline fn prefetch(table: [u8], at: Int) {
-  for line in 0..4 { table.prefetch(at + line * 64) }
+// Starts fetching the `width` bytes from `at` on into the cache.
+pub inline fn prefetch<width>(table: [u8], at: Int) {
+  for line in 0..width.ceil_div(64) { table.prefetch(at + line * 64) }
 }

@@ -4,8 +4,8 @@
 // on several cores, and the book is written over the payloads.
 
 import ./block { Block, early_margin }
+import ./catches { Caught }
 import ./solving { payload_padding }
-import ./sparse { Caught }
 import ./system { System }
 import ../code/equations { Code }
 import ../code/precode { Precode }
@@ -24,6 +24,7 @@ pub type Assembly {
   nearly_full: List<Size> = [],     // blocks that could be peeled, and haven't been
   solvable_count: Size = 0,
   payloads: List<u8> = [],
+  stored_count: Size = 0,
   room: Size = 0,            // how many bytes of payloads are reserved
   precode: Precode? = none,  // made when a block first needs it
 }
@@ -43,10 +44,11 @@ pub fn Assembly.receive(edit self, number: u64, payload: [u8]) -> Bool {
   turn = layout.turn(number, @block_count)
   position = @position_of(turn.block)
   edit waiting = @blocks.value_at(position)
-  if not waiting.receive(Caught { round: turn.round, payload: @payloads.size }) { return false }
+  if not waiting.receive(Caught { round: turn.round, slot: @stored_count }) { return false }
   missing = waiting.missing
   if @payloads.size + payload.size + payload_padding > @room { @make_room() }
   @payloads.extend(payload)
+  @stored_count += 1
   if missing <= @margin { @advance(turn.block) }
   true
 }
@@ -135,6 +137,7 @@ pub fn Assembly.finish(edit self) -> Bool {
     index => @blocks.swap_remove(index) else panic("every block is solvable"),
   )
   @blocks = Map()
+  @stored_count = 0
   @room = 0
   book = rebuild(cut, precode, blocks, @payloads.take())
   if packet.fingerprint(book) != @broadcast.fingerprint {

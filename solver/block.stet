@@ -3,9 +3,9 @@
 // No block can be solved from fewer packets than it has source symbols, so about that many are just
 // noted. Then the system is peeled once, and takes each later packet as it comes.
 
+import ./catches { Catches, Caught }
 import ./rounds { Rounds }
 import ./solving
-import ./sparse { Caught }
 import ./system { System }
 import ../code/precode { Precode }
 import ../wire/layout { Layout }
@@ -15,10 +15,10 @@ pub type Block {
   // away repeats, so that what it says doesn't depend on when it's peeled.
   pub readonly missing: Size,
   rounds: Rounds = Rounds.new(),  // of those packets
-  stage: Stage = :collecting([]),
+  stage: Stage = :collecting(Catches.new()),
 }
 
-type Stage = collecting(List<Caught>) | peeled(Box<System>) | solved(source: List<u8>)
+type Stage = collecting(Catches) | peeled(Box<System>) | solved(source: List<u8>)
 
 pub fn Block.new(source_count: Size) -> Block { Block { missing: source_count } }
 
@@ -33,7 +33,7 @@ pub inline fn Block.receive(edit self, packet: Caught) -> Bool {
   @missing -= 1
   if @missing == 0 { @rounds = Rounds.new() }
   match edit @stage {
-    :collecting(caught) => caught.push(packet)
+    :collecting(catches) => catches.push(packet)
     :peeled(system) => _ = system.add(packet)
     :solved(_) => panic("a block with packets missing can't be solved")
   }
@@ -50,8 +50,8 @@ pub fn early_margin(layout: Layout) -> Size {
 }
 
 pub fn Block.peel(edit self, precode: Precode) {
-  :collecting(caught) = @stage else panic("a block is only peeled once")
-  @stage = :peeled(Box.of(System.new(precode, caught)))
+  :collecting(catches) = @stage else panic("a block is only peeled once")
+  @stage = :peeled(Box.of(System.new(precode, catches)))
 }
 
 pub fn Block.is_solvable(self) -> Bool {

@@ -15,7 +15,8 @@ pub fn solve_block(layout: Layout, precode: Precode, system: System, payloads: [
   width = stripe_width(layout.symbol_size)
   var source = List.filled(layout.block_size(), u8(0))
   for offset in 0..layout.symbol_size by width {
-    stripe = system.solve(precode, Payloads { bytes: payloads, offset }, width)
+    stripe =
+      system.solve(precode, Payloads { bytes: payloads, size: layout.symbol_size, offset }, width)
     place([stripe], offset, 0, layout.symbol_size, edit source)
   }
 
@@ -41,7 +42,7 @@ pub fn solve_in_place(layout: Layout, precode: Precode, systems: [Box<System>], 
     stripes = parallel.filled_by(systems.size * count, job => {
       systems[job / count].solve(
         precode,
-        Payloads { bytes, offset: offset + job % count * width },
+        Payloads { bytes, size, offset: offset + job % count * width },
         width,
       )
     })

@@ -3,77 +3,107 @@
 // Each byte of a symbol is solved independently of the rest, so the functions here work on one
 // stripe of the block at a time. That fits in a core's cache, where the whole block wouldn't.
 
+import ./catches { Catches, Caught }
 import ./peeling
 import ../code/equations { Code, PacketColumns, dense_count }
 import ../code/precode { Precode }
 import ../code/rows { Rows }
 import ../code/symbols { Symbols, plus, stripe_at }
+import ../wire/layout { SymbolSize }
 
-// A packet that was kept, and where its payload starts among those that the decoder has stored.
-pub data Caught { round: u64, payload: Size }
-
-// The symbols at some columns add up to a payload.
+// The symbols at some columns add up to a payload, or to zero if the equation is the precode's.
 pub data Equation {
-  payload: Size?,  // none for the precode's, whose sums are zero
-  start: u32,      // where its columns before the dense ones are, in `rows.columns`
-  count: u16,
+  slot: Size,      // of its payload
+  start: u32,      // where its columns before the dense ones are, in `Sparse.columns`
+  count: u16,      // of those columns
   dense: [u8; 2],  // the precode's have the same one twice, which cancels out
 }
 
-// The equation gives the column, in terms of inactive columns and those of earlier steps.
-data Step { equation: Equation, column: u32 }
+inline fn Equation.has_payload(self) -> Bool { @dense[0] != @dense[1] }
 
-pub type Sparse { code: Code, rows: Rows, steps: List<Step>, pub readonly inactive: List<u32> }
+pub type Sparse {
+  code: Code,
+  columns: List<u32>,
+
+  // Each step's equation gives the column at the same place in `peeled`, in terms of inactive
+  // columns and those of earlier steps.
+  steps: List<Equation>,
+  peeled: List<u32>,
+  pub readonly inactive: List<u32>,
+}
 
 // Peels the equations of the precode and these packets, and also returns those that no step uses.
-pub fn Sparse.new(precode: Precode, caught: [Caught]) -> (Sparse, List<Equation>) {
+pub fn Sparse.new(precode: Precode, catches: Catches) -> (Sparse, List<Equation>) {
+  (rows, equations) = equations_of(precode, catches)
   code = precode.code
-  packets = caught.map(packet => code.packet(packet.round))
+  var plan = peeling.plan(rows, code.first_dense())
+  for column in code.first_dense()..code.column_count() { plan.inactive.push(u32(column)) }
+
+  // Leave room for the packets that are still to come, so that they don't double the list.
+  var columns = rows.into_columns()
+  columns.reserve_exact((code.source_count - catches.count + 16) * 8)
+  sparse = Sparse {
+    code,
+    columns,
+    steps: plan.steps.map(step => equations[step.row]),
+    peeled: plan.steps.map(step => step.column),
+    inactive: take plan.inactive,
+  }
+
+  (sparse, plan.spare_rows.map(row => equations[row]))
+}
+
+// Returns the packets' equations and then the precode's, each with a row of its sparse columns.
+fn equations_of(precode: Precode, catches: Catches) -> (Rows, List<Equation>) {
+  code = precode.code
+  packets = catches.map(caught => (caught.slot, code.packet(caught.round)))
   var rows = Rows.sized_by(packets.size + code.sparse_count, row => {
     if row < packets.size {
-      packets[row].degree
+      packets[row].1.degree
     } else {
       precode.sparse.at(row - packets.size).size
     }
   })
 
-  var equations = List<Equation>()
-  equations.reserve_exact(rows.count())
-  for row, packet in packets {
-    [first, second] = packet.draw(edit rows.at(row))
-    equations.push(equation_in(rows, row, caught[row].payload, [u8(first), u8(second)]))
-  }
+  equations = List.filled_by(rows.count(), row => {
+    start = rows.starts[row]
+    edit columns = rows.at(row)
+    if packets.get(row) is some((slot, packet)) {
+      return draw_equation(packet, slot, start, edit columns)
+    }
 
-  for parity in 0..code.sparse_count {
-    rows.at(packets.size + parity).copy_from(precode.sparse.at(parity))
-    equations.push(equation_in(rows, packets.size + parity, none, [0, 0]))
-  }
+    columns.copy_from(precode.sparse.at(row - packets.size))
+    Equation { slot: 0, start, count: u16(columns.size), dense: [0, 0] }
+  })
 
-  var plan = peeling.plan(rows, code.first_dense())
-  for column in code.first_dense()..code.column_count() { plan.inactive.push(u32(column)) }
-  steps = plan.steps.map(step => Step { equation: equations[step.row], column: step.column })
-  spares = plan.spare_rows.map(row => equations[row])
-  (Sparse { code, rows, steps, inactive: take plan.inactive }, spares)
+  (rows, equations)
 }
 
-inline fn equation_in(rows: Rows, row: Size, payload: Size?, dense: [u8; 2]) -> Equation {
-  Equation { payload, start: rows.starts[row], count: u16(rows.at(row).size), dense }
+inline fn draw_equation(
+  packet: PacketColumns,
+  slot: Size,
+  start: u32,
+  edit columns: [u32],
+) -> Equation {
+  [first, second] = packet.draw(edit columns)
+  Equation { slot, start, count: u16(columns.size), dense: [u8(first), u8(second)] }
 }
 
 // Adds the equation of a packet that came after peeling.
-pub fn Sparse.add(edit self, packet: Caught) -> Equation {
-  drawn = @code.packet(packet.round)
-  var columns = List.filled(drawn.degree, u32(0))
-  [first, second] = drawn.draw(edit columns)
-  @rows.push(columns)
-  equation_in(@rows, @rows.count() - 1, packet.payload, [u8(first), u8(second)])
+pub fn Sparse.add(edit self, caught: Caught) -> Equation {
+  packet = @code.packet(caught.round)
+  start = @columns.size
+  @columns.grow_by(packet.degree, 0)
+  draw_equation(packet, caught.slot, u32(start), edit @columns[start..])
 }
 
-// Forgets the equation that was added last.
-pub fn Sparse.remove_last(edit self) { @rows.pop() }
+// Forgets an equation, which has to be the one that was added last.
+pub fn Sparse.remove(edit self, last: Equation) { @columns.truncate(last.start) }
 
 // What the equations' sums should be, in one stripe: the bytes from `offset` on in each payload.
-pub data Payloads { bytes: [u8], offset: Size }
+pub data Payloads { bytes: [u8], size: SymbolSize, offset: Size }
+
+inline fn Payloads.start_of(self, equation: Equation) -> Int { equation.slot * @size + @offset }
 
 // Payloads are read in a random order, so each is fetched this many steps before it's needed.
 const fetch_distance = 8
@@ -84,18 +114,18 @@ pub inline fn Sparse.substitute<width>(
   self,
   payloads: Payloads?,
   has_dense: Bool,
-  edit symbols: Symbols,
+  edit block: Symbols,
 ) {
   for i, step in @steps {
     if @steps.get(i + fetch_distance) is some(later) {
-      @rows.columns.prefetch(later.equation.start)
-      if payloads is some(stored) and later.equation.payload is some(at) {
-        for line in 0..width.ceil_div(64) { stored.bytes.prefetch(at + stored.offset + line * 64) }
+      @columns.prefetch(later.start)
+      if payloads is some(stored) {
+        symbols.prefetch<width>(stored.bytes, stored.start_of(later))
       }
     }
 
-    error = @error<width>(step.equation, payloads, has_dense, symbols)
-    symbols.store<width>(step.column, plus<width>(symbols.load<width>(step.column), error))
+    error = @error<width>(step, payloads, has_dense, block)
+    block.store<width>(@peeled[i], plus<width>(block.load<width>(@peeled[i]), error))
   }
 }
 
@@ -106,21 +136,21 @@ pub inline fn Sparse.error<width>(
   equation: Equation,
   payloads: Payloads?,
   has_dense: Bool,
-  symbols: Symbols,
+  block: Symbols,
 ) -> [u8; width] {
   var error = [u8(0); width]
-  if payloads is some(stored) and equation.payload is some(at) {
-    error = plus<width>(error, stripe_at<width>(stored.bytes, at + stored.offset))
+  if payloads is some(stored) and equation.has_payload() {
+    error = plus<width>(error, stripe_at<width>(stored.bytes, stored.start_of(equation)))
   }
 
   if has_dense {
     for dense in equation.dense {
-      error = plus<width>(error, symbols.load<width>(@code.first_dense() + dense))
+      error = plus<width>(error, block.load<width>(@code.first_dense() + dense))
     }
   }
 
-  for column in @rows.columns[equation.start..][..equation.count] {
-    error = plus<width>(error, symbols.load<width>(column))
+  for column in @columns[equation.start..][..equation.count] {
+    error = plus<width>(error, block.load<width>(column))
   }
 
   error

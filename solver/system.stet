@@ -4,8 +4,9 @@
 // each later packet, as it comes. Each of those steps keeps the system's rank, so the block is
 // solvable exactly when that small remainder is. Payloads aren't touched until then.
 
+import ./catches { Catches, Caught }
 import ./elimination { Elimination, bit_row_size, flip_bit }
-import ./sparse { Caught, Equation, Payloads, Sparse }
+import ./sparse { Equation, Payloads, Sparse }
 import ../code/equations { dense_count }
 import ../code/precode { Precode }
 import ../code/symbols { Symbols, plus }
@@ -25,8 +26,8 @@ pub type System {
 
 type Accepted = sparse(Equation) | dense(parity: Size)
 
-pub fn System.new(precode: Precode, caught: [Caught]) -> System {
-  (sparse, spares) = Sparse.new(precode, caught)
+pub fn System.new(precode: Precode, catches: Catches) -> System {
+  (sparse, spares) = Sparse.new(precode, catches)
   row_size = bit_row_size(sparse.inactive.size)
   var dense = Symbols.zeros(dense_count, row_size)
   dependence =
@@ -49,7 +50,7 @@ pub fn System.add(edit self, packet: Caught) -> Bool {
 
   equation = @sparse.add(packet)
   is_new = @offer(:sparse(equation), @in_unknowns(equation))
-  if not is_new { @sparse.remove_last() }
+  if not is_new { @sparse.remove(equation) }
   is_new
 }
 
