@@ -49,13 +49,24 @@ pub fn Encoder.new(book: [u8], options: Options = Options {}) -> Encoder {
     blocks.grow_to((block + 1) * stride, 0)
   }
 
-  (fingerprint, _) = parallel.both_complete(
-    () => packet.fingerprint(book),
-    () => blocks.parallel_chunks(
-      stride,
-      (_, edit block) => precode.add_parity(code, edit block, cut.symbol_size),
-    ),
-  )
+  // A short book is done before another core could start on it.
+  size = cut.symbol_size
+  fingerprint = if blocks.size < 256 * 1024 {
+    for block in 0..cut.block_count() {
+      precode.add_parity(code, edit blocks.chunk(block, stride), size)
+    }
+
+    packet.fingerprint(book)
+  } else {
+    parallel.both_complete(
+      () => packet.fingerprint(book),
+      () => blocks.parallel_chunks(
+        stride,
+        (_, edit block) => precode.add_parity(code, edit block, size),
+      ),
+    ).0
+  }
+
   Encoder {
     broadcast: Broadcast { layout: cut, fingerprint },
     code,

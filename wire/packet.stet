@@ -16,6 +16,7 @@ must not panic
 import crc
 import xxh
 import ./layout { Layout, SymbolCount, SymbolSize }
+import ./checksum { residue, residue_shows_checksum }
 
 const format_tag: u16 = 0x3146
 pub const header_size = 28
@@ -34,6 +35,10 @@ pub fn fingerprint(book: [u8]) -> u64 { xxh.xxh64(book) }
 pub fn write(broadcast: Broadcast, number: u64, payload: [u8]) -> List<u8> {
   require payload.size == broadcast.layout.symbol_size
 
+  claim result.size == payload.size + overhead
+  claim passes_checksum(result) and has_header(result, broadcast, number)
+  claim result[header_size..result.size - checksum_size] == payload
+
   var bytes = List.filled(payload.size + overhead, u8(0))
   bytes[header_size..header_size + payload.size].copy_from(payload)
   seal(broadcast, number, edit bytes)
@@ -43,6 +48,11 @@ pub fn write(broadcast: Broadcast, number: u64, payload: [u8]) -> List<u8> {
 // Writes the header and the checksum around a payload that's already in its place.
 pub fn seal(broadcast: Broadcast, number: u64, edit bytes: [u8]) {
   require bytes.size == broadcast.layout.symbol_size + overhead
+
+  claim passes_checksum(bytes)
+  claim has_header(bytes, broadcast, number)
+  claim bytes[header_size..bytes.size - checksum_size]
+    == (old bytes)[header_size..bytes.size - checksum_size]
 
   layout = broadcast.layout
   bytes.store_le16(0, format_tag)
@@ -63,7 +73,11 @@ pub fn parse(bytes: [u8]) -> Packet? {
 
   if bytes.size < overhead { return none }
   end = bytes.size - checksum_size
-  if crc.crc32c(0, bytes[..end]) != bytes.load_le32(end) { return none }
+
+  // This is quicker than leaving the checksum out, since a packet is usually a whole number of
+  // words.
+  proof residue_shows_checksum(bytes)
+  if crc.crc32c(0, bytes) != residue { return none }
   if bytes.load_le16(0) != format_tag { return none }
 
   layout = Layout {
@@ -80,6 +94,17 @@ pub fn parse(bytes: [u8]) -> Packet? {
   }
 }
 
+// Whether the bytes begin with the header for this broadcast and number.
+pub spec fn has_header(bytes: [u8], broadcast: Broadcast, number: u64) -> Bool {
+  bytes.size >= header_size
+    and bytes.load_le16(0) == format_tag
+    and bytes.load_le16(2) == broadcast.layout.symbol_size
+    and bytes.load_le16(4) == broadcast.layout.block_symbols
+    and Int(bytes.load_le32(6)) + Int(bytes.load_le16(10)) * (1 << 32) == broadcast.layout.book_size
+    and bytes.load_le64(12) == broadcast.fingerprint
+    and bytes.load_le64(20) == number
+}
+
 // Whether the last four bytes are the CRC-32C of the rest.
 pub spec fn passes_checksum(bytes: [u8]) -> Bool {
   bytes.size >= 4 and crc.crc32c_of(0, bytes[..bytes.size - 4]) == bytes.load_le32(bytes.size - 4)
@@ -92,6 +117,8 @@ pub proof fn reads_back(broadcast: Broadcast, number: u64, payload: [u8]) {
     and packet.broadcast == broadcast
     and packet.number == number
     and packet.payload == payload
+
+  residue_shows_checksum(write(broadcast, number, payload))
 }
 
 // A change to any one byte of a packet makes it fail its checksum.
