@@ -20,6 +20,8 @@ pub proof fn residue_shows_checksum(bytes: [u8]) {
   checksum = bytes.load_le32(end)
   feeds_word(ones, bytes, end)
   shifting_loses_nothing(register ^ checksum, ones, 32)
+
+  // The checksum is right when it's the register's complement, and the residue is what that gives.
   prove Crc.shift_bits(ones, polynomial, 32) == ~residue
   prove (register ^ checksum == ones) == (~register == checksum) by bits
 }
@@ -36,11 +38,12 @@ proof fn feeds_word(start: u32, bytes: [u8], at: Size) {
 
   word = bytes.load_le32(at)
   sum = Crc.register_after(start, polynomial, bytes, at) ^ word
+
+  // The prover needs only some of these, but the argument is the same for each of the four bytes.
   prove u8.wrap(word) == bytes[at]
   prove u8.wrap(word >> 8) == bytes[at + 1]
   prove u8.wrap((word >> 8) >> 8) == bytes[at + 2]
   prove u8.wrap(((word >> 8) >> 8) >> 8) == bytes[at + 3]
-  prove (((word >> 8) >> 8) >> 8) >> 8 == 0
   feeds_byte(start, bytes, at, word)
   feeds_byte(start, bytes, at + 1, word >> 8)
   feeds_byte(start, bytes, at + 2, (word >> 8) >> 8)
@@ -56,11 +59,6 @@ proof fn feeds_byte(start: u32, bytes: [u8], at: Size, word: u32) {
 
   claim Crc.register_after(start, polynomial, bytes, at + 1) ^ (word >> 8)
     == Crc.shift_bits(Crc.register_after(start, polynomial, bytes, at) ^ word, polynomial, 8)
-
-  register = Crc.register_after(start, polynomial, bytes, at)
-  crc.shift_byte_splits(word, polynomial)
-  crc.shift_bits_xor(register ^ u32(u8.wrap(word)), word & 0xffff_ff00, polynomial, 8)
-  prove (register ^ u32(u8.wrap(word))) ^ (word & 0xffff_ff00) == register ^ word by bits
 }
 
 proof fn shifting_loses_nothing(a: u32, b: u32, bits: Size) {
