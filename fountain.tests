@@ -216,3 +216,24 @@ test "blocks that are peeled early still decode when plain elimination would" {
   numbers = List.filled_by(700, number => u64(number)).filter(_ => rng.chance(0.98))
   expect_exact_decoding(encoder, book, numbers, 1)
 }
+
+// This was recorded from the first version too, whose solver was far plainer. The blocks are too
+// large for the plain elimination above.
+test "large blocks give the first version's outcome for every packet" {
+  book = made_up_book(3 * 4100 * 16)
+  encoder = Encoder.new(book, Options { symbol_size: 16, max_block_symbols: 4100 })
+  conditions = Conditions { loss: 0.5, duplication: 0.1, damage: 0.02, max_delay: 200 }
+  var radio = Channel.new(conditions, 1), decoder = Decoder.new()
+  var number = u64(0), answers = List<u8>()
+  while decoder.book() is none {
+    for bytes in radio.carry(encoder.packet(number)) {
+      answers.push(u8(Int(decoder.receive(bytes))))
+      answers.push(u8(decoder.progress()?.decoded_blocks else 0))
+    }
+
+    number += 1
+  }
+
+  expect decoder.book() == book
+  expect packet.fingerprint(answers) == 7958378815820206349
+}

@@ -108,7 +108,8 @@ inline fn Draws.degree(edit self) -> Size {
 inline fn Draws.pick(edit self, choices: Size, edit picked: [u32]) {
   require picked.size <= choices
 
-  // A number can only be a repeat if both its halves have been seen, which saves most searches.
+  // A number can only be a repeat if its low six bits have been seen, and its next six too. That
+  // saves most searches.
   var lows = u64(0), highs = u64(0)
   for i in 0..picked.size {
     last = choices - picked.size + i
