@@ -16,7 +16,7 @@
 - No packet is a plain piece of the book, so even a school that misses nothing may need a few spare ones.
 - The stream goes in rounds of one packet for each block, and each round starts at a different block, picked by a hash. So regular losses don't starve a block.
 - The same book with other `Options` counts as another book.
-- If a finished book has the wrong fingerprint, the decoder drops all its packets and collects the same book again.
+- If a finished book has the wrong fingerprint, the decoder drops all its packets and collects the same book again. A wrong packet with a good checksum causes that unless it happens to be one that the solver didn't need.
 - Bytes with a good checksum but an unknown format or an impossible header count as damaged.
 - An empty book is sent like any other, as one block of one symbol.
 - A book has fewer than 2^48 bytes, which is what the header can say.

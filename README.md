@@ -38,25 +38,34 @@ A dozen schools, each with its own bad reception, rebuild a made-up ten-megabyte
 
     stet build demo/main.stet -o tmp/demo && tmp/demo
 
-That takes about 0.4 s in all, on one core of a recent Xeon. With the default options, a decoder needs about twice the book's size in memory.
+That takes about 0.15 s in all, on four cores of a recent Xeon.
+
+## Speed and memory
+bench/shelf.stet sends ten such books to the dozen schools, two of them with 200-byte symbols. It takes about 1.9 s on four cores or 2.8 s on one, and 176 MB, of which 140 MB is the schools' books, the original and the encoder's copy.
+
+Most calls of `receive` just store a payload. The call that finishes a book solves all its blocks, unless they're under 64 KB, and takes about 4 ms for ten megabytes. That call, peeling and `Encoder.new` use idle cores, and give the same answers on any number of them.
+
+A decoder writes the book over the payloads that it stored. With the default options it needs about 1.6 times a ten-megabyte book's size in memory, and 1.4 times a much larger one's. A book of one block, or with symbols of up to 256 bytes, takes a little over twice its size, and more if the symbols are tiny.
 
 ## How it works
 - **Precode** (code/). A block gets a few percent of sparse parity symbols, and 32 dense ones.
 - **Packets** (code/equations.stet, wire/). A packet's number picks its block, then 1 to 32 symbols by a soliton distribution, and two dense parity symbols. The format is at the top of wire/packet.stet.
-- **Decoding** (solver/). The decoder peels, inactivates a symbol whenever it stalls, and eliminates over the inactive ones, which are about 150 of 5,000. If the rank is short, each later packet goes straight into that small system.
+- **Decoding** (solver/). The decoder peels, inactivates a symbol whenever it stalls, and eliminates over the inactive ones, which are 150 to 250 of 5,000. Each later packet goes straight into that small system. When one block has to be peeled, those that are nearly full are peeled beside it.
+- **Solving** (solver/solving.stet). Payloads are only added up once the rank is full, in stripes of up to 256 bytes of each symbol, which fit a core's cache.
 
 With the default options, a block needs under two packets more than it has symbols, on average. The largest blocks need about 0.1% more. A book of several blocks takes another percent or so on a lossy channel, while the unluckiest block catches up.
 
 ## What's proved
 - A packet that fails its checksum is dropped, and leaves the decoder exactly as it was. Changing any one byte of a packet makes it fail.
 - A packet that's written parses back to the same header and payload, and isn't dropped as damaged. No bytes can make the parser panic.
-- A book's blocks cover each of its bytes exactly once.
+- The blocks that a book is cut into cover each of its bytes exactly once. Putting them back together is only tested.
 - `receive` returns `:finished` exactly when the book appears, and nothing that's heard afterward changes it.
 
 **Checked on every book:** it's only handed over if it has the 64-bit fingerprint that its packets announced.
 
 **Only tested:**
 - That the finished book is identical to the original, under generated orders and duplicates of packets.
-- That a block decodes exactly when plain Gaussian elimination would. The two are compared after every packet, on blocks of up to 300 symbols, with fair and unfair choices of packets.
+- That a block decodes exactly when plain Gaussian elimination would. The two are compared after every packet, on blocks of up to 500 symbols, with fair and unfair choices of packets. Larger blocks are compared with a recording of the first version's answers.
+- That the encoder's packets and the channel's deliveries are those of the plain versions in the tests.
 - That the rest of the decoder doesn't panic, whatever a header announces.
 - How many spare packets blocks need (test/overhead.stet), the time at full size (test/full_size.stet), and the channel.
