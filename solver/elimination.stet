@@ -24,7 +24,7 @@ pub fn Elimination.is_complete(self) -> Bool { @leaders.size == @unknowns }
 // Offers an equation, as a bit for each unknown. Returns false if earlier ones already imply it.
 pub simd fn Elimination.accept(edit self, equation: [u8]) -> Bool {
   require 2 * equation.size == @rows.symbol_size
-  require has_no_bits_from(equation, @unknowns)
+  require @unknowns <= equation.size * 8, has_no_bits_from(equation, @unknowns)
 
   var row = List.filled(@rows.symbol_size, u8(0)), picked = List.filled(@leaders.size, u32(0))
   var count = pick(@leaders, edit picked, unknown => has_bit(equation, unknown))
@@ -70,11 +70,15 @@ pub fn flip_bit(edit row: [u8], bit: Size) { row[bit / 8] ^= u8(1) << (bit % 8) 
 fn has_bit(row: [u8], bit: Size) -> Bool { (row[bit / 8] >> (bit % 8)) & 1 == 1 }
 
 fn has_no_bits_from(row: [u8], first: Size) -> Bool {
+  require first <= row.size * 8
+
   row[first.ceil_div(8)..].all(byte => byte == 0)
     and (first % 8 == 0 or row[first / 8] >> (first % 8) == 0)
 }
 
 fn first_set_bit(row: [u8]) -> Size? {
+  require row.size % 8 == 0
+
   for at in 0..row.size by 8 {
     word = row.load_le64(at)
     if word != 0 { return at * 8 + word.trailing_zeros() }
@@ -84,6 +88,8 @@ fn first_set_bit(row: [u8]) -> Size? {
 }
 
 pub inline fn each_set_bit(row: [u8], visit: fn(Size)) {
+  require row.size % 8 == 0
+
   for at in 0..row.size by 8 {
     var word = row.load_le64(at)
     while word != 0 {
