@@ -217,8 +217,50 @@ test "blocks that are peeled early still decode when plain elimination would" {
   expect_exact_decoding(encoder, book, numbers, 1)
 }
 
-// This was recorded from the first version too, whose solver was far plainer. The blocks are too
-// large for the plain elimination above.
+// With under four blocks, several stripes of each are solved in one pass.
+type FewBlocks = Int where 1 <= it <= 5
+type Hundreds = Int where 2 <= it <= 600
+
+test "blocks that are solved together decode when plain elimination would" (
+  block_count: FewBlocks,
+  block_symbols: Hundreds,
+  numbers: List<u64>,
+  seed: u32,
+) {
+  set_time_limit(120s)
+  var rng = random.new(seed)
+  symbol_size = SymbolSize((64 * 1024).ceil_div(block_symbols) + rng.below(300))
+  book = rng.bytes(block_count * block_symbols * symbol_size - rng.below(symbol_size))
+  encoder = Encoder.new(book, Options { symbol_size, max_block_symbols: block_symbols })
+  expect encoder.block_count() == block_count and encoder.block_symbols() == block_symbols
+  expect_exact_decoding(encoder, book, numbers, seed)
+}
+
+test "so do many blocks, on either side of the size at which they're solved together" {
+  set_time_limit(120s)
+  symbol_size = SymbolSize(each(1023, 1024))
+  book = made_up_book(35 * 64 * symbol_size - 5000)
+  expect_exact_decoding(
+    Encoder.new(book, Options { symbol_size, max_block_symbols: 64 }),
+    book,
+    [],
+    1,
+  )
+}
+
+test "so does the spec's book, from a stream with losses, repeats and delays" {
+  set_time_limit(120s)
+  book = made_up_book(10_000_000)
+  var radio = Channel.new(Conditions { loss: 0.2, duplication: 0.1, max_delay: 200 }, 1)
+  var numbers = List<u64>()
+  for number in u64(0)..14_000 {
+    for heard in radio.carry(number.le_bytes()) { numbers.push(heard.load_le64(0)) }
+  }
+
+  expect_exact_decoding(Encoder.new(book), book, numbers, 1)
+}
+
+// This was recorded from the first version too, whose solver was far plainer.
 test "large blocks give the first version's outcome for every packet" {
   book = made_up_book(3 * 4100 * 16)
   encoder = Encoder.new(book, Options { symbol_size: 16, max_block_symbols: 4100 })

@@ -63,6 +63,16 @@ test "so does one whose remainder takes several stripes" {
   expect_exact_decoding(500, :only_heavy, 1)
 }
 
+test "so does one of thousands of symbols, whichever packets get through" {
+  set_time_limit(120s)
+  expect_exact_decoding(2000, each(Luck.all), 1, size: 33)
+}
+
+test "so does the largest block of the default options" {
+  set_time_limit(120s)
+  expect_exact_decoding(8192, :fair, 1, size: 8)
+}
+
 test "symbols are solved whole, however they fall into stripes" {
   expect_exact_decoding(12, :fair, 1, each(1, 32, 33, 65, 128, 129, 192, 200, 256, 257, 600, 1024))
 }

@@ -92,24 +92,25 @@ pub fn precode_equations(code: Code) -> List<List<u32>> {
   rows
 }
 
-// Gaussian elimination, with a Bool for each coefficient.
-pub type Gauss { pub readonly rank: Size = 0, rows: List<List<Bool>?> }
+// Gaussian elimination. A row has 64 coefficients in each word, so that thousands of unknowns take
+// only seconds.
+pub type Gauss { pub readonly rank: Size = 0, rows: List<List<u64>?> }
 
 pub fn Gauss.new(unknowns: Size) -> Gauss { Gauss { rows: List.filled_by(unknowns, _ => none) } }
 
 // Adds an equation, and returns whether that raised the rank.
 pub fn Gauss.add(edit self, columns: [u32]) -> Bool {
-  var row = List.filled(@rows.size, false)
-  for column in columns { row[column] = not row[column] }
-  for leader in 0..row.size {
-    if not row[leader] { continue }
+  var row = List.filled(@rows.size.ceil_div(64), u64(0))
+  for column in columns { row[column / 64] ^= u64(1) << Int(column % 64) }
+  for leader in 0..@rows.size {
+    if (row[leader / 64] >> (leader % 64)) & 1 == 0 { continue }
     earlier = @rows[leader] else {
       @rows[leader] = row
       @rank += 1
       return true
     }
 
-    for i in leader..row.size { row[i] = row[i] != earlier[i] }
+    for i in leader / 64..row.size { row[i] ^= earlier[i] }
   }
 
   false
