@@ -161,6 +161,69 @@ test "made-up packets can't crash a decoder, whatever their header announces" (
   expect decoder.book() is none
 }
 
+// Sends random payloads under a made-up header, until the decoder has twice solved every block and
+// started again. Then sends zeros, which are the book that the header announces.
+fn expect_to_survive(cut: Layout, numbers: [u64], seed: Int) {
+  zeros = List.filled(cut.book_size, u8(0))
+  broadcast = Broadcast { layout: cut, fingerprint: packet.fingerprint(zeros) }
+  var decoder = Decoder.new(), rng = random.new(seed)
+  for ending in [Outcome.restarted, :restarted, :finished] {
+    var outcome = Outcome.kept, sent = 0
+    while outcome is :kept | :not_needed {
+      expect decoder.book() is none
+      payload = if ending == :finished {
+        List.filled(cut.symbol_size, u8(0))
+      } else {
+        rng.bytes(cut.symbol_size)
+      }
+
+      outcome = decoder.receive(packet.write(broadcast, numbers.get(sent) else rng.next(), payload))
+      sent += 1
+    }
+
+    expect outcome == ending
+  }
+
+  expect decoder.book() == zeros
+}
+
+test "nor can they with symbols of any size, when there are enough of them to solve" (
+  symbol_size: SymbolSize,
+  block_count: FewBlocks,
+  numbers: List<u64>,
+  seed: u32,
+) {
+  set_time_limit(120s)
+
+  // An encoder would never leave most of its last block empty, but a header can. With eight bytes
+  // or more, random payloads won't give the book by luck.
+  var rng = random.new(seed)
+  block_symbols = SymbolCount(8.ceil_div(symbol_size) + rng.below(min(140_000 / symbol_size, 200)))
+  block_size = block_symbols * symbol_size
+  book_size = BookSize((block_count - 1) * block_size + rng.between(8, block_size))
+  expect_to_survive(Layout { book_size, symbol_size, block_symbols }, numbers, seed)
+}
+
+test "nor at the edges of a stripe, and of the size at which blocks are solved together" {
+  set_time_limit(120s)
+  symbol_size = SymbolSize(each(2, 31, 32, 33, 96, 255, 256, 257, 513, 1025, 32_768, 65_535))
+  block_symbols = SymbolCount((64 * 1024).ceil_div(symbol_size) - each(0, 1))
+  book_size = BookSize(each(8, block_symbols * symbol_size + 1))
+  expect_to_survive(Layout { book_size, symbol_size, block_symbols }, [u64.max_value(), 0], 1)
+}
+
+test "nor when they announce far more than they send" (cut: Layout, numbers: List<u64>) {
+  huge = Layout { ..cut, book_size: BookSize(max(cut.book_size, 1 << 40)) }
+  payload = made_up_book(cut.symbol_size)
+  var decoder = Decoder.new()
+  for number in numbers {
+    bytes = packet.write(Broadcast { layout: huge, fingerprint: 7 }, number, payload)
+    expect decoder.receive(bytes) is :kept | :not_needed
+  }
+
+  expect decoder.book() is none
+}
+
 test "a book gets through a channel that does everything wrong" (seed: u32) {
   book = made_up_book(3000)
   encoder = Encoder.new(book, Options { symbol_size: 16, max_block_symbols: 100 })

@@ -89,3 +89,15 @@ test "a block that stays stuck stores no more than it can use" {
   expect not block.has_every_block()
   expect 90 <= block.payloads.size <= 2 * 90
 }
+
+test "the room for payloads follows those that arrive, and not what a header announces" (
+  cut: Layout,
+) {
+  var assembly = Assembly.new(Broadcast { layout: cut, fingerprint: 7 })
+  payload = List.filled(cut.symbol_size, u8(1))
+  for number in u64(0)..40 {
+    _ = assembly.receive(number, payload)
+    needed = assembly.payloads.size + payload_padding
+    expect needed <= assembly.room < 32 * needed
+  }
+}
