@@ -7,6 +7,7 @@ pub module
 import parallel
 import ./code/equations { Code, max_packet_columns }
 import ./code/precode
+import ./code/sums { lane_of, total }
 import ./code/symbols
 import ./solver/assembly { Assembly }
 import ./wire/layout { BookSize, Layout }
@@ -34,6 +35,17 @@ pub type Encoder {
 
   // Each block's source and parity symbols. One large list gets huge pages, which speed up reads.
   blocks: List<u8>,
+}
+  claim @block_count == @broadcast.layout.block_count()
+  claim @code == Code.new(@broadcast.layout.block_symbols)
+  claim @blocks.size == @block_count * (@code.column_count() * @broadcast.layout.symbol_size)
+
+// Byte `k` of each of a block's source and parity symbols.
+spec fn Encoder.lane(self, block: Int, k: Int) -> [u8] {
+  require 0 <= block < @block_count
+
+  size = @broadcast.layout.symbol_size
+  lane_of(@blocks.chunk(block, @code.column_count() * size), size, k)
 }
 
 // The encoder keeps its own copy of the book.
@@ -82,6 +94,18 @@ pub fn Encoder.block_symbols(self) -> Size { @code.source_count }
 
 // Returns the packet with this number, which is the same every time. Send 0, 1, 2 and so on.
 pub fn Encoder.packet(self, number: u64) -> List<u8> {
+  spec its = layout.turn(number, @block_count)
+
+  // It parses, and its payload is the sum of the symbols that its number picks.
+  claim packet.parse(result) is some(sent)
+    and sent.broadcast == @broadcast
+    and sent.number == number
+    and every k in 0..sent.payload.size {
+      sent.payload[k] == total(@lane(its.block, k), @code.columns_of(its.round))
+    }
+
+  claim never panics
+
   size = @broadcast.layout.symbol_size
   turn = layout.turn(number, @block_count)
   block = @blocks.chunk(turn.block, @code.column_count() * size)
@@ -94,6 +118,7 @@ pub fn Encoder.packet(self, number: u64) -> List<u8> {
   var bytes = List.filled(size + packet.overhead, u8(0))
   symbols.sum_of(edit bytes[packet.header_size..][..size], block, columns)
   packet.seal(@broadcast, number, edit bytes)
+  proof packet.sealed_reads_back(bytes, @broadcast, number)
   bytes
 }
 

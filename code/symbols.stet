@@ -4,12 +4,31 @@
 // A stripe is the same few bytes of every symbol. Its width is a constant, so a sum of stripes
 // stays in vector registers while all of its terms are added.
 
+import ./sums { byte_of, is_zero, lane_of, total }
 import ../wire/layout { SymbolSize }
 
 // Symbols of one size, laid end to end.
 pub type Symbols { pub readonly symbol_size: SymbolSize, bytes: List<u8> }
 
+pub spec fn Symbols.count(self) -> Int {
+  opaque
+
+  @bytes.size / @symbol_size
+}
+
+// Byte `k` of every symbol.
+pub spec fn Symbols.lane(self, k: Int) -> [u8] {
+  opaque
+
+  claim result.size == @count()
+
+  lane_of(@bytes, @symbol_size, k)
+}
+
 pub fn Symbols.zeros(count: Size, symbol_size: SymbolSize) -> Symbols {
+  claim result.count() == count and result.symbol_size == symbol_size
+  claim every k in 0..symbol_size { is_zero(result.lane(k)) }
+
   Symbols { symbol_size, bytes: List.filled(count * symbol_size, u8(0)) }
 }
 
@@ -30,6 +49,10 @@ pub inline fn Symbols.store<width>(edit self, index: Int, symbol: [u8; width]) {
 // Sets `sum` to the sum of the symbols at these indexes.
 pub fn Symbols.sum_into(self, edit sum: [u8], indexes: [u32]) {
   require sum.size == @symbol_size
+  proved require every index in indexes { index < @count() }
+
+  claim never panics
+  claim every k in 0..sum.size { sum[k] == total(@lane(k), indexes) }
 
   sum_of(edit sum, @bytes, indexes)
 }
@@ -64,6 +87,9 @@ pub inline fn plus<width>(a: [u8; width], b: [u8; width]) -> [u8; width] {
 pub simd fn add(edit sum: [u8], symbol: [u8]) {
   require sum.size == symbol.size
 
+  claim never panics
+  claim every k in 0..sum.size { sum[k] == (old sum)[k] ^ symbol[k] }
+
   for i in 0..sum.size { sum[i] ^= symbol[i] }
 }
 
@@ -71,6 +97,10 @@ pub simd fn add(edit sum: [u8], symbol: [u8]) {
 // it.
 pub simd fn sum_of(edit sum: [u8], table: [u8], indexes: [u32]) {
   require sum.size < 1 << 16
+  proved require sum.size > 0, every index in indexes { index < table.size / sum.size }
+
+  claim never panics
+  claim every k in 0..sum.size { sum[k] == total(lane_of(table, sum.size, k), indexes) }
 
   if sum.size >= 256 {
     sum_in_stripes<256>(edit sum, table, indexes)
@@ -90,11 +120,24 @@ pub simd fn sum_of(edit sum: [u8], table: [u8], indexes: [u32]) {
 // The last stripe may overlap the one before it.
 inline fn sum_in_stripes<width>(edit sum: [u8], table: [u8], indexes: [u32]) {
   require sum.size < 1 << 16
+  proved require sum.size >= width, every index in indexes { index < table.size / sum.size }
+
+  claim never panics
+  claim every k in 0..sum.size { sum[k] == total(lane_of(table, sum.size, k), indexes) }
 
   for next in 0..sum.size by width {
+    invariant every k in 0..min(next, sum.size) {
+      sum[k] == total(lane_of(table, sum.size, k), indexes)
+    }
+
     at = min(next, sum.size - width)
     var stripe = [u8(0); width]
-    for index in indexes {
+    for i, index in indexes {
+      invariant every k in at..at + width {
+        stripe[k - at] == total(lane_of(table, sum.size, k), indexes[..i])
+      }
+
+      proof mul_monotonic(index + 1, table.size / sum.size, sum.size)
       term = table[Int(index) * sum.size + at..][..width]
       for k in 0..width { stripe[k] ^= term[k] }
     }

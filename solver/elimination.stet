@@ -12,6 +12,7 @@ pub type Elimination {
   leaders: List<u32> = [],  // the unknowns that have a row, in the order they got it
   unknowns: Size,
 }
+  claim @rows.count() == @unknowns and every leader in @leaders { leader < @unknowns }
 
 pub fn Elimination.new(unknowns: Size) -> Elimination {
   require unknowns > 0
@@ -45,8 +46,12 @@ pub simd fn Elimination.accept(edit self, equation: [u8]) -> Bool {
 inline fn pick(unknowns: [u32], edit picked: [u32], is_wanted: fn(u32) -> Bool) -> Size {
   require picked.size == unknowns.size
 
+  claim result <= picked.size and picked[..result] == unknowns.filter(is_wanted)
+
   var count: Size = 0
-  for unknown in unknowns {
+  for i, unknown in unknowns {
+    invariant count <= i and picked[..count] == unknowns[..i].filter(is_wanted)
+
     picked[count] = unknown
     count += Int(is_wanted(unknown))
   }

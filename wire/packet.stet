@@ -118,7 +118,20 @@ pub proof fn reads_back(broadcast: Broadcast, number: u64, payload: [u8]) {
     and packet.number == number
     and packet.payload == payload
 
-  residue_shows_checksum(write(broadcast, number, payload))
+  sealed_reads_back(write(broadcast, number, payload), broadcast, number)
+}
+
+// The same for any bytes that `seal` has finished, as the encoder's are.
+pub proof fn sealed_reads_back(bytes: [u8], broadcast: Broadcast, number: u64) {
+  require bytes.size == broadcast.layout.symbol_size + overhead
+  require passes_checksum(bytes), has_header(bytes, broadcast, number)
+
+  claim parse(bytes) is some(packet)
+    and packet.broadcast == broadcast
+    and packet.number == number
+    and packet.payload == bytes[header_size..bytes.size - checksum_size]
+
+  residue_shows_checksum(bytes)
 }
 
 // A change to any one byte of a packet makes it fail its checksum.
