@@ -5,8 +5,8 @@
 pub module
 
 import parallel
+import ./code/blocks { block_at, has_parity, has_source }
 import ./code/equations { Code, max_packet_columns }
-import ./code/precode
 import ./code/sums { lane_of, total }
 import ./code/symbols
 import ./solver/assembly { Assembly }
@@ -40,50 +40,67 @@ pub type Encoder {
   claim @code == Code.new(@broadcast.layout.block_symbols)
   claim @blocks.size == @block_count * (@code.column_count() * @broadcast.layout.symbol_size)
 
-// Byte `k` of each of a block's source and parity symbols.
-spec fn Encoder.lane(self, block: Int, k: Int) -> [u8] {
-  require 0 <= block < @block_count
+// A block's source and parity symbols.
+spec fn Encoder.block(self, block: Int) -> [u8] {
+  block_at(@blocks, @code.column_count() * @broadcast.layout.symbol_size, block)
+}
 
+// Byte `k` of each of them.
+spec fn Encoder.lane(self, block: Int, k: Int) -> [u8] {
+  lane_of(@block(block), @broadcast.layout.symbol_size, k)
+}
+
+// Whether it announces this book, and each block is its share of the book with the right parity.
+spec fn Encoder.holds(self, book: [u8]) -> Bool {
   size = @broadcast.layout.symbol_size
-  lane_of(@blocks.chunk(block, @code.column_count() * size), size, k)
+  @broadcast.layout.book_size == book.size
+    and @broadcast.fingerprint == packet.fingerprint(book)
+    and every block in 0..@block_count {
+      has_source(@code, size, @block(block), book, block) and has_parity(@code, size, @block(block))
+    }
 }
 
 // The encoder keeps its own copy of the book.
 pub fn Encoder.new(book: [u8], options: Options = Options {}) -> Encoder {
+  claim result.holds(book)
+
   cut = Layout.new(BookSize(book.size), options.symbol_size, options.max_block_symbols)
   code = Code.new(cut.block_symbols)
-  stride = code.column_count() * cut.symbol_size
-  var blocks = List<u8>()
-  blocks.reserve_exact(cut.block_count() * stride)
-  for block in 0..cut.block_count() {
-    (start, end) = cut.span(block)
-    blocks.extend(book[start..end])
-    blocks.grow_to((block + 1) * stride, 0)
-  }
+  var all = blocks.cut_up(book, cut, code)
+  spec bare = all
 
   // A short book is done before another core could start on it.
   size = cut.symbol_size
-  fingerprint = if blocks.size < 256 * 1024 {
-    for block in 0..cut.block_count() {
-      precode.add_parity(code, edit blocks.chunk(block, stride), size)
-    }
-
+  fingerprint = if all.size < 256 * 1024 {
+    blocks.complete_each(code, size, cut.block_count(), edit all)
     packet.fingerprint(book)
   } else {
     parallel.both_complete(
       () => packet.fingerprint(book),
-      () => blocks.parallel_chunks(
-        stride,
-        (_, edit block) => precode.add_parity(code, edit block, size),
-      ),
+      () => blocks.complete_in_parallel(code, size, cut.block_count(), edit all),
     ).0
+  }
+
+  spec stride = code.column_count() * size
+  prove every block in 0..cut.block_count() {
+    has_source(code, size, block_at(all, stride, block), book, block)
+      and has_parity(code, size, block_at(all, stride, block))
+  } by {
+    blocks.source_stays(
+      code,
+      size,
+      block_at(bare, stride, block),
+      block_at(all, stride, block),
+      book,
+      block,
+    )
   }
 
   Encoder {
     broadcast: Broadcast { layout: cut, fingerprint },
     code,
     block_count: cut.block_count(),
-    blocks,
+    blocks: all,
   }
 }
 

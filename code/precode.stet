@@ -1,31 +1,177 @@
 // Works out a block's parity symbols, and the equations that they give a decoder.
 
+part proofs/precode
+
 import ./equations { Code, dense_count, dense_taps, sparse_sums_per_source }
 import ./rows { Rows }
-import ./symbols { Symbols, add, plus }
+import ./sums { byte_of, lane_of, total, total_grows, total_joins, totals_agree }
+import ./symbols { Symbols, add, add_at, add_forward, plus, symbol_at }
 import ../wire/layout { SymbolSize }
 
-// Takes a symbol for every column: the source, and then zeros. Replaces the zeros with its parity.
+// Whether a lane of a block satisfies all of the precode's equations.
+pub spec fn is_codeword(code: Code, lane: [u8]) -> Bool {
+  lane.size == code.column_count()
+    and (every parity in 0..code.sparse_count { total(lane, sparse_equation(code, parity)) == 0 })
+    and every parity in 0..dense_count { total(lane, dense_equation(code, parity)) == 0 }
+}
+
+// A sparse parity symbol, and the source that it's the sum of.
+pub spec fn sparse_equation(code: Code, parity: Int) -> [u32] {
+  sparse_terms(code, parity, code.first_dense())
+}
+
+// A dense parity symbol, and the columns of each running sum that's added to it.
+pub spec fn dense_equation(code: Code, parity: Int) -> [u32] {
+  require 0 <= parity < dense_count
+
+  dense_terms(parity, code.first_dense()) + [u32(code.first_dense() + parity)]
+}
+
+spec fn sparse_terms(code: Code, parity: Int, end: Int) -> [u32] {
+  require 0 <= end < 1 << 32
+  claim every column in result { column < end }
+
+  if end == 0 { return [] }
+  earlier = sparse_terms(code, parity, end - 1)
+  if is_in_sparse(code, parity, end - 1) { earlier + [u32(end - 1)] } else { earlier }
+}
+
+spec fn is_in_sparse(code: Code, parity: Int, column: Size) -> Bool {
+  if column >= code.source_count { return column == code.source_count + parity }
+  parities = code.parities_of(column)
+  parities[0] == parity or parities[1] == parity or parities[2] == parity
+}
+
+spec fn dense_terms(parity: Int, end: Int) -> [u32] {
+  require 0 <= end < 1 << 32
+  claim every column in result { column < end }
+
+  if end == 0 { return [] }
+  earlier = dense_terms(parity, end - 1)
+  if is_tap(end - 1, parity) { earlier + columns_before(end) } else { earlier }
+}
+
+spec fn is_tap(column: Size, parity: Int) -> Bool {
+  dense_taps(column)[0] == parity or dense_taps(column)[1] == parity
+}
+
+spec fn columns_before(end: Int) -> [u32] {
+  require 0 <= end < 1 << 32
+  claim every column in result { column < end }
+
+  if end == 0 { [] } else { columns_before(end - 1) + [u32(end - 1)] }
+}
+
+// Takes a symbol for every column, and replaces those after the source with its parity.
 pub simd fn add_parity(code: Code, edit block: [u8], size: SymbolSize) {
   require block.size == code.column_count() * size
+
+  claim never panics
+  claim every k in 0..size { is_codeword(code, lane_of(block, size, k)) }
+  claim every k in 0..size {
+    every i in 0..code.source_count { byte_of(block, size, i, k) == byte_of(old block, size, i, k) }
+  }
+
+  block[code.source_count * size..].fill(0)
+  prove block.size / size == code.column_count()
+  prove every k in 0..size {
+    every i in 0..code.source_count { byte_of(block, size, i, k) == byte_of(old block, size, i, k) }
+  }
+
+  prove every k in 0..size { has_parity_of(code, lane_of(block, size, k), 0, 0) } by {
+    prove every i in code.source_count..code.column_count() { byte_of(block, size, i, k) == 0 } by {
+      mul_monotonic(code.source_count, i, size)
+    }
+
+    parity_starts(code, lane_of(block, size, k))
+  }
 
   // The source is read once, in order, while the parity stays in the cache.
   var running = List.filled(size, u8(0))
   for column in 0..code.first_dense() {
-    block.edit_split((column + 1) * size, (before, after) => {
-      symbol = before.chunk(column, size)
-      if column < code.source_count {
-        for parity in code.sparse_parities(column) {
-          add(edit after.chunk(code.source_count + parity - column - 1, size), symbol)
-        }
-      }
+    invariant running.size == size
+    invariant every k in 0..size {
+      has_parity_of(code, lane_of(block, size, k), running[k], column)
+    }
 
-      add(edit running, symbol)
-      for tap in dense_taps(column) {
-        add(edit after.chunk(code.first_dense() + tap - column - 1, size), running)
+    invariant every k in 0..size {
+      every i in 0..code.source_count {
+        byte_of(block, size, i, k) == byte_of(old block, size, i, k)
       }
-    })
+    }
+
+    spec before = block
+    spec running_before = running
+    add_column(code, column, edit block, size, edit running)
+    prove every k in 0..size {
+      has_parity_of(code, lane_of(block, size, k), running[k], column + 1)
+    } by {
+      parity_grows(
+        code,
+        lane_of(before, size, k),
+        lane_of(block, size, k),
+        running_before[k],
+        column,
+      )
+    }
   }
+
+  prove every k in 0..size { is_codeword(code, lane_of(block, size, k)) } by {
+    parity_ends(code, lane_of(block, size, k), running[k])
+  }
+}
+
+// Adds one column to the running sum, and to the parity symbols that include it.
+inline fn add_column(
+  code: Code,
+  column: Size,
+  edit block: [u8],
+  size: SymbolSize,
+  edit running: [u8],
+) {
+  proved require block.size / size == code.column_count()
+  proved require column < code.first_dense(), running.size == size
+
+  claim never panics
+  claim every k in 0..size {
+    running[k] == (old running)[k] ^ byte_of(old block, size, column, k)
+  }
+
+  claim every k in 0..size {
+    every to in 0..code.column_count() {
+      byte_of(block, size, to, k)
+        == byte_of(old block, size, to, k)
+          ^ share(code, column, byte_of(old block, size, column, k), running[k], to)
+    }
+  }
+
+  if column < code.source_count { add_to_sparse(code, column, edit block, size) }
+  add(edit running, symbol_at(block, size, column))
+  taps = dense_taps(column)
+  add_at(edit block, code.first_dense() + taps[0], running)
+  add_at(edit block, code.first_dense() + taps[1], running)
+}
+
+inline fn add_to_sparse(code: Code, column: Size, edit block: [u8], size: SymbolSize) {
+  proved require block.size / size == code.column_count(), column < code.source_count
+
+  claim never panics
+  claim every k in 0..size {
+    every to in 0..code.column_count() {
+      byte_of(block, size, to, k)
+        == if is_in_sparse(code, to - code.source_count, column) {
+          byte_of(old block, size, to, k) ^ byte_of(old block, size, column, k)
+        } else {
+          byte_of(old block, size, to, k)
+        }
+    }
+  }
+
+  [first, second, third] = code.sparse_parities(column)
+  prove first != second and first != third and second != third
+  add_forward(edit block, size, column, code.source_count + first)
+  add_forward(edit block, size, column, code.source_count + second)
+  add_forward(edit block, size, column, code.source_count + third)
 }
 
 // The precode's equations, as a decoder needs them. All of a book's blocks share them.

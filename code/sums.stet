@@ -36,6 +36,10 @@ pub spec fn lane_of(table: [u8], size: Int, k: Int) -> [u8] {
   range_list(0, table.size / size).map(i => byte_of(table, size, i, k))
 }
 
+pub proof fn total_grows(values: [u8], columns: [u32], column: u32) {
+  claim total(values, columns + [column]) == total(values, columns) ^ value_at(values, column)
+}
+
 pub proof fn total_joins(values: [u8], first: [u32], second: [u32]) {
   claim total(values, first + second) == total(values, first) ^ total(values, second)
 

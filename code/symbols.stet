@@ -93,6 +93,51 @@ pub simd fn add(edit sum: [u8], symbol: [u8]) {
   for i in 0..sum.size { sum[i] ^= symbol[i] }
 }
 
+// Adds `term` to one of a table's symbols, which are as long as it.
+pub inline fn add_at(edit table: [u8], to: Size, term: [u8]) {
+  proved require term.size > 0, to < table.size / term.size
+
+  claim never panics
+  claim every k in 0..term.size {
+    every i in 0..table.size / term.size {
+      byte_of(table, term.size, i, k)
+        == byte_of(old table, term.size, i, k) ^ if i == to { term[k] } else { 0 }
+    }
+  }
+
+  proof mul_monotonic(to + 1, table.size / term.size, term.size)
+  add(edit table.chunk(to, term.size), term)
+}
+
+// Adds one of a table's symbols to a later one.
+pub inline fn add_forward(edit table: [u8], size: SymbolSize, from: Size, to: Size) {
+  proved require from < to < table.size / size
+
+  claim never panics
+  claim every k in 0..size {
+    every i in 0..table.size / size {
+      byte_of(table, size, i, k)
+        == byte_of(old table, size, i, k)
+          ^ if i == to { byte_of(old table, size, from, k) } else { 0 }
+    }
+  }
+
+  proof mul_monotonic(to + 1, table.size / size, size)
+  proof mul_monotonic(from + 1, to, size)
+  table.edit_split(to * size, (before, after) => add(edit after[..size], before.chunk(from, size)))
+}
+
+// Returns one of a table's symbols.
+pub inline fn symbol_at(table: [u8], size: SymbolSize, index: Size) -> [u8] {
+  proved require index < table.size / size
+
+  claim never panics
+  claim result.size == size and every k in 0..size { result[k] == byte_of(table, size, index, k) }
+
+  proof mul_monotonic(index + 1, table.size / size, size)
+  table.chunk(index, size)
+}
+
 // Sets `sum` to the sum of the symbols at these indexes of a table, whose symbols are as long as
 // it.
 pub simd fn sum_of(edit sum: [u8], table: [u8], indexes: [u32]) {
