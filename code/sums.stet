@@ -18,6 +18,10 @@ pub spec fn is_zero(values: [u8]) -> Bool {
   every i in 0..values.size { values[i] == 0 }
 }
 
+pub spec fn is_sum(sum: [u8], a: [u8], b: [u8]) -> Bool {
+  a.size == sum.size and b.size == sum.size and every k in 0..sum.size { sum[k] == a[k] ^ b[k] }
+}
+
 // Byte `k` of a symbol, in a table whose symbols have this size.
 pub spec fn byte_of(table: [u8], size: Int, index: Int, k: Int) -> u8 {
   opaque
@@ -34,6 +38,10 @@ pub spec fn lane_of(table: [u8], size: Int, k: Int) -> [u8] {
   claim every i in 0..result.size { result[i] == byte_of(table, size, i, k) }
 
   range_list(0, table.size / size).map(i => byte_of(table, size, i, k))
+}
+
+pub proof fn regroups(a: u8, b: u8, c: u8) {
+  claim (a ^ b) ^ c == a ^ (b ^ c) and (a ^ b) ^ c == (a ^ c) ^ b
 }
 
 pub proof fn total_grows(values: [u8], columns: [u32], column: u32) {

@@ -4,52 +4,166 @@
 // A stripe is the same few bytes of every symbol. Its width is a constant, so a sum of stripes
 // stays in vector registers while all of its terms are added.
 
-import ./sums { byte_of, is_zero, lane_of, total }
+import ./sums { byte_of, is_sum, is_zero, lane_of, total, value_at }
 import ../wire/layout { SymbolSize }
 
 // Symbols of one size, laid end to end.
-pub type Symbols { pub readonly symbol_size: SymbolSize, bytes: List<u8> }
-
-pub spec fn Symbols.count(self) -> Int {
-  opaque
-
-  @bytes.size / @symbol_size
-}
+pub type Symbols { pub readonly count: Size, pub readonly symbol_size: SymbolSize, bytes: List<u8> }
+  claim @bytes.size == @count * @symbol_size
 
 // Byte `k` of every symbol.
 pub spec fn Symbols.lane(self, k: Int) -> [u8] {
   opaque
 
-  claim result.size == @count()
+  claim result.size == @count
 
   lane_of(@bytes, @symbol_size, k)
 }
 
-pub fn Symbols.zeros(count: Size, symbol_size: SymbolSize) -> Symbols {
-  claim result.count() == count and result.symbol_size == symbol_size
-  claim every k in 0..symbol_size { is_zero(result.lane(k)) }
+pub spec fn Symbols.symbol(self, index: Int) -> [u8] {
+  opaque
 
-  Symbols { symbol_size, bytes: List.filled(count * symbol_size, u8(0)) }
+  claim result.size == @symbol_size
+  claim every k in 0..@symbol_size { result[k] == value_at(@lane(k), index) }
+
+  range_list(0, @symbol_size).map(k => value_at(@lane(k), index))
 }
 
-pub inline fn Symbols.at(self, index: Int) -> edit [u8] {
+pub spec fn Symbols.has_shape(self, count: Int, size: Int) -> Bool {
+  @count == count and @symbol_size == size
+}
+
+// Where a symbol's bytes are.
+proof fn Symbols.locate(self, index: Int) {
+  require 0 <= index < @count
+
+  claim 0 <= index * @symbol_size and index * @symbol_size + @symbol_size <= @bytes.size
+  claim @symbol(index) == @bytes[index * @symbol_size..index * @symbol_size + @symbol_size]
+
+  mul_monotonic(index + 1, @count, @symbol_size)
+  prove every k in 0..@symbol_size { @lane(k)[index] == byte_of(@bytes, @symbol_size, index, k) }
+}
+
+// Whether this is `before` with one symbol replaced.
+pub spec fn Symbols.is_replaced(self, before: Symbols, index: Int, symbol: [u8]) -> Bool {
+  @has_shape(before.count, before.symbol_size)
+    and @symbol(index) == symbol
+    and every other in 0..@count { other == index or @symbol(other) == before.symbol(other) }
+}
+
+proof fn Symbols.one_is_written(self, before: Symbols, index: Int) {
+  require 0 <= index < before.count
+  require @symbol_size == before.symbol_size, @bytes.size == before.bytes.size
+  require every at in 0..@bytes.size {
+    0 <= at - index * @symbol_size < @symbol_size or @bytes[at] == before.bytes[at]
+  }
+
+  claim @is_replaced(before, index, @symbol(index))
+
+  prove @count == before.count
+  prove every other in 0..@count { other == index or @symbol(other) == before.symbol(other) } by {
+    @locate(other)
+    before.locate(other)
+    if other < index {
+      mul_monotonic(other + 1, index, @symbol_size)
+    } else {
+      mul_monotonic(index + 1, other, @symbol_size)
+    }
+  }
+}
+
+pub proof fn Symbols.lane_is_replaced(self, before: Symbols, index: Int, symbol: [u8], k: Int) {
+  require @is_replaced(before, index, symbol), 0 <= index < @count, 0 <= k < @symbol_size
+
+  claim @lane(k) == before.lane(k).with_item_at(index, symbol[k])
+
+  prove every i in 0..@count {
+    @lane(k)[i] == if i == index { symbol[k] } else { before.lane(k)[i] }
+  } by {
+    prove @symbol(i)[k] == @lane(k)[i] and before.symbol(i)[k] == before.lane(k)[i]
+  }
+}
+
+pub fn Symbols.zeros(count: Size, symbol_size: SymbolSize) -> Symbols {
+  require count < 1 << 32
+
+  claim never panics
+  claim result.has_shape(count, symbol_size)
+  claim every k in 0..symbol_size { is_zero(result.lane(k)) }
+
+  Symbols { count, symbol_size, bytes: List.filled(count * symbol_size, u8(0)) }
+}
+
+pub inline fn Symbols.at(self, index: Int) -> [u8] {
+  require 0 <= index < @count
+
+  claim never panics
+  claim result == @symbol(index)
+
+  proof @locate(index)
   @bytes[index * @symbol_size..(index + 1) * @symbol_size]
+}
+
+// Overwrites some of a symbol's bytes.
+pub inline fn Symbols.write(edit self, index: Int, offset: Size, part: [u8]) {
+  spec was = (old self).symbol(index)
+
+  require 0 <= index < @count, offset + part.size <= @symbol_size
+
+  claim never panics
+  claim @is_replaced(old self, index, was[..offset] + part + was[offset + part.size..])
+
+  proof @locate(index)
+  start = index * @symbol_size + offset
+  @bytes[start..start + part.size].copy_from(part)
+  proof @one_is_written(old self, index)
+  proof @locate(index)
 }
 
 // Returns a symbol whose size is known to be `width`.
 pub inline fn Symbols.load<width>(self, index: Int) -> [u8; width] {
+  require @symbol_size == width, 0 <= index < @count
+
+  claim never panics
+  claim every k in 0..width { result[k] == @lane(k)[index] }
+
+  proof @locate(index)
+  prove every k in 0..width { @lane(k)[index] == @symbol(index)[k] }
   stripe_at<width>(@bytes, index * width)
 }
 
 pub inline fn Symbols.store<width>(edit self, index: Int, symbol: [u8; width]) {
-  edit place = @bytes[index * width..index * width + width]
-  for k in 0..width { place[k] = symbol[k] }
+  require @symbol_size == width, 0 <= index < @count
+
+  claim never panics
+  claim @has_shape((old self).count, width)
+  claim every k in 0..width {
+    @lane(k) == (old self).lane(k).with_item_at(index, symbol[k])
+  }
+
+  proof @locate(index)
+  put_stripe<width>(edit @bytes[index * width..index * width + width], symbol)
+  proof @one_is_written(old self, index)
+  proof @locate(index)
+  prove every k in 0..width {
+    @lane(k) == (old self).lane(k).with_item_at(index, symbol[k])
+  } by {
+    @lane_is_replaced(old self, index, symbol, k)
+  }
+}
+
+inline fn put_stripe<width>(edit place: [u8], stripe: [u8; width]) {
+  require place.size == width
+
+  claim place == stripe
+
+  for k in 0..width { place[k] = stripe[k] }
 }
 
 // Sets `sum` to the sum of the symbols at these indexes.
 pub fn Symbols.sum_into(self, edit sum: [u8], indexes: [u32]) {
   require sum.size == @symbol_size
-  proved require every index in indexes { index < @count() }
+  proved require every index in indexes { index < @count }
 
   claim never panics
   claim every k in 0..sum.size { sum[k] == total(@lane(k), indexes) }
@@ -60,18 +174,59 @@ pub fn Symbols.sum_into(self, edit sum: [u8], indexes: [u32]) {
 // Adds `term` to each of the symbols at these indexes, whose size is a multiple of 64.
 pub simd fn Symbols.add_to_each(edit self, indexes: [u32], term: [u8]) {
   require term.size == @symbol_size, term.size % 64 == 0
+  proved require indexes.all_distinct(it => it), every index in indexes { index < @count }
 
-  for at in 0..term.size by 64 {
-    stripe = stripe_at<64>(term, at)
-    for index in indexes {
-      edit place = @bytes[Int(index) * term.size + at..][..64]
-      for k in 0..64 { place[k] ^= stripe[k] }
+  claim never panics
+  claim @is_added_to(old self, indexes, term)
+
+  for i, index in indexes {
+    invariant @is_added_to(old self, indexes[..i], term)
+
+    spec before = self
+    proof @locate(index)
+    start = Int(index) * @symbol_size
+    add_in_stripes(edit @bytes[start..start + @symbol_size], term)
+    proof @one_is_written(before, index)
+    proof @locate(index)
+    prove is_sum(@symbol(index), before.symbol(index), term)
+    prove not indexes[..i].has(index)
+  }
+}
+
+// Whether this is `before`, with `term` added to the symbols at these indexes.
+pub spec fn Symbols.is_added_to(self, before: Symbols, indexes: [u32], term: [u8]) -> Bool {
+  @has_shape(before.count, before.symbol_size) and every index: u32 {
+    if indexes.has(index) {
+      is_sum(@symbol(index), before.symbol(index), term)
+    } else {
+      index >= @count or @symbol(index) == before.symbol(index)
     }
+  }
+}
+
+inline fn add_in_stripes(edit sum: [u8], term: [u8]) {
+  require sum.size == term.size, term.size % 64 == 0
+
+  claim never panics
+  claim is_sum(sum, old sum, term)
+
+  for i in 0..term.size / 64 {
+    invariant every k in 0..sum.size {
+      sum[k] == if k < i * 64 { (old sum)[k] ^ term[k] } else { (old sum)[k] }
+    }
+
+    stripe = plus<64>(stripe_at<64>(sum, i * 64), stripe_at<64>(term, i * 64))
+    put_stripe<64>(edit sum[i * 64..i * 64 + 64], stripe)
   }
 }
 
 // Stripes are passed by value, since one that's passed as a slice is kept in memory.
 pub inline fn stripe_at<width>(bytes: [u8], at: Int) -> [u8; width] {
+  require 0 <= at <= bytes.size - width
+
+  claim never panics
+  claim every k in 0..width { result[k] == bytes[at + k] }
+
   place = bytes[at..at + width]
   var stripe = [u8(0); width]
   for k in 0..width { stripe[k] = place[k] }
@@ -79,6 +234,8 @@ pub inline fn stripe_at<width>(bytes: [u8], at: Int) -> [u8; width] {
 }
 
 pub inline fn plus<width>(a: [u8; width], b: [u8; width]) -> [u8; width] {
+  claim every k in 0..width { result[k] == a[k] ^ b[k] }
+
   var sum = [u8(0); width]
   for k in 0..width { sum[k] = a[k] ^ b[k] }
   sum

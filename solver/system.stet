@@ -4,8 +4,9 @@
 // each later packet, as it comes. Each of those steps keeps the system's rank, so the block is
 // solvable exactly when that small remainder is. Payloads aren't touched until then.
 
+import ./bits as bit_rows { bit_row_size, flip_bit }
 import ./catches { Catches, Caught }
-import ./elimination { Elimination, bit_row_size, flip_bit }
+import ./elimination { Elimination }
 import ./sparse { Equation, Payloads, Sparse }
 import ../code/equations { dense_count }
 import ../code/precode { Precode }
@@ -67,12 +68,14 @@ fn System.offer(edit self, equation: Accepted, bits: [u8]) -> Bool {
 simd fn trace(precode: Precode, sparse: Sparse, stripe: Size, edit dense: Symbols) -> Symbols {
   var bits = Symbols.zeros(precode.code.column_count(), trace_width)
   for bit, column in sparse.inactive[stripe * trace_width * 8..].first_items(trace_width * 8) {
-    flip_bit(edit bits.at(column), bit)
+    var itself = [u8(0); trace_width]
+    flip_bit(edit itself, bit)
+    bits.store<trace_width>(column, itself)
   }
 
   sparse.substitute<trace_width>(none, true, edit bits)
   for parity, error in precode.dense_errors<trace_width>(bits) {
-    dense.at(parity).chunk(stripe, trace_width).copy_from(error)
+    dense.write(parity, stripe * trace_width, error)
   }
 
   bits
