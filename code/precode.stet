@@ -3,7 +3,7 @@
 part proofs/precode
 
 import ./equations { Code, dense_count, dense_taps, sparse_sums_per_source }
-import ./rows { Rows }
+import ./rows { Rows, is_row }
 import ./sums { byte_of, lane_of, total, total_grows, total_joins, totals_agree }
 import ./symbols { Symbols, add, add_at, add_forward, plus, symbol_at }
 import ../wire/layout { SymbolSize }
@@ -29,7 +29,7 @@ pub spec fn dense_equation(code: Code, parity: Int) -> [u32] {
 
 spec fn sparse_terms(code: Code, parity: Int, end: Int) -> [u32] {
   require 0 <= end < 1 << 32
-  claim every column in result { column < end }
+  claim is_row(result, end)
 
   if end == 0 { return [] }
   earlier = sparse_terms(code, parity, end - 1)
@@ -175,28 +175,66 @@ inline fn add_to_sparse(code: Code, column: Size, edit block: [u8], size: Symbol
 }
 
 // The precode's equations, as a decoder needs them. All of a book's blocks share them.
-pub data Precode {
-  code: Code,
-  sparse: Rows,         // each is a sparse parity symbol and its source, which add up to zero
+pub type Precode {
+  pub readonly code: Code,
+  pub readonly sparse: Rows,
   taps: List<[u8; 2]>,  // for each column before the dense ones
 }
-
-pub fn Precode.new(code: Code) -> Precode {
-  var users = Rows.sized_by(code.first_dense(), column => {
-    if column < code.source_count { sparse_sums_per_source } else { 1 }
-  })
-
-  for column in 0..code.source_count {
-    for i, parity in code.sparse_parities(column) { users.at(column)[i] = u32(parity) }
+  claim @sparse.count() == @code.sparse_count and @sparse.columns.size <= 3 * @code.first_dense()
+  claim every parity in 0..@code.sparse_count {
+    @sparse.row(parity) == sparse_equation(@code, parity)
+  }
+  claim @taps.size == @code.first_dense()
+  claim every column in 0..@taps.size {
+    @taps[column][0] == dense_taps(column)[0] and @taps[column][1] == dense_taps(column)[1]
   }
 
-  for parity in 0..code.sparse_count { users.at(code.source_count + parity)[0] = u32(parity) }
+pub fn Precode.new(code: Code) -> Precode {
+  claim never panics
+  claim result.code == code
+
   taps = List.filled_by(code.first_dense(), column => {
     [first, second] = dense_taps(column)
     [u8(first), u8(second)]
   })
 
+  users = sparse_users(code)
+  prove every parity in 0..code.sparse_count {
+    users.users(u32(parity), code.first_dense()) == sparse_equation(code, parity)
+  } by {
+    users_are_terms(code, users, u32(parity), code.first_dense())
+  }
+
   Precode { code, sparse: users.transposed(code.sparse_count), taps }
+}
+
+// Returns the sparse equations that include each column.
+fn sparse_users(code: Code) -> Rows {
+  claim never panics
+  claim result.count() == code.first_dense() and result.columns.size <= 3 * code.first_dense()
+  claim every column in 0..code.first_dense() { result.row(column) == equations_with(code, column) }
+  claim result.is_matrix(code.sparse_count)
+
+  sizes = List.filled_by(code.first_dense(), column => {
+    u32(if column < code.source_count { sparse_sums_per_source } else { 1 })
+  })
+
+  prove sizes.sum() <= 3 * sizes.size
+  var users = Rows.sized(sizes)
+  spec starts = users.starts
+  for column in 0..code.first_dense() {
+    invariant users.starts == starts and users.columns.size == sizes.sum()
+    invariant every done in 0..column { users.row(done) == equations_with(code, done) }
+
+    if column < code.source_count {
+      [first, second, third] = code.sparse_parities(column)
+      users.set(column, [u32(first), u32(second), u32(third)])
+    } else {
+      users.set(column, [u32(column - code.source_count)])
+    }
+  }
+
+  users
 }
 
 // Returns how far each dense equation is from holding, given a block's symbols of this width.

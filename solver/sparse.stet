@@ -57,13 +57,13 @@ pub fn Sparse.new(precode: Precode, catches: Catches) -> (Sparse, List<Equation>
 fn equations_of(precode: Precode, catches: Catches) -> (Rows, List<Equation>) {
   code = precode.code
   packets = catches.map(caught => (caught.slot, code.packet(caught.round)))
-  var rows = Rows.sized_by(packets.size + code.sparse_count, row => {
+  var rows = Rows.sized(List.filled_by(packets.size + code.sparse_count, row => {
     if row < packets.size {
-      packets[row].1.degree
+      u32(packets[row].1.degree)
     } else {
-      precode.sparse.at(row - packets.size).size
+      u32(precode.sparse.at(row - packets.size).size)
     }
-  })
+  }))
 
   equations = List.filled_by(rows.count(), row => {
     start = rows.starts[row]

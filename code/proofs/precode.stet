@@ -102,3 +102,31 @@ proof fn sparse_terms_end(code: Code, parity: Size, end: Int) {
 
   if end > code.source_count { sparse_terms_end(code, parity, end - 1) }
 }
+
+// The sparse equations that include a column.
+spec fn equations_with(code: Code, column: Size) -> [u32] {
+  require column < code.first_dense()
+  claim is_row(result, code.sparse_count)
+
+  if column < code.source_count {
+    code.parities_of(column)
+  } else {
+    [u32(column - code.source_count)]
+  }
+}
+
+proof fn users_are_terms(code: Code, users: Rows, parity: u32, end: Size) {
+  require end <= code.first_dense(), users.count() == code.first_dense()
+  require every column in 0..code.first_dense() {
+    users.row(column) == equations_with(code, column)
+  }
+
+  decreases end
+
+  claim users.users(parity, end) == sparse_terms(code, parity, end)
+
+  if end > 0 {
+    users_are_terms(code, users, parity, end - 1)
+    prove users.row(end - 1).has(parity) == is_in_sparse(code, parity, end - 1)
+  }
+}
