@@ -6,5 +6,5 @@ test "it gives back what was pushed, however far apart the rounds are" (drawn: L
     pushed.push(Caught { round, slot })
   }
 
-  expect catches.count == pushed.size and catches.map(caught => caught) == pushed
+  expect catches.count == pushed.size and catches.list() == pushed
 }

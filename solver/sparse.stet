@@ -56,7 +56,7 @@ pub fn Sparse.new(precode: Precode, catches: Catches) -> (Sparse, List<Equation>
 // Returns the packets' equations and then the precode's, each with a row of its sparse columns.
 fn equations_of(precode: Precode, catches: Catches) -> (Rows, List<Equation>) {
   code = precode.code
-  packets = catches.map(caught => (caught.slot, code.packet(caught.round)))
+  packets = catches.list().map(caught => (caught.slot, code.packet(caught.round)))
   var rows = Rows.sized(List.filled_by(packets.size + code.sparse_count, row => {
     if row < packets.size {
       u32(packets[row].1.degree)
