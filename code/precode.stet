@@ -29,7 +29,7 @@ pub spec fn dense_equation(code: Code, parity: Int) -> [u32] {
 
 spec fn sparse_terms(code: Code, parity: Int, end: Int) -> [u32] {
   require 0 <= end < 1 << 32
-  claim is_row(result, end)
+  claim is_row(result, end) and result.size <= end
 
   if end == 0 { return [] }
   earlier = sparse_terms(code, parity, end - 1)
@@ -177,7 +177,7 @@ inline fn add_to_sparse(code: Code, column: Size, edit block: [u8], size: Symbol
 // The precode's equations, as a decoder needs them. All of a book's blocks share them.
 pub type Precode {
   pub readonly code: Code,
-  pub readonly sparse: Rows,
+  sparse: Rows,
   taps: List<[u8; 2]>,  // for each column before the dense ones
 }
   claim @sparse.count() == @code.sparse_count and @sparse.columns.size <= 3 * @code.first_dense()
@@ -237,16 +237,58 @@ fn sparse_users(code: Code) -> Rows {
   users
 }
 
+// Returns the columns of a sparse equation.
+pub inline fn Precode.sparse_row(self, parity: Size) -> [u32] {
+  require parity < @code.sparse_count
+
+  claim never panics
+  claim result == sparse_equation(@code, parity) and is_row(result, @code.first_dense())
+  claim 1 <= result.size <= 1 << 16
+
+  proof @sparse.locate(parity)
+  proof sparse_terms_end(@code, parity, @code.first_dense())
+  @sparse.at(parity)
+}
+
+// Whether `sum` is the sum of a block's symbols at these columns.
+pub spec fn are_totals(sum: [u8], block: Symbols, columns: [u32]) -> Bool {
+  every k in 0..sum.size { sum[k] == total(block.lane(k), columns) }
+}
+
 // Returns how far each dense equation is from holding, given a block's symbols of this width.
 pub inline fn Precode.dense_errors<width>(self, block: Symbols) -> [[u8; width]; dense_count] {
+  require block.symbol_size == width, block.count == @code.column_count()
+
+  claim never panics
+  claim every parity in 0..dense_count {
+    are_totals(result[parity], block, dense_equation(@code, parity))
+  }
+
   var errors = [[u8(0); width]; dense_count], running = [u8(0); width]
   for column, [first, second] in @taps {
+    invariant are_totals(running, block, columns_before(column))
+    invariant every parity in 0..dense_count {
+      are_totals(errors[parity], block, dense_terms(parity, column))
+    }
+
+    proof totals_join(block, columns_before(column), [u32(column)])
+    proof totals_join(block, dense_terms(first, column), columns_before(column + 1))
+    proof totals_join(block, dense_terms(second, column), columns_before(column + 1))
     running = plus<width>(running, block.load<width>(column))
     errors[first] = plus<width>(errors[first], running)
     errors[second] = plus<width>(errors[second], running)
   }
 
   for i in 0..dense_count {
+    invariant every parity in 0..i {
+      are_totals(errors[parity], block, dense_equation(@code, parity))
+    }
+
+    invariant every parity in i..dense_count {
+      are_totals(errors[parity], block, dense_terms(parity, @taps.size))
+    }
+
+    proof totals_join(block, dense_terms(i, @taps.size), [u32(@taps.size + i)])
     errors[i] = plus<width>(errors[i], block.load<width>(@taps.size + i))
   }
 

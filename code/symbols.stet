@@ -152,6 +152,23 @@ pub inline fn Symbols.store<width>(edit self, index: Int, symbol: [u8; width]) {
   }
 }
 
+// Returns `first` plus the symbols at these indexes, whose size is known to be `width`.
+pub inline fn Symbols.plus_each<width>(self, first: [u8; width], indexes: [u32]) -> [u8; width] {
+  proved require @symbol_size == width, every index in indexes { index < @count }
+
+  claim never panics
+  claim every k in 0..width { result[k] == first[k] ^ total(@lane(k), indexes) }
+
+  var sum = first
+  for i, index in indexes {
+    invariant every k in 0..width { sum[k] == first[k] ^ total(@lane(k), indexes[..i]) }
+
+    sum = plus<width>(sum, @load<width>(index))
+  }
+
+  sum
+}
+
 inline fn put_stripe<width>(edit place: [u8], stripe: [u8; width]) {
   require place.size == width
 

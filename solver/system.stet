@@ -49,9 +49,10 @@ pub fn System.is_solvable(self) -> Bool { @elimination.is_complete() }
 pub fn System.add(edit self, packet: Caught) -> Bool {
   require not @is_solvable()
 
+  spec before = @sparse
   equation = @sparse.add(packet)
   is_new = @offer(:sparse(equation), @in_unknowns(equation))
-  if not is_new { @sparse.remove(equation) }
+  if not is_new { @sparse.remove(equation, proof_only(before)) }
   is_new
 }
 

@@ -130,3 +130,12 @@ proof fn users_are_terms(code: Code, users: Rows, parity: u32, end: Size) {
     prove users.row(end - 1).has(parity) == is_in_sparse(code, parity, end - 1)
   }
 }
+
+proof fn totals_join(block: Symbols, first: [u32], second: [u32]) {
+  claim every k in 0..block.symbol_size {
+    total(block.lane(k), first + second)
+      == total(block.lane(k), first) ^ total(block.lane(k), second)
+  } by {
+    total_joins(block.lane(k), first, second)
+  }
+}
