@@ -23,6 +23,13 @@ pub spec fn all_hold(rules: [Rule], lane: [u8], payloads: [u8]) -> Bool {
   every rule in rules { rule.holds(lane, payloads) }
 }
 
+// One lane of a block, and the same lane of the payloads.
+pub spec data Trial { lane: List<u8>, payloads: List<u8> }
+
+pub spec fn Trial.meets(self, rule: Rule) -> Bool { rule.holds(@lane, @payloads) }
+
+pub spec fn Trial.meets_all(self, rules: [Rule]) -> Bool { all_hold(rules, @lane, @payloads) }
+
 // Each rule gives the column at the same place in `peeled`, in terms of inactive columns and those
 // of earlier rules.
 pub spec data Order { rules: List<Rule>, peeled: List<u32>, inactive: List<u32>, column_count: Int }
@@ -42,6 +49,15 @@ pub spec fn Order.is_valid(self) -> Bool {
         and @rules[i].columns.count_of(column) == 1
         and every earlier in 0..i { not @rules[earlier].columns.has(column) }
     }
+}
+
+pub proof fn Order.inactive_is_row(self) {
+  require @is_valid()
+
+  claim is_row(@inactive, @column_count) and @inactive.size <= @column_count < 1 << 32
+
+  unfold @is_valid()
+  pigeonhole_in_range(@inactive, column => Int(column), 0, @column_count)
 }
 
 pub spec fn Order.holds(self, lane: [u8], payloads: [u8]) -> Bool {

@@ -2,6 +2,7 @@
 
 import masks
 import ../code/sums { is_sum, is_zero, value_at }
+import ../code/symbols { Symbols, plus }
 
 pub spec fn is_set(row: [u8], bit: Int) -> Bool {
   opaque
@@ -87,7 +88,60 @@ pub fn first_set_bit(row: [u8]) -> Size? {
   none
 }
 
-pub inline fn word_at(row: [u8], at: Size) -> u64 {
+// Returns the sum of the symbols whose bits are set.
+pub inline fn sum_picked<width>(row: [u8], terms: Symbols) -> [u8; width] {
+  proved require row.size % 8 == 0, terms.symbol_size == width
+  proved require every bit in terms.count..row.size * 8 { not is_set(row, bit) }
+
+  claim never panics
+  claim every k in 0..width { result[k] == dot(row, terms.lane(k)) }
+
+  var sum = [u8(0); width]
+  for at in 0..row.size / 8 {
+    invariant every k in 0..width { sum[k] == dot_before(row, terms.lane(k), at * 64) }
+
+    var word = word_at(row, at)
+    spec var from = at * 64
+    while word != 0 {
+      invariant at * 64 <= from <= at * 64 + 64 and has_rest(word, row, at * 64, from)
+      invariant every k in 0..width { sum[k] == dot_before(row, terms.lane(k), from) }
+      decreases word
+
+      bit = at * 64 + masks.first_set_bit(word)
+      proof rest_starts(word, row, at * 64, from, terms)
+      sum = plus<width>(sum, terms.load<width>(bit))
+      word = masks.clear_first_set_bit(word)
+      spec from = bit + 1
+    }
+
+    proof rest_starts(word, row, at * 64, from, terms)
+  }
+
+  sum
+}
+
+// Whether a word has the row's 64 bits from `start` on, except those before `from`.
+spec fn has_rest(word: u64, row: [u8], start: Int, from: Int) -> Bool {
+  every bit in start..start + 64 {
+    has_bit(word, bit - start) == (bit >= from and is_set(row, bit))
+  }
+}
+
+proof fn rest_starts(word: u64, row: [u8], start: Size, from: Int, terms: Symbols) {
+  spec next = start + masks.first_set_bit(word)
+
+  require start <= from <= start + 64, has_rest(word, row, start, from)
+
+  claim from <= next and (word == 0 or is_set(row, next))
+  claim has_rest(masks.clear_first_set_bit(word), row, start, next + 1)
+  claim every k in 0..terms.symbol_size {
+    dot_before(row, terms.lane(k), next) == dot_before(row, terms.lane(k), from)
+  } by {
+    dot_skips(row, terms.lane(k), from, next)
+  }
+}
+
+inline fn word_at(row: [u8], at: Size) -> u64 {
   require at < row.size / 8
 
   claim never panics

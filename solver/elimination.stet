@@ -3,7 +3,6 @@
 
 part proofs/elimination
 
-import masks
 import ./bits { bit_at, bit_row_size, dot, first_set_bit, flip_bit, has_no_bits_from, is_set }
 import ../code/sums { is_sum, is_zero, total, value_at }
 import ../code/symbols { Symbols, add }
@@ -203,16 +202,4 @@ pub spec fn Elimination.other_solution(self) -> [u8] {
   }
 
   values
-}
-
-pub inline fn each_set_bit(row: [u8], visit: fn(Size)) {
-  require row.size % 8 == 0
-
-  for at in 0..row.size by 8 {
-    var word = row.load_le64(at)
-    while word != 0 {
-      visit(at * 8 + word.trailing_zeros())
-      word = masks.clear_first_set_bit(word)
-    }
-  }
 }

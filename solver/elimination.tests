@@ -2,9 +2,7 @@ import random
 import ../tests/plain { Gauss }
 
 fn set_bits(row: [u8]) -> List<u32> {
-  var bits = List<u32>()
-  each_set_bit(row, bit => bits.push(u32(bit)))
-  bits
+  List.filled_by(row.size * 8, bit => u32(bit)).filter(bit => bit_at(row, bit))
 }
 
 test "it accepts what plain elimination does, and its recipes isolate each unknown" (seed: u32) {

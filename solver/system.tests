@@ -1,4 +1,4 @@
-import ../code/equations { Code }
+import ./dependence { trace_width }
 
 // The assembly's tests rely on this, to compare a system of several stripes with plain elimination.
 test "500 heavy packets leave more inactive columns than one stripe has bits for" {

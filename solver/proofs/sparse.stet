@@ -181,7 +181,7 @@ proof fn plan_gives_order(
     }
   }
 
-  prove every i, column in order.peeled { column < first_dense and not order.inactive.has(column) }
+  prove every column in order.peeled { column < first_dense and not order.inactive.has(column) }
   prove every i, column in order.peeled { order.rules[i].columns.count_of(column) == 1 } by {
     row = plan.steps[i].row
     prove is_row(rows.row(row), first_dense)
