@@ -56,16 +56,28 @@ A decoder writes the book over the payloads that it stored. With the default opt
 With the default options, a block needs under two packets more than it has symbols, on average. The largest blocks need about 0.1% more. A book of several blocks takes another percent or so on a lossy channel, while the unluckiest block catches up.
 
 ## What's proved
-- A packet that fails its checksum is dropped, and leaves the decoder exactly as it was. Changing any one byte of a packet makes it fail.
-- A packet that's written parses back to the same header and payload, and isn't dropped as damaged. No bytes can make the parser panic.
-- The blocks that a book is cut into cover each of its bytes exactly once. Putting them back together is only tested.
+**Packets**
+- A packet that fails its checksum is dropped, and leaves the decoder exactly as it was. Changing any one byte of a packet makes it fail. No bytes can make the parser panic.
+- The blocks that a book is cut into cover each of its bytes exactly once. An encoder holds each block's share of the book, with parity that satisfies every equation of the precode.
+- `Encoder.packet` never panics. Its packet parses back with the book's header and its number, and the payload is the sum of the symbols that the number picks.
 - `receive` returns `:finished` exactly when the book appears, and nothing that's heard afterward changes it.
 
-**Checked on every book:** it's only handed over if it has the 64-bit fingerprint that its packets announced.
+**One block's solver** (solver/system.stet, solver/solving.stet), for any size of block and any packets, in any order and with any repeats
+- It works on the same equations as the encoder, and only drops a packet that follows from those it kept.
+- It's solvable exactly when those equations have one solution, which is when plain Gaussian elimination would solve them.
+- If some symbols satisfy the precode and the stored payloads, it gives exactly their source bytes. That also holds when blocks are solved together, over their payloads.
+- Peeling, elimination and solving never panic, as long as their callers pass the checks below. The peeler's loops all end.
 
-**Only tested:**
-- That the finished book is identical to the original, under generated orders and duplicates of packets.
-- That a block decodes exactly when plain Gaussian elimination would. The two are compared after every packet, on blocks of up to 500 symbols, with fair and unfair choices of packets. Larger blocks are compared with a recording of the first version's answers.
-- That the encoder's packets and the channel's deliveries are those of the plain versions in the tests.
-- That the rest of the decoder doesn't panic, whatever a header announces.
+**Where the proofs stop.** solver/assembly.stet and solver/block.stet send each packet to its block, store its payload, choose when to peel and to solve, and join the book. That's only tested. So the rules above are proved of the encoder and the solver, and not of a whole `Decoder`. `stet add` still counts guards, loops and calls of `panic` in the proved code, since it doesn't read the claims that rule them out.
+
+**Checked at run time**
+- A book is only handed over if it has the 64-bit fingerprint that its packets announced.
+- A block is peeled with no more packets than it has symbols, takes no packet once it's solvable, and is only solved when it's solvable and its payloads are all stored. A failure of one of these would be a panic.
+
+**Only tested**
+- That a whole decoder finishes with the original book, and decodes each block on the same packet as plain Gaussian elimination. The two are compared after every packet: on generated orders and repeats, on unfair choices of packets for blocks of up to 2,000 symbols, on a block of 8,192, on books whose blocks are solved together, and on the ten-megabyte book.
+- That the assembly doesn't panic, whatever a header announces. Made-up packets with symbols of any size are sent until every block is solved, and again after a restart.
+- That packets stay the same from one version to the next.
 - How many spare packets blocks need (test/overhead.stet), the time at full size (test/full_size.stet), and the channel.
+
+The claims are beside the code, and the longer arguments are in code/proofs/, solver/proofs/ and solver/algebra.stet. `stet doc FILE --code` prints a file without them.

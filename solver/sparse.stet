@@ -239,6 +239,16 @@ pub fn Sparse.add(edit self, caught: Caught) -> Equation {
   equation
 }
 
+// Whether the steps only use the payloads before this slot.
+pub fn Sparse.stays_before(self, end: Size) -> Bool {
+  claim if result {
+    every rule in @order().rules { no_slot <= rule.slot < end }
+  }
+
+  proof @steps_are_rules()
+  @steps.all(step => step.slot < end)
+}
+
 // Forgets an equation, which has to be the one that was added last.
 pub fn Sparse.remove(edit self, last: Equation, before: ProofOnly<Sparse>) {
   proved require @adds_to(before), last.start == before.columns.size

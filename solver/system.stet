@@ -142,6 +142,23 @@ pub fn System.is_solvable(self) -> Bool {
   @remainder.elimination.is_complete()
 }
 
+// Whether it can be solved with this code, from this many stored payloads.
+pub fn System.is_ready(self, code: Code, stored_count: Size) -> Bool {
+  claim never panics
+  claim if result {
+    @is_solvable() and @code() == code and @reads_before(stored_count)
+  }
+
+  @is_solvable()
+    and @sparse.code == code
+    and @sparse.stays_before(stored_count)
+    and @remainder.accepted.all(it => if it is :sparse(equation) {
+      equation.slot < stored_count
+    } else {
+      true
+    })
+}
+
 // Returns whether the packet was kept. It's only dropped if it follows from those that were.
 pub fn System.add(edit self, packet: Caught) -> Bool {
   spec rule = packet_rule((old self).code(), packet)
