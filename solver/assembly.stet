@@ -40,6 +40,8 @@ pub fn Assembly.new(broadcast: Broadcast) -> Assembly {
 
 // Returns whether the packet was kept.
 pub fn Assembly.receive(edit self, number: u64, payload: [u8]) -> Bool {
+  require payload.size == @broadcast.layout.symbol_size
+
   if @book is not none { return false }
   turn = layout.turn(number, @block_count)
   position = @position_of(turn.block)
