@@ -67,7 +67,6 @@ pub fn Encoder.new(book: [u8], options: Options = Options {}) -> Encoder {
   cut = Layout.new(BookSize(book.size), options.symbol_size, options.max_block_symbols)
   code = Code.new(cut.block_symbols)
   var all = blocks.cut_up(book, cut, code)
-  spec bare = all
 
   // A short book is done before another core could start on it.
   size = cut.symbol_size
@@ -85,15 +84,6 @@ pub fn Encoder.new(book: [u8], options: Options = Options {}) -> Encoder {
   prove every block in 0..cut.block_count() {
     has_source(code, size, block_at(all, stride, block), book, block)
       and has_parity(code, size, block_at(all, stride, block))
-  } by {
-    blocks.source_stays(
-      code,
-      size,
-      block_at(bare, stride, block),
-      block_at(all, stride, block),
-      book,
-      block,
-    )
   }
 
   Encoder {

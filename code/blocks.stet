@@ -53,14 +53,7 @@ pub fn cut_up(book: [u8], cut: Layout, code: Code) -> List<u8> {
     blocks.extend(book[start..end])
     blocks.grow_to((block + 1) * step, 0)
     proof {
-      prove blocks.size == before.size + stride
       source_is_copied(cut, code, blocks[before.size..], book, block)
-      prove block_at(blocks, stride, block) == blocks[before.size..]
-      prove every done in 0..block {
-        block_at(blocks, stride, done) == block_at(before, stride, done)
-      } by {
-        mul_monotonic(done + 1, block, stride)
-      }
     }
   }
 
@@ -74,13 +67,6 @@ proof fn source_is_copied(cut: Layout, code: Code, symbols: [u8], book: [u8], bl
   }
 
   claim has_source(code, cut.symbol_size, symbols, book, block)
-
-  size = cut.symbol_size
-  prove every k in 0..size {
-    every i in 0..code.source_count {
-      byte_of(symbols, size, i, k) == byte_of(book, size, block * code.source_count + i, k)
-    }
-  }
 }
 
 // Whether a block has its parity, and still has the source that it had before.
@@ -103,9 +89,6 @@ pub proof fn source_stays(
   require has_source(code, size, before, book, block), is_completed(code, size, before, after)
 
   claim has_source(code, size, after, book, block) and has_parity(code, size, after)
-
-  unfold is_completed(code, size, before, after)
-  unfold has_source(code, size, before, book, block)
 }
 
 inline fn complete(code: Code, size: SymbolSize, edit symbols: [u8]) {
@@ -131,13 +114,9 @@ pub fn complete_each(code: Code, size: SymbolSize, count: Size, edit blocks: [u8
     invariant every at in block * stride..blocks.size { blocks[at] == (old blocks)[at] }
 
     spec before = blocks
-    proof mul_monotonic(block + 1, count, stride)
-    prove block_at(blocks, stride, block) == block_at(old blocks, stride, block)
     complete(code, size, edit blocks.chunk(block, code.column_count() * size))
     prove every done in 0..block {
       block_at(blocks, stride, done) == block_at(before, stride, done)
-    } by {
-      mul_monotonic(done + 1, block, stride)
     }
   }
 }

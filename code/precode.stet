@@ -73,31 +73,12 @@ pub simd fn add_parity(code: Code, edit block: [u8], size: SymbolSize) {
   }
 
   block[code.source_count * size..].fill(0)
-  prove block.size / size == code.column_count()
-  prove every k in 0..size {
-    every i in 0..code.source_count { byte_of(block, size, i, k) == byte_of(old block, size, i, k) }
-  }
-
-  prove every k in 0..size { has_parity_of(code, lane_of(block, size, k), 0, 0) } by {
-    prove every i in code.source_count..code.column_count() { byte_of(block, size, i, k) == 0 } by {
-      mul_monotonic(code.source_count, i, size)
-    }
-
-    parity_starts(code, lane_of(block, size, k))
-  }
 
   // The source is read once, in order, while the parity stays in the cache.
   var running = List.filled(size, u8(0))
   for column in 0..code.first_dense() {
-    invariant running.size == size
     invariant every k in 0..size {
       has_parity_of(code, lane_of(block, size, k), running[k], column)
-    }
-
-    invariant every k in 0..size {
-      every i in 0..code.source_count {
-        byte_of(block, size, i, k) == byte_of(old block, size, i, k)
-      }
     }
 
     spec before = block
@@ -219,13 +200,8 @@ fn sparse_users(code: Code) -> Rows {
     u32(if column < code.source_count { sparse_sums_per_source } else { 1 })
   })
 
-  prove sizes.sum() <= 3 * sizes.size
   var users = Rows.sized(sizes)
-  spec starts = users.starts
   for column in 0..code.first_dense() {
-    invariant users.starts == starts and users.columns.size == sizes.sum()
-    invariant every done in 0..column { users.row(done) == equations_with(code, done) }
-
     if column < code.source_count {
       [first, second, third] = code.sparse_parities(column)
       users.set(column, [u32(first), u32(second), u32(third)])
@@ -245,7 +221,6 @@ pub inline fn Precode.sparse_row(self, parity: Size) -> [u32] {
   claim result == sparse_equation(@code, parity) and is_row(result, @code.first_dense())
   claim 1 <= result.size <= 1 << 16
 
-  proof @sparse.locate(parity)
   proof sparse_terms_end(@code, parity, @code.first_dense())
   @sparse.at(parity)
 }

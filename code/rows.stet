@@ -57,7 +57,6 @@ pub fn Rows.sized(sizes: [u32]) -> Rows {
     invariant total == sizes[..row].sum()
     invariant every done in 0..row { starts[done + 1] == starts[done] + sizes[done] }
 
-    prove sizes[..row + 1].sum() <= sizes.sum()
     total += size
     starts[row + 1] = total
   }
@@ -84,10 +83,7 @@ pub inline fn Rows.set(edit self, row: Size, columns: [u32]) {
   claim never panics
   claim @differs_only_in(old self, row) and @row(row) == columns
 
-  proof @locate(row)
   @at(row).copy_from(columns)
-  proof @one_is_written(old self, row)
-  proof @locate(row)
 }
 
 pub spec fn Rows.differs_only_in(self, before: Rows, row: Int) -> Bool {
@@ -127,15 +123,12 @@ pub fn Rows.transposed(self, column_count: Size) -> Rows {
   }
 
   _ = starts.pop()
-  prove every at in 0..starts.size { starts[at] == count_below(@columns, at, @columns.size) } by {
-    counts_add(@columns, at - 1, @columns.size)
-  }
+  prove every at in 0..starts.size { starts[at] == count_below(@columns, at, @columns.size) }
 
   proof places_rise(@columns, starts)
   users = Rows { starts, columns: entries }
   prove every column in 0..column_count { users.row(column) == @users(u32(column), @count()) } by {
     users.locate(column)
-    counts_add(@columns, column, @columns.size)
     @owners_are_stored(users.columns, u32(column), @columns.size)
     @owners_are_users(column_count, u32(column), @count())
   }
@@ -173,11 +166,7 @@ inline fn first_places(columns: [u32], column_count: Size) -> List<u32> {
     invariant starts.size == column_count + 2
       and total == count_below(columns, at - 2, columns.size)
     invariant every done in 0..at { starts[done] == count_below(columns, done - 1, columns.size) }
-    invariant every rest in at..starts.size {
-      starts[rest] == count_equal(columns, rest - 2, columns.size)
-    }
 
-    proof counts_add(columns, at - 2, columns.size)
     total += starts[at]
     starts[at] = total
   }

@@ -39,9 +39,6 @@ proof fn Symbols.locate(self, index: Int) {
 
   claim 0 <= index * @symbol_size and index * @symbol_size + @symbol_size <= @bytes.size
   claim @symbol(index) == @bytes[index * @symbol_size..index * @symbol_size + @symbol_size]
-
-  mul_monotonic(index + 1, @count, @symbol_size)
-  prove every k in 0..@symbol_size { @lane(k)[index] == byte_of(@bytes, @symbol_size, index, k) }
 }
 
 // Whether this is `before` with one symbol replaced.
@@ -63,12 +60,6 @@ proof fn Symbols.one_is_written(self, before: Symbols, index: Int) {
   prove @count == before.count
   prove every other in 0..@count { other == index or @symbol(other) == before.symbol(other) } by {
     @locate(other)
-    before.locate(other)
-    if other < index {
-      mul_monotonic(other + 1, index, @symbol_size)
-    } else {
-      mul_monotonic(index + 1, other, @symbol_size)
-    }
   }
 }
 
@@ -76,12 +67,6 @@ pub proof fn Symbols.lane_is_replaced(self, before: Symbols, index: Int, symbol:
   require @is_replaced(before, index, symbol), 0 <= index < @count, 0 <= k < @symbol_size
 
   claim @lane(k) == before.lane(k).with_item_at(index, symbol[k])
-
-  prove every i in 0..@count {
-    @lane(k)[i] == if i == index { symbol[k] } else { before.lane(k)[i] }
-  } by {
-    prove @symbol(i)[k] == @lane(k)[i] and before.symbol(i)[k] == before.lane(k)[i]
-  }
 }
 
 pub fn Symbols.zeros(count: Size, symbol_size: SymbolSize) -> Symbols {
@@ -100,7 +85,6 @@ pub inline fn Symbols.at(self, index: Int) -> [u8] {
   claim never panics
   claim result == @symbol(index)
 
-  proof @locate(index)
   @bytes[index * @symbol_size..(index + 1) * @symbol_size]
 }
 
@@ -127,8 +111,6 @@ pub inline fn Symbols.load<width>(self, index: Int) -> [u8; width] {
   claim never panics
   claim every k in 0..width { result[k] == @lane(k)[index] }
 
-  proof @locate(index)
-  prove every k in 0..width { @lane(k)[index] == @symbol(index)[k] }
   stripe_at<width>(@bytes, index * width)
 }
 
@@ -141,15 +123,9 @@ pub inline fn Symbols.store<width>(edit self, index: Int, symbol: [u8; width]) {
     @lane(k) == (old self).lane(k).with_item_at(index, symbol[k])
   }
 
-  proof @locate(index)
   put_stripe<width>(edit @bytes[index * width..index * width + width], symbol)
   proof @one_is_written(old self, index)
   proof @locate(index)
-  prove every k in 0..width {
-    @lane(k) == (old self).lane(k).with_item_at(index, symbol[k])
-  } by {
-    @lane_is_replaced(old self, index, symbol, k)
-  }
 }
 
 // Returns `first` plus the symbols at these indexes, whose size is known to be `width`.
@@ -196,17 +172,13 @@ pub simd fn Symbols.add_to_each(edit self, indexes: [u32], term: [u8]) {
   claim never panics
   claim @is_added_to(old self, indexes, term)
 
-  for i, index in indexes {
-    invariant @is_added_to(old self, indexes[..i], term)
-
+  for index in indexes {
     spec before = self
     proof @locate(index)
     start = Int(index) * @symbol_size
     add_in_stripes(edit @bytes[start..start + @symbol_size], term)
     proof @one_is_written(before, index)
     proof @locate(index)
-    prove is_sum(@symbol(index), before.symbol(index), term)
-    prove not indexes[..i].has(index)
   }
 }
 
@@ -228,10 +200,6 @@ inline fn add_in_stripes(edit sum: [u8], term: [u8]) {
   claim is_sum(sum, old sum, term)
 
   for i in 0..term.size / 64 {
-    invariant every k in 0..sum.size {
-      sum[k] == if k < i * 64 { (old sum)[k] ^ term[k] } else { (old sum)[k] }
-    }
-
     stripe = plus<64>(stripe_at<64>(sum, i * 64), stripe_at<64>(term, i * 64))
     put_stripe<64>(edit sum[i * 64..i * 64 + 64], stripe)
   }
@@ -279,7 +247,6 @@ pub inline fn add_at(edit table: [u8], to: Size, term: [u8]) {
     }
   }
 
-  proof mul_monotonic(to + 1, table.size / term.size, term.size)
   add(edit table.chunk(to, term.size), term)
 }
 
@@ -296,8 +263,6 @@ pub inline fn add_forward(edit table: [u8], size: SymbolSize, from: Size, to: Si
     }
   }
 
-  proof mul_monotonic(to + 1, table.size / size, size)
-  proof mul_monotonic(from + 1, to, size)
   table.edit_split(to * size, (before, after) => add(edit after[..size], before.chunk(from, size)))
 }
 
@@ -308,7 +273,6 @@ pub inline fn symbol_at(table: [u8], size: SymbolSize, index: Size) -> [u8] {
   claim never panics
   claim result.size == size and every k in 0..size { result[k] == byte_of(table, size, index, k) }
 
-  proof mul_monotonic(index + 1, table.size / size, size)
   table.chunk(index, size)
 }
 
@@ -345,10 +309,6 @@ inline fn sum_in_stripes<width>(edit sum: [u8], table: [u8], indexes: [u32]) {
   claim every k in 0..sum.size { sum[k] == total(lane_of(table, sum.size, k), indexes) }
 
   for next in 0..sum.size by width {
-    invariant every k in 0..min(next, sum.size) {
-      sum[k] == total(lane_of(table, sum.size, k), indexes)
-    }
-
     at = min(next, sum.size - width)
     var stripe = [u8(0); width]
     for i, index in indexes {

@@ -56,7 +56,6 @@ pub proof fn Order.inactive_is_row(self) {
 
   claim is_row(@inactive, @column_count) and @inactive.size <= @column_count < 1 << 32
 
-  unfold @is_valid()
   pigeonhole_in_range(@inactive, column => Int(column), 0, @column_count)
 }
 
@@ -111,7 +110,6 @@ proof fn change_shows(lane: [u8], columns: [u32], column: u32, change: u8) {
   if columns.size > 0 {
     rest = columns[..columns.size - 1]
     last = columns[columns.size - 1]
-    prove columns.count_of(column) == rest.count_of(column) + Int(last == column)
     change_shows(lane, rest, column, change)
     regroups(total(lane, rest), value_at(lane, last), change)
   }
@@ -171,7 +169,6 @@ pub proof fn totals_add(sum: [u8], a: [u8], b: [u8], columns: [u32]) {
     rest = columns[..columns.size - 1]
     last = columns[columns.size - 1]
     totals_add(sum, a, b, rest)
-    prove value_at(sum, last) == value_at(a, last) ^ value_at(b, last)
     pairs_regroup(total(a, rest), total(b, rest), value_at(a, last), value_at(b, last))
   }
 }
@@ -182,8 +179,6 @@ pub proof fn Order.solutions_differ(self, a: [u8], b: [u8], payloads: [u8]) {
 
   claim @holds(difference(a, b), [])
 
-  unfold @holds(a, payloads)
-  unfold @holds(b, payloads)
   prove every rule in @rules { rule.holds(difference(a, b), []) } by {
     totals_add(difference(a, b), a, b, rule.columns)
   }
@@ -197,11 +192,8 @@ proof fn Order.zeros_spread_up_to(self, lane: [u8], end: Int) {
 
   if end > 0 {
     @zeros_spread_up_to(lane, end - 1)
-    unfold @is_valid()
-    unfold @holds(lane, [])
     column = @peeled[end - 1]
     columns = @rules[end - 1].columns
-    prove every i, other in @inactive { value_at(lane, other) == @unknowns(lane)[i] }
     prove every other in columns { other == column or value_at(lane, other) == 0 } by {
       prove other >= @column_count or @inactive.has(other) or @peeled.has(other)
     }
@@ -217,11 +209,6 @@ pub proof fn Order.zeros_spread(self, lane: [u8]) {
   claim is_zero(lane)
 
   @zeros_spread_up_to(lane, @peeled.size)
-  unfold @is_valid()
-  prove every i, column in @inactive { value_at(lane, column) == @unknowns(lane)[i] }
-  prove every column in 0..lane.size { lane[column] == 0 } by {
-    prove @inactive.has(u32(column)) or @peeled.has(u32(column))
-  }
 }
 
 // The inactive columns decide all the others.
@@ -231,12 +218,8 @@ pub proof fn Order.unknowns_decide(self, a: [u8], b: [u8], payloads: [u8]) {
   claim a == b
 
   @solutions_differ(a, b, payloads)
-  prove every i in 0..@inactive.size { @unknowns(difference(a, b))[i] == 0 } by {
-    prove @unknowns(a)[i] == @unknowns(b)[i]
-  }
 
   @zeros_spread(difference(a, b))
-  prove every i in 0..a.size { a[i] == b[i] } by { prove difference(a, b)[i] == 0 }
 }
 
 // The sum of some columns in each of several lanes, as a row of bits.
@@ -268,12 +251,10 @@ pub proof fn mixing_is_linear(lanes: [List<u8>], values: [u8], size: Int, column
 
   if columns.size == 0 {
     zeros_have_no_bits(totals(lanes, columns))
-    dot_skips(totals(lanes, columns), values, 0, lanes.size * 8)
   } else {
     rest = columns[..columns.size - 1]
     last = columns[columns.size - 1]
     mixing_is_linear(lanes, values, size, rest)
-    prove every lane in lanes { total(lane, [last]) == value_at(lane, last) }
     dots_add(
       totals(lanes, columns),
       totals(lanes, rest),
@@ -281,11 +262,6 @@ pub proof fn mixing_is_linear(lanes: [List<u8>], values: [u8], size: Int, column
       values,
       lanes.size * 8,
     )
-    if last >= size {
-      zeros_have_no_bits(totals(lanes, [last]))
-      dot_skips(totals(lanes, [last]), values, 0, lanes.size * 8)
-    }
-
-    prove value_at(mixed(lanes, values, size), last) == dot(totals(lanes, [last]), values)
+    if last >= size { dot_skips(totals(lanes, [last]), values, 0, lanes.size * 8) }
   }
 }

@@ -30,7 +30,6 @@ pub fn flip_bit(edit row: [u8], bit: Size) {
     is_set(row, other) == (is_set(old row, other) != (other == bit))
   }
 
-  proof one_bit_flips(row[bit / 8], bit % 8)
   row[bit / 8] ^= u8(1) << (bit % 8)
 }
 
@@ -47,8 +46,6 @@ pub fn has_no_bits_from(row: [u8], first: Size) -> Bool {
   claim result == every bit in first..row.size * 8 { not is_set(row, bit) }
 
   for at in first / 8..row.size {
-    invariant every bit in first..at * 8 { not is_set(row, bit) }
-
     skipped = max(first - at * 8, 0)
     proof high_bits(row, at, skipped)
     if row[at] >> skipped != 0 { return false }
@@ -63,8 +60,6 @@ proof fn high_bits(row: [u8], at: Size, skipped: Int) {
   claim (row[at] >> skipped == 0)
     == every bit in at * 8 + skipped..at * 8 + 8 { not is_set(row, bit) }
 
-  prove (row[at] >> skipped == 0)
-    == every bit in 0..8 { bit < skipped or not has_bit(row[at], bit) } by bits
   prove every bit in 0..8 { is_set(row, at * 8 + bit) == has_bit(row[at], bit) }
 }
 
@@ -79,8 +74,6 @@ pub fn first_set_bit(row: [u8]) -> Size? {
   }
 
   for at in 0..row.size / 8 {
-    invariant every bit in 0..at * 64 { not is_set(row, bit) }
-
     word = word_at(row, at)
     if word != 0 { return at * 64 + masks.first_set_bit(word) }
   }
@@ -98,8 +91,6 @@ pub inline fn sum_picked<width>(row: [u8], terms: Symbols) -> [u8; width] {
 
   var sum = [u8(0); width]
   for at in 0..row.size / 8 {
-    invariant every k in 0..width { sum[k] == dot_before(row, terms.lane(k), at * 64) }
-
     var word = word_at(row, at)
     spec var from = at * 64
     while word != 0 {
@@ -159,21 +150,13 @@ inline fn word_at(row: [u8], at: Size) -> u64 {
 proof fn byte_of_word(row: [u8], at: Size, byte: Int) {
   require at + 8 <= row.size, 0 <= byte < 8
 
-  claim row[at + byte] == u8.wrap(row.load_le64(at) >> (byte * 8)) by { cases byte }
+  claim row[at + byte] == u8.wrap(row.load_le64(at) >> (byte * 8))
 }
 
 proof fn bit_of_word(word: u64, byte: Int, bit: Int) {
   require 0 <= byte < 8, 0 <= bit < 8
 
   claim has_bit(u8.wrap(word >> (byte * 8)), bit) == has_bit(word, byte * 8 + bit)
-}
-
-proof fn one_bit_flips(byte: u8, bit: Int) {
-  require 0 <= bit < 8
-
-  claim every other in 0..8 {
-    has_bit(byte ^ (u8(1) << bit), other) == (has_bit(byte, other) != (other == bit))
-  }
 }
 
 pub proof fn bits_add(sum: [u8], a: [u8], b: [u8]) {

@@ -31,7 +31,6 @@ pub inline fn Catches.push(edit self, caught: Caught) {
   claim never panics
   claim @pushed == old @pushed + [caught]
 
-  proof encoding_stays(@pushed, caught, @count)
   leb128.put(edit @differences, round_gap(@last.round, caught.round))
   leb128.put(edit @differences, u64(caught.slot - @last.slot))
   @last = caught
@@ -76,7 +75,6 @@ inline fn read_gap(bytes: [u8], edit at: Int, written: ProofOnly<u64>) -> u64 {
   claim never panics
   claim result == written and at == old at + leb128.encoding(Int(written)).size
 
-  proof leb128.reads_back(bytes[at..], written)
   leb128.read(bytes, edit at) else panic("push wrote it")
 }
 
@@ -101,18 +99,6 @@ spec fn is_at(bytes: [u8], at: Int, part: [u8]) -> Bool {
   0 <= at <= bytes.size - part.size and bytes[at..at + part.size] == part
 }
 
-proof fn encoding_stays(list: [Caught], next: Caught, end: Int) {
-  require 0 <= end <= list.size
-  decreases end
-
-  claim encoded(list + [next], end) == encoded(list, end)
-
-  if end > 0 {
-    encoding_stays(list, next, end - 1)
-    prove gaps_before(list + [next], end - 1) == gaps_before(list, end - 1)
-  }
-}
-
 proof fn encoding_grows(list: [Caught], short: Int, long: Int) {
   require 0 <= short <= long <= list.size
   decreases long
@@ -132,5 +118,4 @@ proof fn gaps_are_stored(list: [Caught], i: Int) {
   claim is_at(encoded(list, list.size), encoded(list, i).size + rounds.size, slots)
 
   encoding_grows(list, i + 1, list.size)
-  prove encoded(list, i + 1) == encoded(list, i) + rounds + slots
 }

@@ -68,7 +68,6 @@ pub inline fn Clusters.join(edit self, a: u32, b: u32) {
   if first == second { return }
   large = if @sizes[first] < @sizes[second] { second } else { first }
   spec others = @root_sizes.with_item_at(first, 0).with_item_at(second, 0)
-  prove others.sum() >= 0 and others.sum() + @sizes[first] + @sizes[second] == @parents.size
   size = @sizes[first] + @sizes[second]
   @parents[first] = large
   @parents[second] = large
@@ -110,7 +109,6 @@ inline fn Clusters.root(self, column: u32) -> u32 {
   // Most trees are shallow, so two steps with no test usually reach the root.
   var root = @parents[@parents[column]]
   while @parents[root] != root {
-    invariant root < @parents.size
     decreases u32.max_value() - @sizes[root]
 
     root = @parents[root]

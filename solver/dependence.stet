@@ -63,10 +63,8 @@ simd fn trace(sparse: Sparse, index: Size) -> Symbols {
   claim is_trace(sparse.order(), index, result)
 
   var stripe = Symbols.zeros(sparse.code.column_count(), trace_width)
-  proof sparse.order().inactive_is_row()
   first = index * trace_width * 8
   for unknown in first..min(first + trace_width * 8, sparse.inactive.size) {
-    invariant stripe.has_shape(sparse.code.column_count(), trace_width)
     invariant every k in 0..trace_width {
       every i, column in sparse.inactive {
         stripe.lane(k)[column] == if i < unknown { own_byte(i, index * trace_width + k) } else { 0 }
@@ -75,12 +73,7 @@ simd fn trace(sparse: Sparse, index: Size) -> Symbols {
 
     var itself = [u8(0); trace_width]
     itself[(unknown - first) / 8] = u8(1) << (unknown % 8)
-    prove every k in 0..trace_width { itself[k] == own_byte(unknown, index * trace_width + k) }
     stripe.store<trace_width>(sparse.inactive[unknown], itself)
-  }
-
-  prove every k in 0..trace_width {
-    stands_for_itself(sparse.order().unknowns(stripe.lane(k)), index * trace_width + k)
   }
 
   sparse.substitute<trace_width>(none, true, edit stripe)
@@ -96,7 +89,6 @@ pub simd fn Dependence.row(self, sparse: Sparse, equation: Equation) -> List<u8>
   claim never panics
   claim rewrites(sparse.order(), result, columns)
 
-  proof @has_shape(sparse.order())
   var row = List<u8>()
   for index, stripe in @stripes {
     invariant row.size == index * trace_width
@@ -105,7 +97,6 @@ pub simd fn Dependence.row(self, sparse: Sparse, equation: Equation) -> List<u8>
     row.extend(sparse.error<trace_width>(equation, none, true, stripe))
   }
 
-  prove row == totals(@lanes(), columns)
   proof @totals_rewrite(sparse.order(), columns)
   row
 }
@@ -120,21 +111,17 @@ pub simd fn Dependence.dense_rows(self, precode: Precode, order: ProofOnly<Order
   claim every parity in 0..dense_count {
     rewrites(order, result.symbol(parity), dense_equation(precode.code, parity))
   } by {
-    prove result.symbol(parity) == totals(@lanes(), dense_equation(precode.code, parity))
     @totals_rewrite(order, dense_equation(precode.code, parity))
   }
 
-  proof @has_shape(order)
   var rows = Symbols.zeros(dense_count, @stripes.size * trace_width)
   for index, stripe in @stripes {
-    invariant rows.has_shape(dense_count, @lanes().size)
     invariant every parity in 0..dense_count {
       @starts_row(rows.symbol(parity), dense_equation(precode.code, parity), index)
     }
 
     errors = precode.dense_errors<trace_width>(stripe)
     for next in 0..dense_count {
-      invariant rows.has_shape(dense_count, @lanes().size)
       invariant every parity in 0..dense_count {
         @starts_row(
           rows.symbol(parity),
@@ -143,9 +130,7 @@ pub simd fn Dependence.dense_rows(self, precode: Precode, order: ProofOnly<Order
         )
       }
 
-      spec before = rows.symbol(next)
       rows.write(next, index * trace_width, errors[next])
-      proof @row_grows(before, errors[next], dense_equation(precode.code, next), index)
     }
   }
 

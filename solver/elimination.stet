@@ -113,7 +113,6 @@ inline fn Elimination.reduced(self, equation: [u8], edit picked: [u32]) -> List<
   var row = List.filled(@rows.symbol_size, u8(0))
   count = pick(@leaders, edit picked, unknown => bit_at(equation, unknown))
   @rows.sum_into(edit row, picked[..count])
-  prove row == @sum_of_rows(picked[..count])
   add(edit row[..equation.size], equation)
   proof @leaders_cancel(equation, picked[..count], row)
   row

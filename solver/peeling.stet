@@ -57,9 +57,6 @@ pub fn plan(rows: Rows, column_count: Size) -> Plan {
   planned.steps.reserve_exact(column_count)
   peeler.peel(edit planned)
   while planned.steps.size + planned.inactive.size < column_count {
-    invariant identical(peeler.rows, rows) and peeler.is_open.size == column_count
-    invariant clusters.column_count() == column_count
-    invariant peeler.has_made(planned) and peeler.ready.is_empty()
     decreases peeler.open_columns()
 
     column = peeler.column_to_inactivate(edit clusters)
@@ -113,22 +110,17 @@ fn Peeler.new(rows: Rows, column_count: Size) -> Peeler {
     invariant open.size == rows.count()
       and ready.limit() == open.size
       and pairs.limit() == open.size
-    invariant every done in 0..row { open[done].describes(rows.row(done), is_open) }
     invariant every it: u32 { ready.has_had(it) == (it < row and open[it].count <= 1) }
     invariant every it: u32 {
       if pairs.has_had(it) { it < row and open[it].count <= 2 }
     }
 
-    invariant ready.head == 0
-
     proof rows.locate(row)
-    prove is_row(rows.row(row), column_count)
     open[row] = Open.of_all(rows.at(row), proof_only(is_open))
     ready.push_if(open[row].count <= 1, u32(row))
     pairs.push_if(open[row].count == 2, u32(row))
   }
 
-  prove is_open.count(it => it) == column_count
   Peeler { rows, users: rows.transposed(column_count), is_open, open, ready, pairs }
 }
 
@@ -138,11 +130,7 @@ inline fn Open.of_all(columns: [u32], is_open: ProofOnly<List<Bool>>) -> Open {
   claim result.describes(columns, is_open)
 
   var sum = u32(0)
-  for i, column in columns {
-    invariant open_count(columns, is_open, i) == i and open_sum(columns, is_open, i) == sum
-
-    sum ^= column
-  }
+  for column in columns { sum ^= column }
 
   Open { count: u32(columns.size), sum }
 }
@@ -185,7 +173,6 @@ inline fn Peeler.close(edit self, column: u32) {
   claim @is_open == (old @is_open).with_item_at(column, false)
   claim @open_columns() == (old self).open_columns() - 1
 
-  proof @users.locate(column)
   prove every row in @users.row(column) { row < @open.size and @open[row].count > 0 } by {
     closes(@rows.row(row), @is_open, column, @rows.row(row).size)
   }
@@ -194,7 +181,6 @@ inline fn Peeler.close(edit self, column: u32) {
   take_out(column, @users.at(column), edit @open, edit @ready, edit @pairs)
   prove every row in 0..@open.size { @open[row].describes(@rows.row(row), @is_open) } by {
     closes(@rows.row(row), old @is_open, column, @rows.row(row).size)
-    prove @users.row(column).has(u32(row)) == @rows.row(row).has(column)
   }
 }
 
@@ -215,12 +201,9 @@ inline fn take_out(
   claim is_taken_out(old open, open, users, column) and ready.taken() == (old ready).taken()
   claim ready.holds_rows_within(open, 1) and pairs.has_only_rows_within(open, 2)
 
-  for i, row in users {
-    invariant is_taken_out(old open, open, users[..i], column)
-      and ready.taken() == (old ready).taken()
+  for row in users {
     invariant ready.holds_rows_within(open, 1) and pairs.has_only_rows_within(open, 2)
 
-    prove not users[..i].has(row) and open[row] == (old open)[row]
     count = open[row].count - 1
     open[row] = Open { count, sum: open[row].sum ^ column }
     ready.push_if(count == 1, row)
@@ -253,14 +236,12 @@ fn Peeler.column_to_inactivate(edit self, edit clusters: Clusters) -> u32 {
   }
 
   loop {
-    invariant clusters.column_count() == @is_open.size
     decreases clusters.backlog()
 
     column = clusters.pop_largest() else break
     if @is_open[column] { return column }
   }
 
-  prove any column in @first_open..@is_open.size { @is_open[column] }
   @first_open += @is_open[@first_open..].find(true) else panic("a column is still open")
   u32(@first_open)
 }

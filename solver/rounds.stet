@@ -33,7 +33,6 @@ pub inline fn Rounds.add(edit self, round: u64) -> Bool {
   if round / 64 != @index { @turn_to(round / 64) }
   bit = u64(1) << Int(round % 64)
   is_new = @word & bit == 0
-  proof set_bit_if(@word, Int(round % 64), true)
   @word |= bit
   is_new
 }

@@ -66,7 +66,6 @@ pub fn solve_block(layout: Layout, precode: Precode, system: System, payloads: [
   width = stripe_width(size)
   var source = List.filled(layout.block_size(), u8(0)), offset: Size = 0
   while offset < size {
-    invariant source.size == layout.block_size()
     invariant every at, byte in source {
       at % size >= offset or is_right(system, size, stored, at, byte)
     }
@@ -104,7 +103,6 @@ fn solve_stripe(
 
   size = layout.symbol_size
   payloads = Payloads { bytes, size, offset }
-  proof system.reads_safely(stored.size / size, payloads, stripe_width(size))
   stripe = system.solve(precode, payloads, stripe_width(size))
   proof solution_is_right(layout, system, stored, payloads, stripe)
   stripe
@@ -136,11 +134,6 @@ pub fn solve_in_place(layout: Layout, precode: Precode, systems: [Box<System>], 
   end = systems.size * layout.block_size()
   var offset: Size = 0
   while offset < size {
-    invariant is_intact(bytes, stored, size, offset)
-    invariant every at in 0..end {
-      at % size >= offset or is_right_in_book(layout, systems, stored, at, bytes[at])
-    }
-
     band = Band { size, offset, width }
     count = band.stripes_per_block(systems.size)
     stripes = solve_band(layout, precode, systems, bytes, band, count, proof_only(stored))
@@ -182,7 +175,6 @@ fn solve_band(
   claim is_right_band(layout, systems, stored, result, band, count)
 
   parallel.filled_by(systems.size * count, job => {
-    proof mul_monotonic(job % count, count - 1, band.width)
     solve_stripe(
       layout,
       precode,
@@ -217,7 +209,6 @@ fn place_in_book(layout: Layout, stripes: [Symbols], band: Band, count: Size, ed
         }
     }
 
-    prove start % block_size == 0 and start < book.size
     proof block_is_placed(layout, stripes, band, count, start, book.size)
     place_in_parallel(stripes.chunk(start / block_size, count), band, edit block)
   })
@@ -254,16 +245,6 @@ fn place(stripes: [Symbols], band: Band, first_column: Size, edit symbols: [u8])
 
   size = band.size
   for i in 0..symbols.size / size {
-    invariant every at in 0..symbols.size {
-      symbols[at]
-        == if at < i * size {
-          placed(stripes, band, start + at, (old symbols)[at])
-        } else {
-          (old symbols)[at]
-        }
-    }
-
-    proof mul_monotonic(i + 1, symbols.size / size, size)
     place_symbol(stripes, band, first_column + i, edit symbols[i * size..i * size + size])
   }
 }
@@ -274,9 +255,6 @@ inline fn place_symbol(stripes: [Symbols], band: Band, column: Int, edit symbol:
   claim never panics
   claim every k in 0..symbol.size {
     symbol[k] == placed(stripes, band, column * band.size + k, (old symbol)[k])
-  } by {
-    index_splits(column, k, band.size)
-    unfold placed(stripes, band, column * band.size + k, (old symbol)[k])
   }
 
   var at = band.offset
@@ -287,7 +265,6 @@ inline fn place_symbol(stripes: [Symbols], band: Band, column: Int, edit symbol:
         == if band.offset <= k < at { band_byte(stripes, band, column, k) } else { (old symbol)[k] }
     }
 
-    proof stripe_is_in_band(stripes, band, column, i)
     part = stripe.at(column).first_items(band.size - at)
     symbol[at..at + part.size].copy_from(part)
     at += part.size

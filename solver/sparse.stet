@@ -150,7 +150,6 @@ fn equations_of(precode: Precode, caught: [Caught]) -> (Rows, List<Equation>) {
     }
 
     spec before = rows
-    proof rows.locate(row)
     start = rows.starts[row]
     equation = if row < packets.size {
       draw_equation(proof_only(code), packets[row], caught[row], start, edit rows.at(row))
@@ -159,7 +158,6 @@ fn equations_of(precode: Precode, caught: [Caught]) -> (Rows, List<Equation>) {
     }
 
     proof rows.one_is_written(before, row)
-    proof rows.locate(row)
     prove equation.means(code, rows.row(row), rules[row])
     equations.push(equation)
   }
@@ -215,7 +213,6 @@ inline fn draw_equation(
   claim result.start == start and result.means(code, columns, packet_rule(code, caught))
 
   [first, second] = packet.draw(edit columns)
-  prove first != second
   prove code.columns_of(caught.round)
     == columns + [u32(code.first_dense() + first), u32(code.first_dense() + second)]
   Equation { slot: caught.slot, start, last: u16(columns.size - 1), dense: [u8(first), u8(second)] }
@@ -245,7 +242,6 @@ pub fn Sparse.stays_before(self, end: Size) -> Bool {
     every rule in @order().rules { no_slot <= rule.slot < end }
   }
 
-  proof @steps_are_rules()
   @steps.all(step => step.slot < end)
 }
 
@@ -389,15 +385,10 @@ pub inline fn Sparse.error<width>(
     result[k] == @rule(equation).error(block.lane(k), payload_lane(payloads, k))
   }
 
-  proof unfold equation.fits(@code, @columns)
   var error = equation.payload<width>(payloads)
   if has_dense {
     error = plus<width>(error, block.load<width>(@code.first_dense() + equation.dense[0]))
     error = plus<width>(error, block.load<width>(@code.first_dense() + equation.dense[1]))
-  }
-
-  prove every k in 0..width {
-    error[k] == equation.rest(@code, block.lane(k), payload_lane(payloads, k))
   }
 
   error = block.plus_each<width>(error, @columns[equation.start..equation.end()])

@@ -110,7 +110,6 @@ fn Remainder.new(
   var remainder = Remainder { elimination: Elimination.new(sparse.inactive.size) }
   for i, equation in spares {
     invariant remainder.is_of(sparse) and remainder.accepted.size <= i
-    invariant stands_for(sparse.order(), remainder.rules(sparse), offers, i)
 
     spec before = remainder.rules(sparse)
     _ = remainder.offer(proof_only(sparse), :sparse(equation), dependence.row(sparse, equation))
@@ -120,7 +119,6 @@ fn Remainder.new(
   dense = dependence.dense_rows(precode, proof_only(sparse.order()))
   for parity in 0..dense_count {
     invariant remainder.is_of(sparse) and remainder.accepted.size <= spares.size + parity
-    invariant stands_for(sparse.order(), remainder.rules(sparse), offers, spares.size + parity)
 
     spec before = remainder.rules(sparse)
     _ = remainder.offer(proof_only(sparse), :dense(parity), dense.at(parity))
@@ -190,7 +188,6 @@ pub fn System.add(edit self, packet: Caught) -> Bool {
   }
 
   if @remainder.elimination.is_complete() { @dependence = Dependence.empty() }
-  proof @has_one_more(old self, rule)
   true
 }
 
@@ -214,14 +211,6 @@ fn Remainder.offer(edit self, sparse: ProofOnly<Sparse>, equation: Accepted, row
 
   @accepted.push(equation)
   prove @rules(sparse) == (old self).rules(sparse) + [rule]
-  proof mirror_grows(
-    sparse.order(),
-    (old self).rules(sparse),
-    old @elimination,
-    @elimination,
-    row,
-    rule,
-  )
   true
 }
 
@@ -288,6 +277,8 @@ simd fn System.solve_stripe<width>(self, precode: Precode, payloads: Payloads) -
   var symbols = Symbols.zeros(precode.code.column_count(), width)
   @sparse.substitute<width>(payloads, false, edit symbols)
   spec rough = symbols
+
+  // Substitution left the inactive symbols at zero.
   prove every k in 0..width { is_zero(@sparse.order().unknowns(rough.lane(k))) }
   errors = @errors<width>(precode, payloads, symbols)
   @set_inactive<width>(errors, edit symbols)
@@ -329,7 +320,6 @@ inline fn System.errors<width>(
   dense = precode.dense_errors<width>(symbols)
   var errors = Symbols.zeros(@remainder.accepted.size, width)
   for i, accepted in @remainder.accepted {
-    invariant errors.has_shape(rules.size, width)
     invariant every k in 0..width {
       are_errors(rules, errors.lane(k), symbols.lane(k), payload_lane(payloads, k), i)
     }
@@ -363,7 +353,6 @@ inline fn System.set_inactive<width>(self, errors: Symbols, edit symbols: Symbol
 
   proof @sparse.order().inactive_is_row()
   for unknown, column in @sparse.inactive {
-    invariant symbols.has_shape(@code().column_count(), width)
     invariant every k in 0..width {
       every done in 0..unknown {
         symbols.lane(k)[@sparse.inactive[done]]

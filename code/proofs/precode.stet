@@ -30,13 +30,6 @@ spec fn share(code: Code, column: Size, symbol: u8, running: u8, to: Int) -> u8 
   }
 }
 
-proof fn parity_starts(code: Code, lane: [u8]) {
-  require lane.size == code.column_count()
-  require every column in code.source_count..lane.size { lane[column] == 0 }
-
-  claim has_parity_of(code, lane, 0, 0)
-}
-
 proof fn parity_grows(code: Code, before: [u8], after: [u8], running: u8, column: Size) {
   require column < code.first_dense(), has_parity_of(code, before, running, column)
   require before.size == code.column_count(), after.size == before.size
@@ -71,7 +64,6 @@ proof fn parity_ends(code: Code, lane: [u8], running: u8) {
 
   claim is_codeword(code, lane)
 
-  unfold has_parity_of(code, lane, running, code.first_dense())
   prove every parity in 0..code.sparse_count {
     total(lane, sparse_equation(code, parity)) == 0
   } by {
@@ -81,13 +73,10 @@ proof fn parity_ends(code: Code, lane: [u8], running: u8) {
       sparse_terms(code, parity, code.source_count),
       u32(code.source_count + parity),
     )
-    prove lane[code.source_count + parity]
-      == total(lane, sparse_terms(code, parity, code.source_count))
   }
 
   prove every parity in 0..dense_count { total(lane, dense_equation(code, parity)) == 0 } by {
     total_grows(lane, dense_terms(parity, code.first_dense()), u32(code.first_dense() + parity))
-    prove lane[code.first_dense() + parity] == total(lane, dense_terms(parity, code.first_dense()))
   }
 }
 
@@ -125,10 +114,7 @@ proof fn users_are_terms(code: Code, users: Rows, parity: u32, end: Size) {
 
   claim users.users(parity, end) == sparse_terms(code, parity, end)
 
-  if end > 0 {
-    users_are_terms(code, users, parity, end - 1)
-    prove users.row(end - 1).has(parity) == is_in_sparse(code, parity, end - 1)
-  }
+  if end > 0 { users_are_terms(code, users, parity, end - 1) }
 }
 
 proof fn totals_join(block: Symbols, first: [u32], second: [u32]) {

@@ -16,22 +16,12 @@ pub proof fn Rows.one_is_written(self, before: Rows, row: Int) {
   }
 
   claim @differs_only_in(before, row)
-
-  prove every other in 0..@count() { other == row or @row(other) == before.row(other) } by {
-    @locate(other)
-    before.locate(other)
-    prove other == row or @starts[other + 1] <= @starts[row] or @starts[row + 1] <= @starts[other]
-  }
 }
 
 proof fn steps_rise(starts: [u32]) {
   require every i in 0..starts.size - 1 { starts[i] <= starts[i + 1] }
 
   claim is_rising(starts)
-
-  prove every j in 0..starts.size {
-    every i in 0..j { starts[i] <= starts[j] }
-  }
 }
 
 spec fn count_equal(values: [u32], value: Int, end: Int) -> Int {
@@ -64,18 +54,6 @@ proof fn counts_add(values: [u32], value: Int, end: Int) {
     == count_below(values, value, end) + count_equal(values, value, end)
 }
 
-proof fn more_are_below(values: [u32], low: Int, high: Int, end: Int) {
-  require 0 <= end <= values.size, low <= high
-
-  claim count_below(values, low, end) <= count_below(values, high, end)
-}
-
-proof fn more_are_equal(values: [u32], value: Int, early: Int, late: Int) {
-  require 0 <= early <= late <= values.size
-
-  claim count_equal(values, value, early) <= count_equal(values, value, late)
-}
-
 proof fn first_are_below(values: [u32], value: Int, count: Int, end: Int) {
   require 0 <= end <= values.size, count >= 0
   require every i in 0..end { (values[i] < value) == (i < count) }
@@ -94,9 +72,6 @@ proof fn place_is_in_column(columns: [u32], i: Int) {
   require 0 <= i < columns.size
 
   claim place(columns, columns[i], i) < count_below(columns, columns[i] + 1, columns.size)
-
-  counts_add(columns, columns[i], columns.size)
-  more_are_equal(columns, columns[i], i + 1, columns.size)
 }
 
 proof fn place_is_new(columns: [u32], i: Int) {
@@ -105,17 +80,6 @@ proof fn place_is_new(columns: [u32], i: Int) {
   claim place(columns, columns[i], i) < columns.size by { place_is_in_column(columns, i) }
   claim every j in 0..i {
     place(columns, columns[j], j) != place(columns, columns[i], i)
-  } by {
-    place_is_in_column(columns, i)
-    place_is_in_column(columns, j)
-    more_are_equal(columns, columns[j], j + 1, i)
-    if columns[j] < columns[i] {
-      more_are_below(columns, columns[j] + 1, columns[i], columns.size)
-    }
-
-    if columns[i] < columns[j] {
-      more_are_below(columns, columns[i] + 1, columns[j], columns.size)
-    }
   }
 }
 
@@ -124,13 +88,6 @@ proof fn places_rise(columns: [u32], starts: [u32]) {
   require every at in 0..starts.size { starts[at] == count_below(columns, at, columns.size) }
 
   claim is_rising(starts) and starts[starts.size - 1] == columns.size
-
-  prove every at in 0..starts.size - 1 { starts[at] <= starts[at + 1] } by {
-    counts_add(columns, at, columns.size)
-  }
-
-  steps_rise(starts)
-  first_are_below(columns, starts.size - 1, columns.size, columns.size)
 }
 
 // The row that an entry is in.
@@ -141,7 +98,6 @@ proof fn Rows.owns(self, row: Int, entry: Int) {
 
   claim @owner(entry) == row
 
-  unfold is_rising(@starts)
   first_are_below(@starts[1..], entry + 1, row, @count())
 }
 
@@ -160,14 +116,7 @@ proof fn Rows.first_are_in_range(self, column_count: Int, end: Int) {
 
   claim every at in 0..min(@starts[end], @columns.size) { @columns[at] < column_count }
 
-  if end > 0 {
-    @first_are_in_range(column_count, end - 1)
-    @locate(end - 1)
-    prove is_row(@row(end - 1), column_count)
-    prove every at in Int(@starts[end - 1])..@starts[end] {
-      @columns[at] == @row(end - 1)[at - @starts[end - 1]]
-    }
-  }
+  if end > 0 { @first_are_in_range(column_count, end - 1) }
 }
 
 // Whether the row of each entry before `end` has been stored in that entry's place.
@@ -207,9 +156,7 @@ proof fn Rows.owners_are_users(self, column_count: Int, column: u32, end: Int) {
   claim @owners(column, @starts[end]) == @users(column, end)
 
   if end > 0 {
-    @locate(end - 1)
     @owners_are_users(column_count, column, end - 1)
-    prove is_row(@row(end - 1), column_count)
     @row_owns_once(column, end - 1, @row(end - 1).size)
   }
 }
@@ -223,10 +170,7 @@ proof fn Rows.row_owns_once(self, column: u32, row: Int, size: Int) {
     == @owners(column, @starts[row]) + if @row(row)[..size].has(column) { [u32(row)] } else { [] }
 
   if size > 0 {
-    @locate(row)
     @row_owns_once(column, row, size - 1)
     @owns(row, @starts[row] + size - 1)
-    prove @columns[@starts[row] + size - 1] == @row(row)[size - 1]
-    prove not @row(row)[..size - 1].has(@row(row)[size - 1])
   }
 }

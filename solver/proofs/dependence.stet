@@ -22,21 +22,11 @@ spec fn is_trace(order: Order, index: Int, stripe: Symbols) -> Bool {
   }
 }
 
-proof fn Dependence.has_shape(self, order: Order) {
-  require @is_of(order)
-
-  claim @stripes.size == order.inactive.size.ceil_div(256)
-  claim every stripe in @stripes { stripe.has_shape(order.column_count, trace_width) }
-}
-
 proof fn Dependence.lanes_are_traced(self, order: Order) {
   require @is_of(order)
 
   claim every at, lane in @lanes() {
     order.holds(lane, []) and stands_for_itself(order.unknowns(lane), at)
-  } by {
-    unfold @is_of(order)
-    unfold is_trace(order, at / trace_width, @stripes[at / trace_width])
   }
 }
 
@@ -47,30 +37,10 @@ spec fn Dependence.starts_row(self, row: [u8], columns: [u32], stripes: Int) -> 
   }
 }
 
-proof fn Dependence.row_grows(self, row: [u8], part: [u8], columns: [u32], index: Size) {
-  require row.size == @lanes().size, index < @stripes.size, @starts_row(row, columns, index)
-  require part.size == trace_width, precode.are_totals(part, @stripes[index], columns)
-
-  claim @starts_row(
-    row[..index * trace_width] + part + row[index * trace_width + part.size..],
-    columns,
-    index + 1,
-  )
-}
-
 proof fn own_row_has_one_bit(row: [u8], unknown: Size) {
   require every at in 0..row.size { row[at] == own_byte(unknown, at) }
 
-  claim every bit in 0..row.size * 8 { is_set(row, bit) == (bit == unknown) } by {
-    unfold is_set(row, bit)
-    shift_has_one_bit(unknown % 8, bit % 8)
-  }
-}
-
-proof fn shift_has_one_bit(shift: Int, bit: Int) {
-  require 0 <= shift < 8, 0 <= bit < 8
-
-  claim has_bit(u8(1) << shift, bit) == (shift == bit) and not has_bit(0, bit)
+  claim every bit in 0..row.size * 8 { is_set(row, bit) == (bit == unknown) }
 }
 
 // The solution of the steps, with zero sums, in which the inactive columns have these values.
@@ -95,21 +65,17 @@ proof fn Dependence.mixing_solves(self, order: Order, values: [u8]) {
   claim order.holds(lane, [])
   claim every i in 0..order.inactive.size { order.unknowns(lane)[i] == value_at(values, i) }
 
-  @has_shape(order)
   @lanes_are_traced(order)
   prove every rule in order.rules { rule.holds(lane, []) } by {
-    prove every traced in @lanes() { rule.holds(traced, []) } by { unfold order.holds(traced, []) }
+    prove every traced in @lanes() { rule.holds(traced, []) }
     algebra.mixing_is_linear(@lanes(), values, order.column_count, rule.columns)
-    bits.zeros_have_no_bits(totals(@lanes(), rule.columns))
     bits.dot_skips(totals(@lanes(), rule.columns), values, 0, @lanes().size * 8)
   }
 
   prove every i, column in order.inactive { order.unknowns(lane)[i] == value_at(values, i) } by {
-    prove every traced in @lanes() { total(traced, [column]) == order.unknowns(traced)[i] }
     algebra.mixing_is_linear(@lanes(), values, order.column_count, [column])
     own_row_has_one_bit(totals(@lanes(), [column]), i)
     bits.dot_of_one(totals(@lanes(), [column]), values, i)
-    prove total(lane, [column]) == value_at(lane, column)
   }
 }
 
@@ -118,9 +84,6 @@ proof fn Dependence.solution_has_sum(self, order: Order, values: [u8], columns: 
 
   claim total(@solution(order, values), columns) == dot(totals(@lanes(), columns), values)
 
-  order.inactive_is_row()
-  @lanes_are_traced(order)
-  unfold @solution(order, values)
   algebra.mixing_is_linear(@lanes(), values, order.column_count, columns)
 }
 
@@ -145,7 +108,6 @@ proof fn Dependence.totals_rewrite(self, order: Order, columns: [u32]) {
 
   claim rewrites(order, row, columns)
 
-  @has_shape(order)
   prove every bit in order.inactive.size..row.size * 8 { not is_set(row, bit) } by {
     @has_no_stray_bit(order, columns, bit)
   }

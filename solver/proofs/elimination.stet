@@ -34,9 +34,7 @@ proof fn halves_have_its_bits(row: [u8]) {
 proof fn rows_add(sum: [u8], a: [u8], b: [u8]) {
   require is_sum(sum, a, b)
 
-  claim every bit in 0..sum.size * 8 { is_set(sum, bit) == (is_set(a, bit) != is_set(b, bit)) } by {
-    bits.bits_add(sum, a, b)
-  }
+  claim every bit in 0..sum.size * 8 { is_set(sum, bit) == (is_set(a, bit) != is_set(b, bit)) }
 
   claim every guess: Guess {
     imbalance(sum, guess) == imbalance(a, guess) ^ imbalance(b, guess)
@@ -53,7 +51,6 @@ proof fn empty_row_holds(row: [u8], guess: Guess) {
   claim imbalance(row, guess) == 0
 
   bits.dot_skips(left(row), guess.values, 0, left(row).size * 8)
-  bits.dot_skips(right(row), guess.sums, 0, right(row).size * 8)
 }
 
 // Marking a row as including the next equation adds that one's sum to its right side.
@@ -69,19 +66,11 @@ proof fn marks(before: [u8], after: [u8], unknowns: Size, rank: Size) {
     imbalance(after, guess) == imbalance(before, guess) ^ value_at(guess.sums, rank)
   } by {
     halves_have_its_bits(before)
-    halves_have_its_bits(after)
     dot_flips(left(before), left(after), guess.values, -1, before.size * 4)
     dot_flips(right(before), right(after), guess.sums, rank, before.size * 4)
     prove dot(left(after), guess.values) == dot(left(before), guess.values)
     prove dot(right(after), guess.sums)
       == dot(right(before), guess.sums) ^ value_at(guess.sums, rank)
-    sums.regroups(
-      dot(left(before), guess.values),
-      dot(right(before), guess.sums),
-      value_at(guess.sums, rank),
-    )
-    unfold imbalance(after, guess)
-    unfold imbalance(before, guess)
   }
 }
 
@@ -101,7 +90,6 @@ proof fn dot_flips(before: [u8], after: [u8], values: [u8], flipped: Int, end: I
 
   if end > 0 {
     dot_flips(before, after, values, flipped, end - 1)
-    prove is_set(after, end - 1) == (is_set(before, end - 1) != (end - 1 == flipped))
     sums.regroups(
       bits.dot_before(before, values, end - 1),
       value_at(values, flipped),
@@ -133,15 +121,12 @@ proof fn Elimination.rows_add_up(self, picked: [u32]) {
   }
 
   if picked.size == 0 {
-    bits.zeros_have_no_bits(sum)
     rows_add(sum, sum, sum)
   } else {
     rest = picked[..picked.size - 1]
     last = picked[picked.size - 1]
     @rows_add_up(rest)
-    @row_of(last)
     rows_add(sum, @sum_of_rows(rest), @rows.symbol(last))
-    prove not rest.has(last)
   }
 }
 
@@ -155,8 +140,6 @@ proof fn Elimination.row_of(self, leader: u32) {
   claim every guess: Guess {
     if @allows(guess) { imbalance(row, guess) == 0 }
   }
-
-  unfold is_reduced(@rows, @leaders)
 }
 
 proof fn Elimination.leaders_cancel(self, equation: [u8], picked: [u32], row: [u8]) {
@@ -187,7 +170,6 @@ proof fn pads(equation: [u8], row: [u8]) {
 
   claim every guess: Guess { imbalance(row, guess) == dot(equation, guess.values) } by {
     prove left(row) == equation
-    bits.zeros_have_no_bits(right(row))
     bits.dot_skips(right(row), guess.sums, 0, row.size * 4)
   }
 }
@@ -228,7 +210,6 @@ proof fn insertion_works(before: Symbols, after: Symbols, leaders: [u32], leader
   }
 
   claim is_reduced(after, leaders + [leader]) by {
-    unfold is_reduced(before, leaders)
     prove every one in leaders {
       fits(after.symbol(one), after.count, leaders.size + 1)
         and not is_set(after.symbol(one), leader)
@@ -236,8 +217,6 @@ proof fn insertion_works(before: Symbols, after: Symbols, leaders: [u32], leader
     } by {
       clears(after.symbol(one), before.symbol(one), row, leader)
     }
-
-    unfold is_reduced(after, leaders + [leader])
   }
 
   claim every guess: Guess {
@@ -250,16 +229,7 @@ proof fn insertion_works(before: Symbols, after: Symbols, leaders: [u32], leader
     } by {
       clears(after.symbol(one), before.symbol(one), row, leader)
     }
-
-    one_more_holds(after, leaders, leader, guess)
-    unfold all_hold(after, leaders, guess)
-    unfold all_hold(before, leaders, guess)
   }
-}
-
-proof fn one_more_holds(rows: Symbols, leaders: [u32], leader: u32, guess: Guess) {
-  claim all_hold(rows, leaders + [leader], guess)
-    == (all_hold(rows, leaders, guess) and imbalance(rows.symbol(leader), guess) == 0)
 }
 
 // Once every unknown is a leader, a row includes no unknown but its own.
@@ -276,12 +246,9 @@ proof fn Elimination.row_is_solved(self, unknown: Size) {
   }
 
   pigeonhole_in_range(@leaders, it => Int(it), 0, @unknowns)
-  prove every other in 0..@unknowns { @leaders.has(u32(other)) }
   @row_of(u32(unknown))
   halves_have_its_bits(row)
-  prove every bit in 0..@unknowns { is_set(row, bit) == (bit == unknown) } by {
-    prove @leaders.has(u32(bit))
-  }
+  prove every bit in 0..@unknowns { is_set(row, bit) == (bit == unknown) }
 
   prove every guess: Guess {
     if @allows(guess) {
@@ -327,14 +294,9 @@ proof fn Elimination.free_unknown_holds(self, free: Int, values: [u8], leader: u
   claim imbalance(@rows.symbol(leader), Guess { values, sums: [] }) == 0
 
   row = @rows.symbol(leader)
-  @row_of(leader)
   halves_have_its_bits(row)
   bits.dot_skips(right(row), [], 0, row.size * 4)
-  prove every bit in 0..@unknowns {
-    bit == free or bit == leader or not is_set(row, bit) or values[bit] == 0
-  }
 
-  prove values[free] == 1 and values[leader] == if is_set(row, free) { 1 } else { 0 }
   two_cancel(left(row), values, leader, free)
 }
 

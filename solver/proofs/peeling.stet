@@ -52,10 +52,7 @@ proof fn few_are_open(columns: [u32], is_open: [Bool], end: Int) {
     }
   }
 
-  if end > 0 {
-    few_are_open(columns, is_open, end - 1)
-    pair_splits(open_sum(columns, is_open, end - 1), columns[end - 1])
-  }
+  if end > 0 { few_are_open(columns, is_open, end - 1) }
 }
 
 proof fn pair_splits(a: u32, b: u32) {
@@ -81,7 +78,6 @@ proof fn closes(columns: [u32], is_open: [Bool], column: u32, end: Int) {
 
   if end > 0 {
     closes(columns, is_open, column, end - 1)
-    prove not columns[..end - 1].has(columns[end - 1])
     pair_splits(open_sum(columns, is_open, end - 1), column)
     order_is_free(open_sum(columns, is_open, end - 1), column, columns[end - 1])
   }
@@ -155,16 +151,6 @@ proof fn inactivates(
   require after.inactive == before.inactive + [column]
 
   claim is_partial(rows, is_open.with_item_at(column, false), taken, after)
-
-  unfold is_partial(rows, is_open, taken, before)
-  unfold before.is_in_order(rows, is_open.size)
-  prove not before.has_column(column)
-  prove after.is_in_order(rows, is_open.size)
-  prove every other: u32 {
-    after.has_column(other) == (before.has_column(other) or other == column)
-  }
-
-  prove every row: u32 { after.has_row(row) == before.has_row(row) }
 }
 
 proof fn spares(rows: Rows, is_open: [Bool], taken: [u32], before: Plan, after: Plan, row: u32) {
@@ -173,14 +159,6 @@ proof fn spares(rows: Rows, is_open: [Bool], taken: [u32], before: Plan, after: 
   require after.spare_rows == before.spare_rows + [row]
 
   claim is_partial(rows, is_open, taken + [row], after)
-
-  unfold is_partial(rows, is_open, taken, before)
-  unfold before.is_in_order(rows, is_open.size)
-  prove after.is_in_order(rows, is_open.size)
-  prove every column: u32 { after.has_column(column) == before.has_column(column) }
-  prove every other: u32 {
-    after.has_row(other) == (before.has_row(other) or other == row)
-  }
 }
 
 proof fn takes_step(
@@ -201,18 +179,6 @@ proof fn takes_step(
   require after.steps == before.steps + [step]
 
   claim is_partial(rows, is_open.with_item_at(step.column, false), taken + [step.row], after)
-
-  unfold is_partial(rows, is_open, taken, before)
-  unfold before.is_in_order(rows, is_open.size)
-  prove not before.has_column(step.column)
-  prove after.is_in_order(rows, is_open.size)
-  prove every column: u32 {
-    after.has_column(column) == (before.has_column(column) or column == step.column)
-  }
-
-  prove every row: u32 {
-    after.has_row(row) == (before.has_row(row) or row == step.row)
-  }
 }
 
 // With no column open, every row has been through the queue.
@@ -223,12 +189,8 @@ proof fn Peeler.is_done(self, plan: Plan) {
   claim every column in 0..@is_open.size { plan.has_column(u32(column)) }
   claim every row in 0..@rows.count() { plan.has_row(u32(row)) }
 
-  unfold is_partial(@rows, @is_open, @ready.taken(), plan)
   prove every column in 0..@is_open.size { not @is_open[column] }
-  prove every row in 0..@rows.count() { @ready.taken().has(u32(row)) } by {
-    few_are_open(@rows.row(row), @is_open, @rows.row(row).size)
-    prove @ready.has_had(u32(row))
-  }
+  prove every row in 0..@rows.count() { @ready.taken().has(u32(row)) }
 
   pigeonhole(range_list(0, @rows.count()).map(row => u32(row)), row => row, @ready.taken())
 }

@@ -52,11 +52,8 @@ proof fn solution_is_right(
       is_right(system, size, stored, at, stripe.symbol(at / size)[at % size - payloads.offset])
     }
   } by {
-    prove at / size < layout.block_symbols
     byte_is_right(system, stored, payloads, stripe, at / size, at % size)
   }
-
-  unfold is_right_stripe(layout, system, stored, payloads.offset, stripe)
 }
 
 proof fn byte_is_right(
@@ -77,7 +74,6 @@ proof fn byte_is_right(
   claim is_right(system, size, stored, column * size + k, byte)
 
   lane = payload_lane(payloads, k - payloads.offset)
-  prove lane == lane_of(payloads.bytes, size, k)
   lane_is_intact(payloads.bytes, stored, size, k)
   prove every truth: Truth {
     if truth.stored == stored and agrees(system, size, truth) {
@@ -85,11 +81,7 @@ proof fn byte_is_right(
     }
   } by {
     system.ignores_later(stored.size / size, truth.lane(size, k), lane)
-    prove stripe.lane(k - payloads.offset) == lane_of(truth.symbols, size, k)
-    unfold byte_of(truth.symbols, size, column, k)
   }
-
-  unfold is_right(system, size, stored, column * size + k, byte)
 }
 
 proof fn lane_is_intact(bytes: [u8], stored: [u8], size: SymbolSize, k: Size) {
@@ -98,11 +90,6 @@ proof fn lane_is_intact(bytes: [u8], stored: [u8], size: SymbolSize, k: Size) {
 
   claim every slot in 0..stored.size / size {
     value_at(lane_of(bytes, size, k), slot) == value_at(lane_of(stored, size, k), slot)
-  } by {
-    index_splits(slot, k, size)
-    mul_monotonic(slot + 1, stored.size / size, size)
-    prove slot < bytes.size / size
-    prove byte_of(bytes, size, slot, k) == byte_of(stored, size, slot, k)
   }
 }
 
@@ -116,19 +103,6 @@ spec fn band_byte(stripes: [Symbols], band: Band, column: Int, k: Int) -> u8 {
 
   stripe = stripes.get((k - band.offset) / band.width) else return 0
   value_at(stripe.symbol(column), (k - band.offset) % band.width)
-}
-
-proof fn stripe_is_in_band(stripes: [Symbols], band: Band, column: Int, i: Size) {
-  spec start = band.offset + i * band.width
-
-  require i < stripes.size
-
-  claim every k in start..start + band.width {
-    band_byte(stripes, band, column, k) == value_at(stripes[i].symbol(column), k - start)
-  } by {
-    index_splits(i, k - start, band.width)
-    unfold band_byte(stripes, band, column, k)
-  }
 }
 
 // What a block's byte is once the stripes have been copied to it.
@@ -167,15 +141,6 @@ proof fn placing_is_right(
     byte == was
   } else {
     is_right(system, band.size, stored, at, byte)
-  }
-
-  unfold placed(stripes, band, at, was)
-  k = at % band.size - band.offset
-  if 0 <= k < stripes.size * band.width {
-    i = k / band.width
-    prove 0 <= i < stripes.size
-    unfold is_right_stripe(layout, system, stored, band.offset + i * band.width, stripes[i])
-    stripe_is_in_band(stripes, band, at / band.size, i)
   }
 }
 
@@ -216,14 +181,7 @@ proof fn block_is_placed(
       placed_in_book(layout, stripes, band, count, at, was)
         == placed(stripes_of(stripes, count, start / size), band, at - start, was)
     }
-  } by {
-    index_splits(start / size, at - start, size)
-    prove at / size == start / size and at % size == at - start
   }
-
-  prove start / size < end / size
-  mul_monotonic(start / size + 1, end / size, size)
-  mul_monotonic(start / size + 1, end / size, count)
 }
 
 proof fn piece_is_whole(size: SymbolSize, end: Size, start: Size, length: Size) {
@@ -236,10 +194,6 @@ proof fn piece_is_whole(size: SymbolSize, end: Size, start: Size, length: Size) 
 
   first = start / (symbols_per_copy * size) * symbols_per_copy
   prove first * size == start
-  index_splits(first, 0, size)
-  prove first <= end / size
-  index_splits(end / size - first, 0, size)
-  index_splits(symbols_per_copy, 0, size)
 }
 
 // The same as `is_right`, for a byte of a book that has a system for each block.
@@ -300,32 +254,21 @@ proof fn book_byte_is_right(
   }
 
   block = at / layout.block_size()
-  within = at % layout.block_size()
   prove 0 <= block < systems.size
   mul_monotonic(block + 1, systems.size, count)
   own = stripes_of(stripes, count, block)
   prove own.size == count
   prove every i, stripe in own {
     is_right_stripe(layout, systems[block], stored, band.offset + i * band.width, stripe)
-  } by {
-    index_splits(block, i, count)
-    prove stripe == stripes[block * count + i]
   }
 
   blocks_start_at_symbols(at, layout.block_symbols, band.size)
-  unfold is_right_in_book(layout, systems, stored, at, was)
-  placing_is_right(layout, systems[block], stored, own, band, within, was)
-  unfold placed_in_book(layout, stripes, band, count, at, was)
-  unfold is_right_in_book(layout, systems, stored, at, byte)
 }
 
 proof fn blocks_start_at_symbols(at: Size, symbols: Size, size: SymbolSize) {
   require symbols > 0
 
   claim at % (symbols * size) % size == at % size
-
-  within = at % (symbols * size)
-  index_splits(at / (symbols * size) * symbols + within / size, within % size, size)
 }
 
 proof fn band_is_right(

@@ -63,8 +63,6 @@ proof fn meaning_is_stored(equation: Equation, code: Code, columns: [u32], rule:
   require equation.start <= columns.size, equation.means(code, columns[equation.start..], rule)
 
   claim equation.fits(code, columns) and equation.rule(code, columns) == rule
-
-  unfold equation.means(code, columns[equation.start..], rule)
 }
 
 // Whether each equation stands for its rule, whose columns before the dense ones are its row.
@@ -84,16 +82,6 @@ proof fn meanings_are_stored(code: Code, rows: Rows, equations: [Equation], rule
   }
 
   claim are_stored(code, rows, equations, rules) and rows.is_matrix(code.first_dense())
-
-  prove every row in 0..rules.size {
-    equations[row].fits(code, rows.columns)
-      and equations[row].rule(code, rows.columns) == rules[row]
-      and rules[row].columns == rows.row(row) + equations[row].dense_columns(code)
-      and is_row(rows.row(row), code.first_dense())
-  } by {
-    rows.locate(row)
-    unfold equations[row].means(code, rows.row(row), rules[row])
-  }
 }
 
 // Equations keep their meaning as long as the columns before `end` stay.
@@ -106,8 +94,6 @@ proof fn equations_stay(code: Code, before: [u32], after: [u32], steps: [Equatio
     if equation.fits(code, before) {
       equation.fits(code, after) and equation.rule(code, after) == equation.rule(code, before)
     }
-  } by {
-    prove after[equation.start..equation.end()] == before[equation.start..equation.end()]
   }
 
   claim rules_of(code, after, steps) == rules_of(code, before, steps)
@@ -118,8 +104,6 @@ proof fn plan_is_in_range(plan: Plan, rows: Rows, column_count: Int) {
 
   claim every step in plan.steps { step.row < rows.count() and step.column < column_count }
   claim every row in plan.spare_rows { row < rows.count() }
-
-  unfold plan.is_in_order(rows, column_count)
 }
 
 proof fn occurs_once(columns: [u32], column: u32) {
@@ -131,8 +115,6 @@ proof fn occurs_once(columns: [u32], column: u32) {
   if columns.size > 0 {
     rest = columns[..columns.size - 1]
     occurs_once(rest, column)
-    prove not rest.has(columns[rest.size])
-    prove columns.count_of(column) == rest.count_of(column) + Int(columns[rest.size] == column)
   }
 }
 
@@ -167,33 +149,18 @@ proof fn plan_gives_order(
 
   claim order.is_valid()
 
-  plan_is_in_range(plan, rows, first_dense)
-  unfold plan.is_in_order(rows, first_dense)
-  prove is_row(order.inactive, order.column_count)
   prove every column in 0..order.column_count {
     order.inactive.has(u32(column)) or order.peeled.has(u32(column))
   } by {
-    if column < first_dense {
-      unfold plan.has_column(u32(column))
-      prove every i, other in plan.inactive { order.inactive[i] == other }
-    } else {
+    if column < first_dense {} else {
       prove order.inactive[plan.inactive.size + column - first_dense] == column
     }
   }
 
-  prove every column in order.peeled { column < first_dense and not order.inactive.has(column) }
   prove every i, column in order.peeled { order.rules[i].columns.count_of(column) == 1 } by {
     row = plan.steps[i].row
-    prove is_row(rows.row(row), first_dense)
     occurs_once(rows.row(row), column)
-    prove equations[row].dense_columns(code).count_of(column) == 0
   }
-
-  prove every i, column in order.peeled {
-    every earlier in 0..i { not order.rules[earlier].columns.has(column) }
-  }
-
-  unfold order.is_valid()
 }
 
 proof fn plan_uses_each_rule(plan: Plan, rules: [Rule], steps: [Rule], spares: [Rule]) {
@@ -204,9 +171,7 @@ proof fn plan_uses_each_rule(plan: Plan, rules: [Rule], steps: [Rule], spares: [
 
   claim every rule in steps { rules.has(rule) }
   claim every rule in spares { rules.has(rule) }
-  claim every row in 0..rules.size { steps.has(rules[row]) or spares.has(rules[row]) } by {
-    unfold plan.has_row(u32(row))
-  }
+  claim every row in 0..rules.size { steps.has(rules[row]) or spares.has(rules[row]) }
 }
 
 // An equation's payload, plus its dense symbols.
@@ -225,7 +190,6 @@ proof fn error_splits(equation: Equation, code: Code, columns: [u32], lane: [u8]
   own = columns[equation.start..equation.end()]
   first = value_at(lane, code.first_dense() + equation.dense[0])
   second = value_at(lane, code.first_dense() + equation.dense[1])
-  unfold equation.rule(code, columns)
   total_joins(lane, own, equation.dense_columns(code))
   if equation.has_payload() { total_of_pair(lane, equation.dense_columns(code)) }
   prove total(lane, equation.dense_columns(code)) == first ^ second
@@ -243,7 +207,4 @@ proof fn stripe_is_read(stored: Payloads, slot: Size, width: Size) {
   claim every k in 0..width {
     value_at(payload_lane(stored, k), slot) == value_at(stored.bytes, start + k)
   }
-
-  unfold can_read(stored, slot, width)
-  prove slot < stored.bytes.size / stored.size
 }

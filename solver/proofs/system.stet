@@ -38,12 +38,6 @@ proof fn Remainder.survives(self, before: Sparse, after: Sparse) {
   require @is_of(before), after.extends(before)
 
   claim @rules(after) == @rules(before) and @is_of(after)
-
-  prove every accepted in @accepted {
-    accepted.is_in(after) and accepted.rule(after) == accepted.rule(before)
-  }
-
-  prove @rules(after) == @rules(before)
 }
 
 // Whether the elimination says of the inactive columns just what these rules say of a whole lane.
@@ -69,47 +63,6 @@ proof fn mirror_shows(order: Order, rules: [Rule], elimination: Elimination, who
   require mirrors(order, rules, elimination), order.holds(whole.values, [])
 
   claim elimination.allows(narrowed(order, whole)) == has_sums(rules, whole)
-
-  unfold mirrors(order, rules, elimination)
-}
-
-proof fn mirror_grows(
-  order: Order,
-  rules: [Rule],
-  before: Elimination,
-  after: Elimination,
-  row: [u8],
-  rule: Rule,
-) {
-  require order.is_valid(), mirrors(order, rules, before), rewrites(order, row, rule.columns)
-  require every guess: Guess {
-    after.allows(guess)
-      == (before.allows(guess) and dot(row, guess.values) == value_at(guess.sums, rules.size))
-  }
-
-  claim mirrors(order, rules + [rule], after)
-
-  order.inactive_is_row()
-  prove every whole: Guess {
-    if order.holds(whole.values, []) {
-      after.allows(narrowed(order, whole)) == has_sums(rules + [rule], whole)
-    }
-  } by {
-    mirror_shows(order, rules, before, whole)
-    prove dot(row, order.unknowns(whole.values)) == total(whole.values, rule.columns)
-    one_more_sum(rules, rule, whole)
-  }
-
-  unfold mirrors(order, rules + [rule], after)
-}
-
-proof fn one_more_sum(rules: [Rule], rule: Rule, whole: Guess) {
-  claim has_sums(rules + [rule], whole)
-    == (has_sums(rules, whole)
-      and total(whole.values, rule.columns) == value_at(whole.sums, rules.size))
-
-  prove (rules + [rule])[rules.size] == rule
-    and every i in 0..rules.size { (rules + [rule])[i] == rules[i] }
 }
 
 // Whether a rule's columns add up to zero wherever those of the steps and these rules do.
@@ -176,54 +129,10 @@ proof fn stands_for_more(order: Order, before: [Rule], after: [Rule], offers: [R
   require after == before + [offers[i]] or (after == before and implies(order, before, offers[i]))
 
   claim stands_for(order, after, offers, i + 1)
-
-  unfold stands_for(order, before, offers, i)
-  one_more_rule(before, offers[i])
-  prove every j in 0..i + 1 { implies(order, after, offers[j]) }
-  unfold stands_for(order, after, offers, i + 1)
 }
 
 spec fn are_before(rules: [Rule], end: Int) -> Bool {
   every rule in rules { no_slot <= rule.slot < end }
-}
-
-proof fn one_more_rule(rules: [Rule], rule: Rule) {
-  claim every trial: Trial {
-    trial.meets_all(rules + [rule]) == (trial.meets_all(rules) and trial.meets(rule))
-  }
-}
-
-proof fn System.has_one_more(self, before: System, rule: Rule) {
-  require @sparse.order() == before.sparse.order(), rule.slot >= 0
-  require @remainder.rules(@sparse) == before.remainder.rules(before.sparse) + [rule]
-
-  claim every end: Size {
-    if before.reads_before(end) and rule.slot < end { @reads_before(end) }
-  }
-
-  claim every trial: Trial {
-    @allows(trial) == (before.allows(trial) and trial.meets(rule))
-  }
-
-  one_more_rule(before.remainder.rules(before.sparse), rule)
-}
-
-proof fn solution_meets_rules(code: Code, caught: [Caught], trial: Trial) {
-  claim is_solution(code, caught, trial)
-    == (trial.lane.size == code.column_count()
-      and trial.meets_all(sparse_rules(code, caught))
-      and every parity in 0..dense_count { trial.meets(dense_rule(code, parity)) })
-
-  rules = sparse_rules(code, caught)
-  prove every i, packet in caught { rules[i] == packet_rule(code, packet) }
-  prove every parity in 0..code.sparse_count {
-    (total(trial.lane, precode.sparse_equation(code, parity)) == 0)
-      == trial.meets(rules[caught.size + parity])
-  }
-
-  prove every parity in 0..dense_count {
-    (total(trial.lane, dense_equation(code, parity)) == 0) == trial.meets(dense_rule(code, parity))
-  }
 }
 
 proof fn solution_meets_offers(sparse: Sparse, caught: [Caught], spares: [Equation], trial: Trial) {
@@ -234,19 +143,9 @@ proof fn solution_meets_offers(sparse: Sparse, caught: [Caught], spares: [Equati
   claim is_solution(sparse.code, caught, trial)
     == (sparse.order().holds(trial.lane, trial.payloads) and trial.meets_all(offers))
 
-  solution_meets_rules(sparse.code, caught, trial)
-  unfold sparse.order().holds(trial.lane, trial.payloads)
   meets_spares = every spare in spares { trial.meets(sparse.rule(spare)) }
   prove trial.meets_all(sparse_rules(sparse.code, caught))
     == (trial.meets_all(sparse.order().rules) and meets_spares)
-  prove every i, spare in spares { offers[i] == sparse.rule(spare) }
-  prove every parity in 0..dense_count {
-    dense_rule(sparse.code, parity) == offers[spares.size + parity]
-  }
-
-  prove trial.meets_all(offers)
-    == (meets_spares
-      and every parity in 0..dense_count { trial.meets(dense_rule(sparse.code, parity)) })
 }
 
 proof fn System.starts_right(self, caught: [Caught], spares: [Equation]) {
@@ -258,27 +157,20 @@ proof fn System.starts_right(self, caught: [Caught], spares: [Equation]) {
   claim every end: Size {
     if every packet in caught { packet.slot < end } { @reads_before(end) }
   } by {
-    prove are_before(sparse_rules(@code(), caught), end)
     prove are_before(offers, end)
-    unfold @reads_before(end)
   }
 
   claim every trial: Trial {
     if is_solution(@code(), caught, trial) { @allows(trial) }
   } by {
     solution_meets_offers(@sparse, caught, spares, trial)
-    unfold @allows(trial)
   }
 
   claim every trial: Trial {
     if trial.payloads == [] and @allows(trial) { is_solution(@code(), caught, trial) }
   } by {
-    unfold @allows(trial)
-    prove every rule in offers { trial.meets(rule) }
     solution_meets_offers(@sparse, caught, spares, trial)
   }
-
-  unfold stands_for(@sparse.order(), @remainder.rules(@sparse), offers, offers.size)
 }
 
 spec fn are_errors(rules: [Rule], errors: [u8], lane: [u8], payloads: [u8], end: Int) -> Bool {
@@ -301,8 +193,6 @@ proof fn System.recipes_work(self, whole: Guess) {
     has_sums(@remainder.rules(@sparse), whole)
 
   claim @follows_recipes(@sparse.order().unknowns(whole.values), whole.sums)
-
-  mirror_shows(@sparse.order(), @remainder.rules(@sparse), @remainder.elimination, whole)
 }
 
 // A solution differs from the rough lane by one whose sums are the errors, and whose inactive
@@ -318,7 +208,6 @@ proof fn System.errors_solve(self, payloads: [u8], rough: [u8], errors: [u8], la
   claim every trial: Trial {
     if trial.payloads == payloads and @allows(trial) { lane == trial.lane }
   } by {
-    unfold @allows(trial)
     gap = difference(rough, trial.lane)
     order.solutions_differ(rough, trial.lane, payloads)
     prove every i, rule in rules { total(gap, rule.columns) == value_at(errors, i) } by {
@@ -326,12 +215,6 @@ proof fn System.errors_solve(self, payloads: [u8], rough: [u8], errors: [u8], la
     }
 
     @recipes_work(Guess { values: gap, sums: errors })
-    prove every i in 0..order.inactive.size {
-      order.unknowns(lane)[i] == order.unknowns(trial.lane)[i]
-    } by {
-      prove order.unknowns(rough)[i] == 0
-      prove value_at(order.unknowns(gap), i) == value_at(order.unknowns(lane), i)
-    }
 
     order.unknowns_decide(lane, trial.lane, payloads)
   }
@@ -343,7 +226,6 @@ pub proof fn System.has_one_solution(self, trial: Trial) {
 
   claim is_zero(trial.lane)
 
-  unfold @allows(trial)
   @recipes_work(Guess { values: trial.lane, sums: [] })
   prove every i in 0..@sparse.inactive.size { @sparse.order().unknowns(trial.lane)[i] == 0 } by {
     bits.dot_skips(
@@ -382,11 +264,6 @@ pub proof fn System.ignores_later(self, end: Int, trial: Trial, payloads: [u8]) 
   require every slot in 0..end { value_at(payloads, slot) == value_at(trial.payloads, slot) }
 
   claim @allows(Trial { lane: trial.lane, payloads })
-
-  unfold @reads_before(end)
-  unfold @allows(trial)
-  unfold @sparse.order().holds(trial.lane, trial.payloads)
-  prove @sparse.order().holds(trial.lane, payloads)
 }
 
 pub proof fn System.reads_safely(self, end: Int, payloads: Payloads, width: Size) {
@@ -395,10 +272,4 @@ pub proof fn System.reads_safely(self, end: Int, payloads: Payloads, width: Size
     end * payloads.size + width <= payloads.bytes.size
 
   claim @can_read(payloads, width)
-
-  unfold @reads_before(end)
-  prove every slot in no_slot..end { can_read(payloads, slot, width) } by {
-    mul_monotonic(slot + 1, end, payloads.size)
-    unfold can_read(payloads, slot, width)
-  }
 }
