@@ -141,7 +141,14 @@ pub type Outcome =
 // Rebuilds one book, which is that of the first sound packet that it receives.
 pub type Decoder { assembly: Assembly? = none }
 
-pub fn Decoder.new() -> Decoder { Decoder {} }
+// The broadcast that it's listening to.
+spec fn Decoder.followed(self) -> Broadcast? { @assembly?.broadcast }
+
+pub fn Decoder.new() -> Decoder {
+  claim result.followed() is none and result.book() is none
+
+  Decoder {}
+}
 
 // Takes whatever was heard as one packet. Any bytes are safe to pass, in any order.
 pub fn Decoder.receive(edit self, bytes: [u8]) -> Outcome {
@@ -149,6 +156,12 @@ pub fn Decoder.receive(edit self, bytes: [u8]) -> Outcome {
   claim if not packet.passes_checksum(bytes) { result == :damaged }
   claim (result == :damaged) == (packet.parse(bytes) is none)
   claim if result is :damaged | :other_book { identical(self, old self) }
+
+  // It follows the first broadcast that it hears, and turns away just the packets of any other.
+  claim if packet.parse(bytes) is some(sent) {
+    @followed() == ((old self).followed() else sent.broadcast)
+      and (result == :other_book) == (@followed() != sent.broadcast)
+  }
 
   // A book appears just when this says so, and nothing that's heard later can change it.
   claim (result == :finished) == ((old self).book() is none and @book() is not none)
@@ -165,6 +178,8 @@ pub fn Decoder.receive(edit self, bytes: [u8]) -> Outcome {
 
 // Returns the book, once it's finished.
 pub fn Decoder.book(self) -> [u8]? {
+  claim if result is some(book) { @followed()?.fingerprint == packet.fingerprint(book) }
+
   assembly = try @assembly
   if assembly.book is some(book) { book[..] } else { none }
 }
