@@ -66,10 +66,18 @@ pub proof fn blocks_tile_the_book(layout: Layout, block: Size) {
 pub inline fn turn(number: u64, block_count: Size) -> Turn {
   require block_count >= 1
 
-  claim result.block < block_count
+  claim result.block < block_count and result.round == number / u64(block_count)
 
   blocks = u64(block_count)
   round = number / blocks
   place = splitmix.mix(round) % blocks + number % blocks
   Turn { block: Int(place - blocks * u64(place >= blocks)), round }
+}
+
+// No two packets of a round are for the same block. A round has as many packets as there are
+// blocks, so none is left out.
+pub proof fn turns_never_repeat(first: u64, second: u64, block_count: Size) {
+  require block_count >= 1, first != second
+
+  claim turn(first, block_count) != turn(second, block_count)
 }
