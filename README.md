@@ -59,6 +59,7 @@ With the default options, a block needs under two packets more than it has symbo
 **Packets**
 - A packet that fails its checksum is dropped, and leaves the decoder exactly as it was. Changing any one byte of a packet makes it fail. No bytes can make the parser panic.
 - The blocks that a book is cut into cover each of its bytes exactly once. An encoder holds each block's share of the book, with parity that satisfies every equation of the precode.
+- An encoder keeps to its `Options`, and each packet is one symbol and 32 bytes long.
 - The stream goes in rounds, and each round has exactly one packet for every block.
 - `Encoder.packet` never panics. Its packet parses back with the book's header and its number, and the payload is the sum of the symbols that the number picks.
 - A decoder follows the first book that it hears. It drops every packet of another book, and stays exactly as it was.

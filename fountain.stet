@@ -63,6 +63,8 @@ spec fn Encoder.holds(self, book: [u8]) -> Bool {
 // The encoder keeps its own copy of the book.
 pub fn Encoder.new(book: [u8], options: Options = Options {}) -> Encoder {
   claim result.holds(book)
+  claim result.broadcast.layout.symbol_size == options.symbol_size
+  claim result.block_symbols() <= options.max_block_symbols
 
   cut = Layout.new(BookSize(book.size), options.symbol_size, options.max_block_symbols)
   code = Code.new(cut.block_symbols)
@@ -111,6 +113,7 @@ pub fn Encoder.packet(self, number: u64) -> List<u8> {
       sent.payload[k] == total(@lane(its.block, k), @code.columns_of(its.round))
     }
 
+  claim result.size == @broadcast.layout.symbol_size + packet_overhead
   claim never panics
 
   size = @broadcast.layout.symbol_size
