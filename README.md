@@ -45,7 +45,9 @@ bench/shelf.stet sends ten such books to the dozen schools, two of them with 200
 
 Most calls of `receive` just store a payload. The call that finishes a book solves all its blocks, unless they're under 64 KB, and takes about 4 ms for ten megabytes. That call, peeling and `Encoder.new` use idle cores, and give the same answers on any number of them.
 
-A decoder writes the book over the payloads that it stored. With the default options it needs about 1.6 times a ten-megabyte book's size in memory, and 1.4 times a much larger one's. A book of one block, or with symbols of up to 256 bytes, takes a little over twice its size, and more if the symbols are tiny.
+A decoder writes the book over the payloads that it stored. With the default options it needs about 1.6 times a ten-megabyte book's size in memory, and 1.4 times a much larger one's. A book of one block, or with symbols of up to 256 bytes, takes two or three times its size. Tiny symbols take far more, since their equations outweigh them: 3.5 times the book's size with 64 bytes, 10 times with 16, and 140 times with one.
+
+An encoder holds the book and its parity. That's a few percent extra for large blocks, but at least 36 symbols for every block, however small.
 
 ## How it works
 - **Precode** (code/). A block gets a few percent of sparse parity symbols, and 32 dense ones.
@@ -53,7 +55,7 @@ A decoder writes the book over the payloads that it stored. With the default opt
 - **Decoding** (solver/). The decoder peels, inactivates a symbol whenever it stalls, and eliminates over the inactive ones, which are 150 to 250 of 5,000. Each later packet goes straight into that small system. When one block has to be peeled, those that are nearly full are peeled beside it.
 - **Solving** (solver/solving.stet). Payloads are only added up once the rank is full, in stripes of up to 256 bytes of each symbol, which fit a core's cache.
 
-With the default options, a block needs under two packets more than it has symbols, on average. The largest blocks need about 0.1% more. A book of several blocks takes another percent or so on a lossy channel, while the unluckiest block catches up.
+With the default options, a block needs under two packets more than it has symbols, on average. The largest blocks need about 0.1% more. A book of several blocks takes more on a lossy channel, while the unluckiest block catches up. With half the packets lost, that's typically 0.5% for ten megabytes and 2% for a gigabyte. Smaller blocks make it worse: ten megabytes in blocks of 500 symbols take 6% more.
 
 ## What's proved
 **Packets**

@@ -138,7 +138,7 @@ pub type Outcome =
   | finished    // It completed the book.
   | not_needed  // It's a duplicate, follows from other packets, or is for a block that's decoded.
   | damaged     // It failed its checksum or isn't a packet, and was dropped.
-  | other_book  // It's for another book, or this one with other Options, and was dropped.
+  | other_book  // It's for another book, or this one cut in another way, and was dropped.
   | restarted   // The book came out with the wrong fingerprint, so all packets were dropped.
 
 // Rebuilds one book, which is that of the first sound packet that it receives.
