@@ -68,12 +68,12 @@ With the default options, a block needs under two packets more than it has symbo
 - `receive` returns `:finished` exactly when the book appears, and nothing that's heard afterward changes it.
 
 **One block's solver** (solver/system.stet, solver/solving.stet), for any size of block and any packets, in any order and with any repeats
-- It works on the same equations as the encoder, and only drops a packet that follows from those it kept.
+- It works on the same equations as the encoder, and only drops a packet whose equation follows from those it kept.
 - It's solvable exactly when those equations have one solution, which is when plain Gaussian elimination would solve them.
-- If some symbols satisfy the precode and the stored payloads, it gives exactly their source bytes. That also holds when blocks are solved together, over their payloads.
+- If it's given the payloads that the encoder sent, it gives back exactly the block's bytes. That also holds when several blocks are solved together.
 - Peeling, elimination and solving never panic, as long as their callers pass the checks below. The peeler's loops all end.
 
-**Where the proofs stop.** solver/assembly.stet and solver/block.stet send each packet to its block, store its payload, choose when to peel and to solve, and join the book. That's only tested. So the rules above are proved of the encoder and the solver, and not of a whole `Decoder`. `stet add` still counts guards, loops and calls of `panic` in the proved code, since it doesn't read the claims that rule them out.
+**Where the proofs stop.** solver/assembly.stet and solver/block.stet send each packet to its block, store its payload, choose when to peel and to solve, and join the book. That's only tested. So the solver's rules aren't proved of a whole `Decoder`, and neither is it proved that one ever finishes. `stet add` still counts guards, loops and calls of `panic` in the proved code, since it doesn't read the claims that rule them out.
 
 **Checked at run time**
 - A book is only handed over if it has the 64-bit fingerprint that its packets announced.
@@ -82,6 +82,7 @@ With the default options, a block needs under two packets more than it has symbo
 **Only tested**
 - That a whole decoder finishes with the original book, and decodes each block on the same packet as plain Gaussian elimination. The two are compared after every packet: on generated orders and repeats, on unfair choices of packets for blocks of up to 2,000 symbols, on a block of 8,192, on books whose blocks are solved together, and on the ten-megabyte book.
 - That the assembly doesn't panic, whatever a header announces. Made-up packets with symbols of any size are sent until every block is solved, and again after a restart.
+- That `Encoder.new` doesn't panic, and that `progress` counts right.
 - That packets stay the same from one version to the next.
 - How many spare packets blocks need (test/overhead.stet), the time at full size (test/full_size.stet), and the channel.
 
