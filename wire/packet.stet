@@ -20,7 +20,10 @@ import ./checksum { residue, residue_shows_checksum }
 
 const format_tag: u16 = 0x3146
 pub const header_size = 28
-const checksum_size = 4
+pub const checksum_size = 4
+
+// How many of a header's bytes describe the broadcast. The packet's number follows them.
+pub const broadcast_size = 20
 
 // How many bytes a packet has besides its payload.
 pub const overhead = header_size + checksum_size
@@ -54,6 +57,16 @@ pub fn seal(broadcast: Broadcast, number: u64, edit bytes: [u8]) {
   claim bytes[header_size..bytes.size - checksum_size]
     == (old bytes)[header_size..bytes.size - checksum_size]
 
+  store_broadcast(broadcast, edit bytes)
+  bytes.store_le64(20, number)
+  end = bytes.size - checksum_size
+  bytes.store_le32(end, crc.crc32c(0, bytes[..end]))
+}
+
+// Writes the start of a header, which is the same in all of a broadcast's packets.
+pub inline fn store_broadcast(broadcast: Broadcast, edit bytes: [u8]) {
+  require bytes.size >= broadcast_size
+
   layout = broadcast.layout
   bytes.store_le16(0, format_tag)
   bytes.store_le16(2, u16(layout.symbol_size))
@@ -61,9 +74,6 @@ pub fn seal(broadcast: Broadcast, number: u64, edit bytes: [u8]) {
   bytes.store_le32(6, u32(layout.book_size % (1 << 32)))
   bytes.store_le16(10, u16(layout.book_size / (1 << 32)))
   bytes.store_le64(12, broadcast.fingerprint)
-  bytes.store_le64(20, number)
-  end = bytes.size - checksum_size
-  bytes.store_le32(end, crc.crc32c(0, bytes[..end]))
 }
 
 // Returns none if the checksum is wrong, or the bytes aren't a packet of this format.
@@ -78,6 +88,16 @@ pub fn parse(bytes: [u8]) -> Packet? {
   // words.
   proof residue_shows_checksum(bytes)
   if crc.crc32c(0, bytes) != residue { return none }
+
+  broadcast = try load_broadcast(bytes)
+  if end - header_size != broadcast.layout.symbol_size { return none }
+  Packet { broadcast, number: bytes.load_le64(20), payload: bytes[header_size..end] }
+}
+
+// Reads the start of a header. Returns none if it's of another format, or impossible.
+pub inline fn load_broadcast(bytes: [u8]) -> Broadcast? {
+  require bytes.size >= broadcast_size
+
   if bytes.load_le16(0) != format_tag { return none }
 
   layout = Layout {
@@ -86,12 +106,7 @@ pub fn parse(bytes: [u8]) -> Packet? {
     book_size: Int(bytes.load_le32(6)) + Int(bytes.load_le16(10)) * (1 << 32),
   }
 
-  if end - header_size != layout.symbol_size { return none }
-  Packet {
-    broadcast: Broadcast { layout, fingerprint: bytes.load_le64(12) },
-    number: bytes.load_le64(20),
-    payload: bytes[header_size..end],
-  }
+  Broadcast { layout, fingerprint: bytes.load_le64(12) }
 }
 
 // Whether the bytes begin with the header for this broadcast and number.
