@@ -26,9 +26,12 @@ fn main() {
 |-|-|
 | `Encoder.new(book, options)` | Cuts the book into blocks and adds parity. By default a symbol has 1,024 bytes, and a block up to 8,192 symbols. `Options` can set either from 1 to 65,535. |
 | `encoder.packet(number)` | Returns any packet of the stream. It's one symbol and 32 bytes long. |
+| `encoder.label()` | Returns the broadcast's label, for a timetable. |
+| `label_of(bytes)` | Returns a packet's label, to see what's on the air, or none if it's damaged. |
 | `decoder.receive(bytes)` | Takes one packet, and returns `:kept`, `:finished`, `:not_needed`, `:damaged`, `:other_book` or `:restarted` (see fountain.stet). A decoder needs no settings, and follows the first book that it hears. |
 | `decoder.book()` | Returns the book, or none until it's finished. |
 | `decoder.progress()` | Says how many of the blocks are decoded. |
+| `decoder.label()` | Returns the label that it follows, or none while it follows nothing. |
 | `radio.carry(packet)` | Returns what one school hears, after loss, outages, duplication, damage and delay. `drain()` returns the packets that are still on their way. |
 
 The checksum and the fingerprint catch accidents, and not forgery. Someone who can transmit could send a different book, or pick packets that take minutes to solve.

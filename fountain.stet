@@ -10,6 +10,7 @@ import ./code/equations { Code, max_packet_columns }
 import ./code/sums { lane_of, total }
 import ./code/symbols
 import ./solver/assembly { Assembly }
+import ./wire/label
 import ./wire/layout { BookSize, Layout }
 import ./wire/packet { Broadcast }
 
@@ -96,6 +97,9 @@ pub fn Encoder.new(book: [u8], options: Options = Options {}) -> Encoder {
   }
 }
 
+// Returns the broadcast's name for a timetable, in up to 64 ASCII letters, digits and hyphens.
+pub fn Encoder.label(self) -> Text { label.write(@broadcast) }
+
 pub fn Encoder.block_count(self) -> Size { @block_count }
 
 // How many symbols each block has. No school can decode a block from fewer packets than this.
@@ -130,6 +134,12 @@ pub fn Encoder.packet(self, number: u64) -> List<u8> {
   packet.seal(@broadcast, number, edit bytes)
   proof packet.sealed_reads_back(bytes, @broadcast, number)
   bytes
+}
+
+// Returns the label of a packet's broadcast, or none for bytes that a decoder would call damaged.
+pub fn label_of(bytes: [u8]) -> Text? {
+  heard = try packet.parse(bytes)
+  label.write(heard.broadcast)
 }
 
 // What a decoder did with a packet.
@@ -185,6 +195,12 @@ pub fn Decoder.book(self) -> [u8]? {
 
   assembly = try @assembly
   if assembly.book is some(book) { book[..] } else { none }
+}
+
+// Returns the label of the broadcast that it follows, or none while it follows nothing.
+pub fn Decoder.label(self) -> Text? {
+  assembly = try @assembly
+  label.write(assembly.broadcast)
 }
 
 // Returns none until a sound packet has arrived.
