@@ -28,13 +28,48 @@ fn main() {
 | `encoder.packet(number)` | Returns any packet of the stream. It's one symbol and 32 bytes long. |
 | `encoder.label()` | Returns the broadcast's label, for a timetable. |
 | `label_of(bytes)` | Returns a packet's label, to see what's on the air, or none if it's damaged. |
-| `decoder.receive(bytes)` | Takes one packet, and returns `:kept`, `:finished`, `:not_needed`, `:damaged`, `:other_book` or `:restarted` (see fountain.stet). A decoder needs no settings, and follows the first book that it hears. |
+| `Decoder.new()` | Makes a decoder that follows the first book that it hears. It needs no settings. |
+| `Decoder.for_label(text)` | Makes a decoder that waits for the book with that label, or fails with `InvalidLabel`. |
+| `decoder.receive(bytes)` | Takes one packet, and returns `:kept`, `:finished`, `:not_needed`, `:damaged`, `:other_book` or `:restarted` (see fountain.stet). |
 | `decoder.book()` | Returns the book, or none until it's finished. |
-| `decoder.progress()` | Says how many of the blocks are decoded. |
+| `decoder.progress()` | Says how many of the blocks are decoded, or none while it follows nothing. |
 | `decoder.label()` | Returns the label that it follows, or none while it follows nothing. |
 | `radio.carry(packet)` | Returns what one school hears, after loss, outages, duplication, damage and delay. `drain()` returns the packets that are still on their way. |
 
 The checksum and the fingerprint catch accidents, and not forgery. Someone who can transmit could send a different book, or pick packets that take minutes to solve.
+
+## Waiting for a book
+If a station sends books one after another, the first packet that a school hears may be a late one of the last book, and `Decoder.new()` would follow that book for good. So the station prints each broadcast's label in its timetable, and the school names the one that it wants.
+
+```stet
+import school/fountain { Decoder, Encoder }
+
+fn main() -> u8 {
+  seeds = Encoder.new("Seeds need sunlight. ".repeat(100_000))
+  water = Encoder.new("Water runs downhill. ".repeat(100_000))
+  Console.print("Tonight's book is {water.label()}")
+
+  typed = "4631-0004-0308-200B-2000-0000-D6CC-6595-64B7-2496-A53B-CFE8"
+  var decoder = Decoder.for_label(typed) catch problem {
+    Console.print("{problem}")
+    return 1
+  }
+
+  var number = u64(0)
+  while decoder.book() is none {
+    _ = decoder.receive(seeds.packet(number))  // This is :other_book, even the first time.
+    _ = decoder.receive(water.packet(number))
+    number += 1
+  }
+
+  Console.print("Finished after {number} of its packets")
+  0
+}
+```
+
+A label has 59 characters, which are hex digits and hyphens (see wire/label.stet). It names a book and the way that it's cut, so `Options` that give another size of symbol or block give another label.
+
+Capitals and small letters count as the same. Any other difference is refused, so trim a line that was typed before you pass it. A label has its own checksum, which always catches one character wrong, left out or added, and two neighbors swapped. Until packets arrive, a decoder takes the same memory however large its book is.
 
 ## The demo
 A dozen schools, each with its own bad reception, rebuild a made-up ten-megabyte book:
@@ -58,7 +93,7 @@ An encoder holds the book and its parity. That's a few percent extra for large b
 - **Decoding** (solver/). The decoder peels, inactivates a symbol whenever it stalls, and eliminates over the inactive ones, which are 150 to 250 of 5,000. Each later packet goes straight into that small system. When one block has to be peeled, those that are nearly full are peeled beside it.
 - **Solving** (solver/solving.stet). Payloads are only added up once the rank is full, in stripes of up to 256 bytes of each symbol, which fit a core's cache.
 
-With the default options, a block needs under two packets more than it has symbols, on average. The largest blocks need about 0.1% more. A book of several blocks takes more on a lossy channel, while the unluckiest block catches up. With half the packets lost, that's typically 0.5% for ten megabytes and 2% for a gigabyte. Smaller blocks make it worse: ten megabytes in blocks of 500 symbols take 6% more.
+A few percent of spare packets are nearly always enough for each block of several hundred symbols or more. With the default options, a block needs under two packets more than it has symbols, on average. The largest blocks need about 0.1% more. A book of several blocks takes more on a lossy channel, while the unluckiest block catches up. With half the packets lost, that's typically 0.5% for ten megabytes and 2% for a gigabyte. Smaller blocks make it worse: ten megabytes in blocks of 500 symbols take 6% more.
 
 ## What's proved
 **Packets**

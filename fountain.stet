@@ -151,16 +151,29 @@ pub type Outcome =
   | other_book  // It's for another book, or this one cut in another way, and was dropped.
   | restarted   // The book came out with the wrong fingerprint, so all packets were dropped.
 
-// Rebuilds one book, which is that of the first sound packet that it receives.
+// Rebuilds one book, and turns away the packets of any other.
 pub type Decoder { assembly: Assembly? = none }
 
 // The broadcast that it's listening to.
 spec fn Decoder.followed(self) -> Broadcast? { @assembly?.broadcast }
 
+// Makes a decoder that follows the broadcast of the first sound packet that it receives.
 pub fn Decoder.new() -> Decoder {
   claim result.followed() is none and result.book() is none
 
   Decoder {}
+}
+
+// Makes a decoder that waits for the broadcast with this label, in capitals or small letters.
+pub fn Decoder.for_label(text: Str) -> Decoder fails InvalidLabel {
+  broadcast = label.parse(text) else fail InvalidLabel {}
+  Decoder { assembly: Assembly.new(broadcast) }
+}
+
+pub data InvalidLabel {}
+
+InvalidLabel is Shown {
+  fn text(self) -> LogLine { "that isn't a broadcast's label, so check how it was typed" }
 }
 
 // Takes whatever was heard as one packet. Any bytes are safe to pass, in any order.
@@ -170,7 +183,8 @@ pub fn Decoder.receive(edit self, bytes: [u8]) -> Outcome {
   claim (result == :damaged) == (packet.parse(bytes) is none)
   claim if result is :damaged | :other_book { identical(self, old self) }
 
-  // It follows the first broadcast that it hears, and turns away just the packets of any other.
+  // It keeps to its broadcast, or else takes the first that it hears, and turns away just the
+  // packets of any other.
   claim if packet.parse(bytes) is some(sent) {
     @followed() == ((old self).followed() else sent.broadcast)
       and (result == :other_book) == (@followed() != sent.broadcast)
@@ -203,7 +217,7 @@ pub fn Decoder.label(self) -> Text? {
   label.write(assembly.broadcast)
 }
 
-// Returns none until a sound packet has arrived.
+// Returns none while it follows nothing.
 pub fn Decoder.progress(self) -> Progress? {
   assembly = try @assembly
   Progress {
