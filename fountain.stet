@@ -98,7 +98,12 @@ pub fn Encoder.new(book: [u8], options: Options = Options {}) -> Encoder {
 }
 
 // Returns the broadcast's name for a timetable, in up to 64 ASCII letters, digits and hyphens.
-pub fn Encoder.label(self) -> Text { label.write(@broadcast) }
+pub fn Encoder.label(self) -> Text {
+  claim label.parse(result) == @broadcast
+
+  proof label.reads_back(@broadcast, label.write(@broadcast))
+  label.write(@broadcast)
+}
 
 pub fn Encoder.block_count(self) -> Size { @block_count }
 
@@ -138,8 +143,16 @@ pub fn Encoder.packet(self, number: u64) -> List<u8> {
 
 // Returns the label of a packet's broadcast, or none for bytes that a decoder would call damaged.
 pub fn label_of(bytes: [u8]) -> Text? {
+  claim (result is none) == (packet.parse(bytes) is none)
+  claim if packet.parse(bytes) is some(sent) { result == label.write(sent.broadcast) }
+  claim never panics
+
   heard = try packet.parse(bytes)
   label.write(heard.broadcast)
+}
+
+pub proof fn packets_have_their_label(encoder: Encoder, number: u64) {
+  claim label_of(encoder.packet(number)) == encoder.label()
 }
 
 // What a decoder did with a packet.
@@ -166,6 +179,19 @@ pub fn Decoder.new() -> Decoder {
 
 // Makes a decoder that waits for the broadcast with this label, in capitals or small letters.
 pub fn Decoder.for_label(text: Str) -> Decoder fails InvalidLabel {
+  claim fails == (label.parse(text) is none)
+  claim if succeeds {
+    result.followed() == label.parse(text) and result.book() is none
+  }
+
+  claim if succeeds and label.parse(text) is some(named) {
+    result.progress() == Progress { decoded_blocks: 0, block_count: named.layout.block_count() }
+  }
+
+  claim never panics
+  claim terminates
+  claim never allocates
+
   broadcast = label.parse(text) else fail InvalidLabel {}
   Decoder { assembly: Assembly.new(broadcast) }
 }
@@ -213,6 +239,9 @@ pub fn Decoder.book(self) -> [u8]? {
 
 // Returns the label of the broadcast that it follows, or none while it follows nothing.
 pub fn Decoder.label(self) -> Text? {
+  claim (result is none) == (@followed() is none)
+  claim if @followed() is some(broadcast) { result == label.write(broadcast) }
+
   assembly = try @assembly
   label.write(assembly.broadcast)
 }

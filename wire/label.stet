@@ -10,14 +10,18 @@
 must not panic
 
 import crc
-import ./packet { Broadcast, broadcast_size, checksum_size }
+import ./packet { Broadcast, broadcast_size, checksum_size, passes_checksum }
 
 const byte_count = broadcast_size + checksum_size
 
 // How many characters a label has.
 const size = byte_count / 2 * 5 - 1
 
-pub fn write(broadcast: Broadcast) -> Text { spell(seal(broadcast)) }
+pub fn write(broadcast: Broadcast) -> Text {
+  claim result.size <= 64 and is_plain(result)
+
+  spell(seal(broadcast))
+}
 
 // Returns none unless the text is a label, in capitals or small letters.
 pub fn parse(text: [u8]) -> Broadcast? {
@@ -27,6 +31,8 @@ pub fn parse(text: [u8]) -> Broadcast? {
 }
 
 fn seal(broadcast: Broadcast) -> [u8; byte_count] {
+  claim passes_checksum(result) and packet.load_broadcast(result) == broadcast
+
   var bytes = [u8(0); byte_count]
   packet.store_broadcast(broadcast, edit bytes)
   bytes.store_le32(broadcast_size, crc.crc32c(0, bytes[..broadcast_size]))
@@ -34,8 +40,13 @@ fn seal(broadcast: Broadcast) -> [u8; byte_count] {
 }
 
 fn spell(bytes: [u8; byte_count]) -> Text {
+  claim spells(result, bytes) and is_plain(result)
+
   var text = ""
   for index, byte in bytes {
+    invariant text.size == place_of(index) - Int(follows_hyphen(index)) and is_plain(text)
+    invariant every done in 0..index { spells_byte(text, done, bytes[done]) }
+
     if follows_hyphen(index) { text.push('-') }
     text.push(hex_digit(byte / 16))
     text.push(hex_digit(byte % 16))
@@ -45,9 +56,16 @@ fn spell(bytes: [u8; byte_count]) -> Text {
 }
 
 fn unspell(text: [u8]) -> [u8; byte_count]? {
+  claim if result is some(found) { spells(text, found) }
+  claim every meant: [u8; byte_count] {
+    if spells(text, meant) { result == meant }
+  }
+
   if text.size != size { return none }
   var bytes = [u8(0); byte_count]
   for index in 0..byte_count {
+    invariant every done in 0..index { spells_byte(text, done, bytes[done]) }
+
     at = place_of(index)
     if follows_hyphen(index) and text[at - 1] != '-' { return none }
     high = try text[at].to_digit(16)
@@ -67,4 +85,33 @@ fn hex_digit(value: u8) -> Ascii {
   require value < 16
 
   if value < 10 { '0' + value } else { 'a' + (value - 10) }
+}
+
+pub spec fn is_plain(text: [u8]) -> Bool {
+  every c in text { c is '0'..='9' | 'a'..='z' | '-' }
+}
+
+// Whether the text is these bytes in hex, in either case, with each hyphen in its place.
+spec fn spells(text: [u8], bytes: [u8; byte_count]) -> Bool {
+  text.size == size and every index in 0..byte_count { spells_byte(text, index, bytes[index]) }
+}
+
+spec fn spells_byte(text: [u8], index: Size, byte: u8) -> Bool {
+  at = place_of(index)
+  at + 1 < text.size
+    and (not follows_hyphen(index) or text[at - 1] == '-')
+    and digit_of(text[at]) == byte / 16
+    and digit_of(text[at + 1]) == byte % 16
+}
+
+// A label reads back as its broadcast, in any mix of capitals and small letters.
+pub proof fn reads_back(broadcast: Broadcast, typed: [u8]) {
+  claim if typed.equals_no_case_ascii(write(broadcast)) { parse(typed) == broadcast }
+}
+
+pub proof fn labels_differ(first: Broadcast, second: Broadcast) {
+  claim (write(first) == write(second)) == (first == second)
+
+  reads_back(first, write(first))
+  reads_back(second, write(second))
 }
