@@ -1,4 +1,5 @@
-// Why a CRC-32C can be tested without being cut off from the bytes that it follows.
+// Why a CRC-32C can be tested without being cut off from the bytes that it follows, and why it
+// catches any damage to four bytes in a row.
 
 import crc { Crc }
 
@@ -24,6 +25,48 @@ pub proof fn residue_shows_checksum(bytes: [u8]) {
   // The checksum is right when it's the register's complement, and the residue is what that gives.
   prove Crc.shift_bits(ones, polynomial, 32) == ~residue
   prove (register ^ checksum == ones) == (~register == checksum) by bits
+}
+
+// Bytes with the same checksum can't differ just in the four that start at `at`.
+pub proof fn burst_shows(a: [u8], b: [u8], at: Size) {
+  require a.size == b.size, at + 4 <= a.size, crc.crc32c_of(0, a) == crc.crc32c_of(0, b)
+  require every i in 0..a.size { at <= i < at + 4 or a[i] == b[i] }
+
+  claim a == b
+
+  // The registers are equal before those bytes, and after them, so the same word was fed in.
+  ones = ~u32(0)
+  same_bytes_hide_nothing(a, b, 0, at)
+  same_bytes_hide_nothing(a, b, at + 4, a.size)
+  feeds_word(ones, a, at)
+  feeds_word(ones, b, at)
+  register = Crc.register_after(ones, polynomial, a, at)
+  shifting_loses_nothing(register ^ a.load_le32(at), register ^ b.load_le32(at), 32)
+  prove a.load_le32(at) == b.load_le32(at)
+}
+
+// Feeding the same bytes to two registers doesn't change whether they're equal.
+proof fn same_bytes_hide_nothing(a: [u8], b: [u8], from: Size, to: Size) {
+  require from <= to, to <= a.size, to <= b.size, every i in from..to { a[i] == b[i] }
+  decreases to
+
+  claim have_same_register(a, b, from) == have_same_register(a, b, to)
+
+  if from < to {
+    same_bytes_hide_nothing(a, b, from, to - 1)
+    shifting_loses_nothing(
+      Crc.register_after(~u32(0), polynomial, a, to - 1) ^ u32(a[to - 1]),
+      Crc.register_after(~u32(0), polynomial, b, to - 1) ^ u32(b[to - 1]),
+      8,
+    )
+  }
+}
+
+spec fn have_same_register(a: [u8], b: [u8], count: Size) -> Bool {
+  require count <= a.size, count <= b.size
+
+  Crc.register_after(~u32(0), polynomial, a, count)
+    == Crc.register_after(~u32(0), polynomial, b, count)
 }
 
 // Feeding in four bytes is the same as adding them to the register at once, and shifting it.

@@ -10,6 +10,7 @@
 must not panic
 
 import crc
+import ./checksum { burst_shows, residue_shows_checksum }
 import ./packet { Broadcast, broadcast_size, checksum_size, passes_checksum }
 
 const byte_count = broadcast_size + checksum_size
@@ -114,4 +115,75 @@ pub proof fn labels_differ(first: Broadcast, second: Broadcast) {
 
   reads_back(first, write(first))
   reads_back(second, write(second))
+}
+
+// Nothing else reads as that broadcast.
+pub proof fn has_one_spelling(typed: [u8]) {
+  claim if parse(typed) is some(broadcast) { typed.equals_no_case_ascii(write(broadcast)) }
+
+  if unspell(typed) is some(bytes) and parse(typed) is some(broadcast) {
+    has_one_seal(bytes, broadcast)
+    same_bytes_look_alike(typed, write(broadcast), bytes)
+  }
+}
+
+proof fn has_one_seal(bytes: [u8; byte_count], broadcast: Broadcast) {
+  require passes_checksum(bytes), packet.load_broadcast(bytes) == broadcast
+
+  claim bytes == seal(broadcast)
+
+  sealed = seal(broadcast)
+  prove bytes.load_le32(6) == sealed.load_le32(6) and bytes.load_le16(10) == sealed.load_le16(10)
+  loads_same(bytes, 12, sealed, 12)
+  prove every i in 0..broadcast_size { bytes[i] == sealed[i] }
+  residue_shows_checksum(bytes)
+  residue_shows_checksum(sealed)
+  burst_shows(bytes, sealed, broadcast_size)
+}
+
+proof fn same_bytes_look_alike(a: [u8], b: [u8], bytes: [u8; byte_count]) {
+  require spells(a, bytes), spells(b, bytes)
+
+  claim a.equals_no_case_ascii(b)
+
+  prove every at in 0..size { a[at].lower_ascii() == b[at].lower_ascii() } by {
+    prove spells_byte(a, byte_at(at), bytes[byte_at(at)])
+    prove spells_byte(b, byte_at(at), bytes[byte_at(at)])
+  }
+}
+
+// Which byte a character belongs to. A hyphen goes with the one that follows it.
+spec fn byte_at(at: Int) -> Int { (2 * at + 2) / 5 }
+
+// This covers a character that's left out or added.
+pub proof fn wrong_size_shows(broadcast: Broadcast, typed: [u8]) {
+  claim if typed.size != write(broadcast).size { parse(typed) is none }
+}
+
+// This covers one wrong character, and two neighbors that are swapped.
+pub proof fn slip_shows(broadcast: Broadcast, typed: [u8], at: Size) {
+  claim if differs_only_in_pair(typed, write(broadcast), at) { parse(typed) is none }
+
+  text = write(broadcast)
+  if differs_only_in_pair(typed, text, at)
+      and unspell(typed) is some(bytes)
+      and passes_checksum(bytes) {
+    sealed = seal(broadcast)
+    first = min(byte_at(at), byte_count - 4)
+    prove every i in 0..byte_count { first <= i < first + 4 or bytes[i] == sealed[i] } by {
+      prove spells_byte(typed, i, bytes[i]) and spells_byte(text, i, sealed[i])
+    }
+
+    residue_shows_checksum(bytes)
+    residue_shows_checksum(sealed)
+    burst_shows(bytes, sealed, first)
+    same_bytes_look_alike(typed, text, bytes)
+  }
+}
+
+// Whether two texts differ by more than case, and only at `at`, the place after it, or both.
+pub spec fn differs_only_in_pair(a: [u8], b: [u8], at: Int) -> Bool {
+  a.size == b.size and not a.equals_no_case_ascii(b) and every i in 0..a.size {
+    at <= i <= at + 1 or a[i].lower_ascii() == b[i].lower_ascii()
+  }
 }
