@@ -69,7 +69,7 @@ fn main() -> u8 {
 
 A label has 59 characters, which are hex digits and hyphens (see wire/label.stet). It names a book and the way that it's cut, so `Options` that give another size of symbol or block give another label.
 
-Capitals and small letters count as the same. Any other difference is refused, so trim a line that was typed before you pass it. A label has its own checksum, which always catches one character wrong, left out or added, and two neighbors swapped. Until packets arrive, a decoder takes the same memory however large its book is.
+Capitals and small letters count as the same. Any other difference is refused, so trim a line that was typed before you pass it. A label has its own checksum, which always catches one character wrong, left out or added, and two different neighbors swapped. Until packets arrive, a decoder takes the same memory however large its book is.
 
 ## The demo
 A dozen schools, each with its own bad reception, rebuild a made-up ten-megabyte book:
@@ -102,8 +102,15 @@ A few percent of spare packets are nearly always enough for each block of severa
 - An encoder keeps to its `Options`, and each packet is one symbol and 32 bytes long.
 - The stream goes in rounds, and each round has exactly one packet for every block.
 - `Encoder.packet` never panics. Its packet parses back with the book's header and its number, and the payload is the sum of the symbols that the number picks.
-- A decoder follows the first book that it hears. It drops every packet of another book, and stays exactly as it was.
+- A decoder follows the book that its label names, or without a label the first that it hears, and keeps to it through a restart. It drops every packet of another book, and stays exactly as it was.
 - `receive` returns `:finished` exactly when the book appears, and nothing that's heard afterward changes it.
+
+**Labels**
+- A label has at most 64 ASCII letters, digits and hyphens. Two broadcasts have the same label exactly when a decoder counts them as the same book.
+- A label reads back as its broadcast, in any mix of capitals and small letters, and no other text does.
+- A label with one character wrong, left out or added, or with two different neighbors swapped, is refused.
+- `Decoder.for_label` always ends, and never panics or allocates, whatever the text. Its decoder starts with no book, at 0 of that book's blocks.
+- Every packet has its encoder's label, and `label_of` gives none for just the bytes that a decoder calls damaged. A decoder gives the label that it follows.
 
 **One block's solver** (solver/system.stet, solver/solving.stet), for any size of block and any packets, in any order and with any repeats
 - It works on the same equations as the encoder, and only drops a packet whose equation follows from those it kept.
@@ -119,9 +126,10 @@ A few percent of spare packets are nearly always enough for each block of severa
 
 **Only tested**
 - That a whole decoder finishes with the original book, and decodes each block on the same packet as plain Gaussian elimination. The two are compared after every packet: on generated orders and repeats, on unfair choices of packets for blocks of up to 2,000 symbols, on a block of 8,192, on books whose blocks are solved together, and on the ten-megabyte book.
+- That a decoder made from a label gives the same answer to each of its book's packets as one that heard nothing else, and so finishes on the same packet.
 - That the assembly doesn't panic, whatever a header announces. Made-up packets with symbols of any size are sent until every block is solved, and again after a restart.
 - That `Encoder.new` doesn't panic, and that `progress` counts right.
-- That packets stay the same from one version to the next.
+- That packets and labels stay the same from one version to the next.
 - How many spare packets blocks need (test/overhead.stet), the time at full size (test/full_size.stet), and the channel.
 
 The claims are beside the code, and the longer arguments are in code/proofs/, solver/proofs/ and solver/algebra.stet. `stet doc FILE --code` prints a file without them.

@@ -18,3 +18,5 @@ It found no wrong book, panic or hang on an honest broadcast.
 3. **Is "a few percent" meant for each block, or for the book?** Each large block meets it. But with half the packets lost, ten megabytes in blocks of 500 symbols typically took 6% more, and up to 14%. With the default options it took 0.5%, and up to 2%. `Options` could refuse small blocks.
 4. **Will symbols be tiny?** Decoding ten megabytes took 100 MB with 16-byte symbols, and 1.4 GB with one-byte symbols, since most blocks hold their equations at the same time. Not peeling small blocks early cut the second to 95 MB on a lossy channel, but it still took 1.1 GB on a clean one. A real cure would drop a waiting block's equations, and spend time peeling them again.
 5. **Should a whole decoder be proved?** README.md says where the proofs stop. Nothing here broke the code beyond that point, but only tests would stop a later slip in it. Such a slip could panic or stall a decoder, though the fingerprint would still hold back a wrong book.
+
+The owner has since answered all five. A school can now name its book by a label, and NOTES.md has the other answers as rules.
