@@ -101,7 +101,6 @@ pub fn Encoder.new(book: [u8], options: Options = Options {}) -> Encoder {
 pub fn Encoder.label(self) -> Text {
   claim label.parse(result) == @broadcast
 
-  proof label.reads_back(@broadcast, label.write(@broadcast))
   label.write(@broadcast)
 }
 

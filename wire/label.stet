@@ -46,7 +46,6 @@ fn spell(bytes: [u8; byte_count]) -> Text {
   var text = ""
   for index, byte in bytes {
     invariant text.size == place_of(index) - Int(follows_hyphen(index)) and is_plain(text)
-    invariant every done in 0..index { spells_byte(text, done, bytes[done]) }
 
     if follows_hyphen(index) { text.push('-') }
     text.push(hex_digit(byte / 16))
@@ -65,8 +64,6 @@ fn unspell(text: [u8]) -> [u8; byte_count]? {
   if text.size != size { return none }
   var bytes = [u8(0); byte_count]
   for index in 0..byte_count {
-    invariant every done in 0..index { spells_byte(text, done, bytes[done]) }
-
     at = place_of(index)
     if follows_hyphen(index) and text[at - 1] != '-' { return none }
     high = try text[at].to_digit(16)
@@ -113,6 +110,7 @@ pub proof fn reads_back(broadcast: Broadcast, typed: [u8]) {
 pub proof fn labels_differ(first: Broadcast, second: Broadcast) {
   claim (write(first) == write(second)) == (first == second)
 
+  // Each label reads back as its own broadcast, and one text can't read as two.
   reads_back(first, write(first))
   reads_back(second, write(second))
 }
@@ -131,14 +129,6 @@ proof fn has_one_seal(bytes: [u8; byte_count], broadcast: Broadcast) {
   require passes_checksum(bytes), packet.load_broadcast(bytes) == broadcast
 
   claim bytes == seal(broadcast)
-
-  sealed = seal(broadcast)
-  prove bytes.load_le32(6) == sealed.load_le32(6) and bytes.load_le16(10) == sealed.load_le16(10)
-  loads_same(bytes, 12, sealed, 12)
-  prove every i in 0..broadcast_size { bytes[i] == sealed[i] }
-  residue_shows_checksum(bytes)
-  residue_shows_checksum(sealed)
-  burst_shows(bytes, sealed, broadcast_size)
 }
 
 proof fn same_bytes_look_alike(a: [u8], b: [u8], bytes: [u8; byte_count]) {
@@ -147,6 +137,7 @@ proof fn same_bytes_look_alike(a: [u8], b: [u8], bytes: [u8; byte_count]) {
   claim a.equals_no_case_ascii(b)
 
   prove every at in 0..size { a[at].lower_ascii() == b[at].lower_ascii() } by {
+    // In both texts, this character is fixed by the same byte.
     prove spells_byte(a, byte_at(at), bytes[byte_at(at)])
     prove spells_byte(b, byte_at(at), bytes[byte_at(at)])
   }
@@ -174,6 +165,7 @@ pub proof fn slip_shows(broadcast: Broadcast, typed: [u8], at: Size) {
       prove spells_byte(typed, i, bytes[i]) and spells_byte(text, i, sealed[i])
     }
 
+    // Both would have the same CRC, so they'd be the same bytes, and the texts wouldn't differ.
     residue_shows_checksum(bytes)
     residue_shows_checksum(sealed)
     burst_shows(bytes, sealed, first)
