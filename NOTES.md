@@ -1,7 +1,7 @@
 # Notes
 
 ## Open questions about the spec
-None.
+1. **Whose save is one that has sound parts of two broadcasts?** Writing a save over another book's can leave that, and either could be the one that was damaged. For now, a decoder takes the parts of the broadcast that it follows, if there are any. Otherwise the save counts as that of the broadcast with the most sound bytes, not counting any past the end that a sound header gives.
 
 ## Rules that must always hold
 1. The book that a school finishes is the book that was sent, byte for byte, whatever the order or duplication of its packets.
@@ -12,6 +12,9 @@ None.
 6. A dozen schools each rebuild a ten-megabyte book in seconds.
 7. A school that names its book gets that book and no other, on the very packet that would have finished it had nothing else been on the air.
 8. A label always reads back as the broadcast that it was made for, and no text given as a label can crash the program.
+9. Stopping costs nothing: a school that goes on from a whole save finishes on the very packet that would have finished it anyway.
+10. Schools that pool whole saves decode a block exactly when plain Gaussian elimination on all their packets would, whoever takes whose, in any order and however often.
+11. No bytes given as a save can crash a decoder or give it a wrong book, and damage to an unfinished save costs only the packets near it.
 
 ## Other rules
 - The package guards against accidents, and not against someone who can transmit. Nothing is signed, and a block whose packets were hand-picked to defeat peeling takes cubic time: seconds at the default size, and many minutes at the largest.
@@ -27,5 +30,16 @@ None.
 - A book has fewer than 2^48 bytes, which is what the header can say.
 - The same book, options and number always give the same packet, and the same broadcast always has the same label. A change to either needs a new format tag.
 - A label has at most 64 characters, all ASCII letters, digits or hyphens. Two broadcasts have the same label exactly when a decoder counts them as the same book. Bytes that count as damaged have no label.
-- A decoder that's made from a label follows that broadcast from the start, and after a restart. Until packets arrive, its memory doesn't depend on the book's size. One that's made without a label follows the first book that it hears, for good.
+- A decoder that's made from a label follows that broadcast from the start, and after a restart. Until packets arrive, its memory doesn't depend on the book's size. One that's made without a label follows the first book that it hears or takes a save of, for good.
 - Capitals and small letters count as the same in a label. Any other text is refused, even a label with spaces around it or without its hyphens. One character wrong, left out or added, or two different neighbors swapped, is always refused.
+- Any decoder gives a save at any time, and isn't changed by that. A save is no larger than the packets that were kept, plus 1,024 bytes. Later versions must read it.
+- A new decoder that takes a whole save has its maker's label, progress and book, and gives the same answer to every later packet.
+- A save is answered as a packet is: `:finished` if it completed the book, else `:kept` if any of its packets was kept, else `:not_needed`. Another broadcast's is `:other_book`, and changes nothing. If the pooled book has the wrong fingerprint, the answer is `:restarted`, and the rest of the save is dropped too.
+- A decoder that follows nothing starts to follow a save's broadcast, even if the save has no packets. The save of such a decoder is `:not_needed` to all, and changes nothing.
+- A finished decoder's whole save finishes any unfinished decoder of that broadcast, whatever that one held. A finished decoder never changes.
+- Whatever the answer, the caller learns whether the save was whole. One that's cut short, or has bytes changed or added at its end, isn't.
+- In an unfinished save, each stretch of n bytes that's changed or cut off the end costs at most n / symbol size + 2 packets. Bytes added at the end of any save cost nothing. Bytes put in or taken out elsewhere cost all that follows them.
+- Any other damage to a finished save costs its whole book.
+- If nothing of a save can be read, the answer is `:damaged`, and nothing changes. If only its header can, it counts as a save with no packets that isn't whole.
+- Progress says how many more packets are needed, at the least. Each block that isn't decoded counts its symbols less the packets kept for it, but at least 1. Asking takes the same time however many blocks there are.
+- Making or taking a save of a ten-megabyte book takes well under a second, damaged or not. Memory follows what a save holds, and not what it announces.
