@@ -184,7 +184,11 @@ pub fn Decoder.for_label(text: Str) -> Decoder fails InvalidLabel {
   }
 
   claim if succeeds and label.parse(text) is some(named) {
-    result.progress() == Progress { decoded_blocks: 0, block_count: named.layout.block_count() }
+    result.progress() == Progress {
+      decoded_blocks: 0,
+      block_count: named.layout.block_count(),
+      needed_packets: named.layout.block_count() * named.layout.block_symbols,
+    }
   }
 
   claim never panics
@@ -251,7 +255,15 @@ pub fn Decoder.progress(self) -> Progress? {
   Progress {
     decoded_blocks: assembly.decoded_count(),
     block_count: assembly.broadcast.layout.block_count(),
+    needed_packets: assembly.needed_count,
   }
 }
 
-pub data Progress { decoded_blocks: Size, block_count: Size }
+pub data Progress {
+  decoded_blocks: Size,
+  block_count: Size,
+
+  // How many more it takes, at the least. It's 0 exactly when the book is finished, and only a
+  // restart raises it.
+  needed_packets: Size,
+}

@@ -61,7 +61,6 @@ fn expect_exact_decoding(encoder: Encoder, book: [u8], numbers: [u64], seed: Int
     turn = layout.turn(number, encoder.block_count())
     is_new = models[turn.block].add(plain.packet_columns(encoder.code, turn.round))
     solved = models.count(model => model.is_solved())
-    expect decoder.progress() == Progress { decoded_blocks: solved, block_count: models.size }
     expect (outcome == :finished) == (solved == models.size)
 
     // Until a block has as many packets as symbols, it only turns away exact repeats.
@@ -73,6 +72,15 @@ fn expect_exact_decoding(encoder: Encoder, book: [u8], numbers: [u64], seed: Int
       expect outcome == :not_needed
     }
 
+    var needed_packets = 0
+    for block, model in models {
+      if not model.is_solved() {
+        needed_packets += max(encoder.block_symbols() - kept_counts[block], 1)
+      }
+    }
+
+    expect decoder.progress()
+      == Progress { decoded_blocks: solved, block_count: models.size, needed_packets }
     sent.push(number)
   }
 
@@ -100,7 +108,7 @@ test "a finished book stays as it is" {
   }
 
   expect decoder.book() == book
-  expect decoder.progress() == Progress { decoded_blocks: 3, block_count: 3 }
+  expect decoder.progress() == Progress { decoded_blocks: 3, block_count: 3, needed_packets: 0 }
 }
 
 test "damaged packets are dropped, and their good copies still count" {
@@ -142,7 +150,8 @@ test "a wrong packet with a good checksum costs a restart, and never a wrong boo
   var decoder = Decoder.new()
   expect decoder.receive(packet.write(encoder.broadcast, 0, "oops")) == :kept
   expect listen(edit decoder, encoder) == :restarted
-  expect decoder.book() is none and decoder.progress()?.decoded_blocks == 0
+  expect decoder.book() is none
+  expect decoder.progress() == Progress { decoded_blocks: 0, block_count: 3, needed_packets: 27 }
   expect listen(edit decoder, encoder) == :finished and decoder.book() == book
 }
 

@@ -17,6 +17,9 @@ import ../wire/packet { Broadcast }
 pub type Assembly {
   pub readonly broadcast: Broadcast,
   pub readonly book: List<u8>? = none,
+
+  // Each block that isn't solvable counts the packets that it's missing, but at least 1.
+  pub readonly needed_count: Size,
   block_count: Size,
   margin: Size,
   blocks: Map<Size, Block> = Map(),
@@ -33,6 +36,7 @@ pub type Assembly {
 pub fn Assembly.new(broadcast: Broadcast) -> Assembly {
   Assembly {
     broadcast,
+    needed_count: broadcast.layout.symbol_count(),
     block_count: broadcast.layout.block_count(),
     margin: early_margin(broadcast.layout),
   }
@@ -51,6 +55,7 @@ pub fn Assembly.receive(edit self, number: u64, payload: [u8]) -> Bool {
   if @payloads.size + payload.size + payload_padding > @room { @make_room() }
   @payloads.extend(payload)
   @stored_count += 1
+  if missing > 0 { @needed_count -= 1 }
   if missing <= @margin { @advance(turn.block) }
   true
 }
@@ -70,7 +75,7 @@ inline fn Assembly.position_of(edit self, index: Size) -> Size {
 fn Assembly.make_room(edit self) {
   cut = @broadcast.layout
   needed = @payloads.size + cut.symbol_size + payload_padding
-  symbols = @block_count * cut.block_symbols
+  symbols = cut.symbol_count()
   spares = 2 * @block_count + symbols / 256 + 16
   @room = (symbols + spares) * cut.symbol_size + payload_padding
   if @room < needed { @room = needed + needed / 2 }
@@ -113,6 +118,7 @@ fn is_small(cut: Layout) -> Bool { cut.block_size() < 64 * 1024 }
 
 fn Assembly.note_solvable(edit self, index: Size) {
   @solvable_count += 1
+  @needed_count -= 1
 
   // A small block's equations take more memory than its symbols, so it doesn't wait for the rest.
   if is_small(@broadcast.layout) {
@@ -144,6 +150,7 @@ pub fn Assembly.finish(edit self) -> Bool {
   book = rebuild(cut, precode, blocks, @payloads.take())
   if packet.fingerprint(book) != @broadcast.fingerprint {
     @solvable_count = 0
+    @needed_count = cut.symbol_count()
     return false
   }
 

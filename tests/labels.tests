@@ -63,13 +63,15 @@ test "a label stays the same from one version to the next" {
     == "4631-0400-0400-1000-0000-0000-88ce-bbb6-2f0d-96e2-674f-b511"
 }
 
-fn none_of(block_count: Size) -> Progress { Progress { decoded_blocks: 0, block_count } }
+fn none_of(block_count: Size, needed_packets: Size) -> Progress {
+  Progress { decoded_blocks: 0, block_count, needed_packets }
+}
 
 test "a decoder waits for the book that it names, in capitals or small letters" {
   water = Encoder.new(water_book())
   label = water.label()
   var decoder = Decoder.for_label(each(label, label.upper_ascii(), label.lower_ascii()))
-  expect decoder.progress() == none_of(1) and decoder.label() == label
+  expect decoder.progress() == none_of(1, 2051) and decoder.label() == label
   expect decoder.receive(Encoder.new(seeds_book()).packet(0)) == :other_book
   for number in u64(0)..2050 { expect decoder.receive(water.packet(number)) == :kept }
   expect decoder.receive(water.packet(2050)) == :finished
@@ -96,7 +98,7 @@ test "a label names the way that a book is cut, and not the options that led to 
   in_three = Encoder.new(book, Options { max_block_symbols: 1000 }).label()
   expect in_three != water.label()
   var decoder = Decoder.for_label(in_three)
-  expect decoder.progress() == none_of(3)
+  expect decoder.progress() == none_of(3, 2052)
   expect decoder.receive(water.packet(0)) == :other_book
 }
 
@@ -124,7 +126,7 @@ test "a label for the largest book, in the most blocks, makes a decoder at once"
   bytes = packet.write(Broadcast { layout, fingerprint: 7 }, 0, "x")
   label = label_of(bytes) else panic("the packet is sound")
   var decoder = Decoder.for_label(label)
-  expect decoder.progress() == none_of(most) and decoder.label() == label
+  expect decoder.progress() == none_of(most, most) and decoder.label() == label
   expect decoder.receive(bytes) == :kept
 }
 
@@ -137,7 +139,7 @@ test "a decoder still waits for its book after a restart" {
   for number in u64(1)..2050 { expect decoder.receive(water.packet(number)) == :kept }
   expect decoder.receive(water.packet(2050)) == :restarted
 
-  expect decoder.progress() == none_of(1) and decoder.label() == water.label()
+  expect decoder.progress() == none_of(1, 2051) and decoder.label() == water.label()
   expect decoder.receive(Encoder.new(seeds_book()).packet(0)) == :other_book
   for number in u64(0)..=2050 { _ = decoder.receive(water.packet(number)) }
   expect decoder.book() == water_book().bytes

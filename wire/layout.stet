@@ -38,6 +38,9 @@ pub fn Layout.block_count(self) -> Size {
   max(@book_size.ceil_div(@block_size()), 1)
 }
 
+// How many symbols all the blocks have together.
+pub fn Layout.symbol_count(self) -> Size { @block_count() * @block_symbols }
+
 // Returns where a block's share of the book starts and ends.
 pub fn Layout.span(self, block: Size) -> (Size, Size) {
   require block < @block_count()
