@@ -5,6 +5,7 @@
 
 import ./block { Block, early_margin }
 import ./catches { Caught }
+import ./numbers { Numbers }
 import ./solving { payload_padding }
 import ./system { System }
 import ../code/equations { Code }
@@ -26,7 +27,10 @@ pub type Assembly {
   positions: [Size; 16] = [0; 16],  // where blocks were last found in that, to save hashing
   nearly_full: List<Size> = [],     // blocks that could be peeled, and haven't been
   solvable_count: Size = 0,
-  payloads: List<u8> = [],
+
+  // The packets that were kept, in the order they came, until the book is written over them.
+  pub readonly numbers: Numbers = Numbers.new(),
+  pub readonly payloads: List<u8> = [],
   stored_count: Size = 0,
   room: Size = 0,            // how many bytes of payloads are reserved
   precode: Precode? = none,  // made when a block first needs it
@@ -53,6 +57,7 @@ pub fn Assembly.receive(edit self, number: u64, payload: [u8]) -> Bool {
   if not waiting.receive(Caught { round: turn.round, slot: @stored_count }) { return false }
   missing = waiting.missing
   if @payloads.size + payload.size + payload_padding > @room { @make_room() }
+  @numbers.push(number)
   @payloads.extend(payload)
   @stored_count += 1
   if missing > 0 { @needed_count -= 1 }
@@ -145,6 +150,7 @@ pub fn Assembly.finish(edit self) -> Bool {
     index => @blocks.swap_remove(index) else panic("every block is solvable"),
   )
   @blocks = Map()
+  @numbers = Numbers.new()
   @stored_count = 0
   @room = 0
   book = rebuild(cut, precode, blocks, @payloads.take())

@@ -101,3 +101,24 @@ test "the room for payloads follows those that arrive, and not what a header ann
     expect needed <= assembly.room < 32 * needed
   }
 }
+
+test "it remembers just the packets that it kept, even of solved blocks, until it restarts" (
+  seed: u32,
+) {
+  cut = Layout { book_size: 40, symbol_size: 2, block_symbols: 4 }
+  var assembly = Assembly.new(Broadcast { layout: cut, fingerprint: 7 }), rng = random.new(seed)
+  var numbers = List<u64>(), payloads = List<u8>()
+  while not assembly.has_every_block() {
+    number = u64(rng.below(300))
+    payload = rng.bytes(2)
+    if assembly.receive(number, payload) {
+      numbers.push(number)
+      payloads.extend(payload)
+    }
+
+    expect assembly.numbers.list() == numbers and assembly.payloads == payloads
+  }
+
+  expect not assembly.finish()
+  expect assembly.numbers.list() == [] and assembly.payloads == []
+}
