@@ -1,0 +1,153 @@
+// The save format. A save is a header and then a body. The header is:
+//
+//    2 bytes  "S1", which names this format
+//    2 bytes  what the body is: 0 for nothing, 1 for records, or 2 for a finished book
+//   20 bytes  the start that all of the broadcast's packets share (see packet.stet), or zeros
+//    8 bytes  the size of the body
+//    8 bytes  the body's XXH64
+//    4 bytes  the CRC-32C of all the above
+//
+// There's a record for each packet that was kept, in the order they came. It's the packet itself,
+// but its CRC starts from the record's offset in the save, modulo 2^32, and not from 0. So it can
+// be read with no help from the rest, and only counts in its own place: a packet inside a payload,
+// or a second save after the end, isn't mistaken for one.
+//
+// Numbers are little-endian. Later versions have to read all this, so a change needs a new tag.
+
+must not panic
+
+import crc
+import ./packet { Broadcast, Packet, checksum_size }
+
+const format_tag: u16 = 0x3153
+pub const header_size = 44
+
+type Kind = nothing | records | book
+
+data Header { kind: Kind, broadcast: Broadcast?, body_size: u64, digest: u64 }
+
+// What could be read of a save.
+pub data Contents {
+  broadcast: Broadcast?,
+  book: [u8]? = none,
+  packets: List<Packet> = [],
+  is_whole: Bool,
+}
+
+// Returns the save of a decoder that follows nothing.
+pub fn of_nothing() -> List<u8> {
+  var bytes = List.filled(header_size, u8(0))
+  seal(:nothing, none, edit bytes)
+  bytes
+}
+
+pub fn of_book(broadcast: Broadcast, book: [u8]) -> List<u8> {
+  var bytes = List.filled(header_size + book.size, u8(0))
+  bytes[header_size..].copy_from(book)
+  seal(:book, broadcast, edit bytes)
+  bytes
+}
+
+// The payloads are end to end, in the same order as their numbers.
+pub fn of_packets(broadcast: Broadcast, numbers: [u64], payloads: [u8]) -> List<u8> {
+  require payloads.size == numbers.size * broadcast.layout.symbol_size
+
+  var bytes = List.filled(record_start(broadcast, numbers.size), u8(0))
+  for index, number in numbers {
+    at = record_start(broadcast, index)
+    payload = payloads.chunk(index, broadcast.layout.symbol_size)
+    store_record(
+      Packet { broadcast, number, payload },
+      at,
+      edit bytes[at..][..record_size(broadcast)],
+    )
+  }
+
+  seal(:records, broadcast, edit bytes)
+  bytes
+}
+
+// Returns none unless the save is whole.
+pub fn read(bytes: [u8]) -> Contents? {
+  header = try load_header(bytes)
+  body = bytes[header_size..]
+  if u64(body.size) != header.body_size or packet.fingerprint(body) != header.digest { return none }
+  broadcast = header.broadcast else return Contents { broadcast: none, is_whole: body.is_empty() }
+  if header.kind == :book {
+    if body.size != broadcast.layout.book_size or header.digest != broadcast.fingerprint {
+      return none
+    }
+
+    return Contents { broadcast, book: body, is_whole: true }
+  }
+
+  packets = sound_packets(bytes, broadcast)
+  if record_start(broadcast, packets.size) != bytes.size { return none }
+  Contents { broadcast, packets, is_whole: true }
+}
+
+// Returns the packet in each of this broadcast's records that's sound.
+fn sound_packets(bytes: [u8], broadcast: Broadcast) -> List<Packet> {
+  var packets = List<Packet>()
+  for index in 0..(bytes.size - header_size) / record_size(broadcast) {
+    found = load_record(bytes, record_start(broadcast, index)) else continue
+    if found.broadcast == broadcast { packets.push(found) }
+  }
+
+  packets
+}
+
+// Writes the header before a body that's already in its place.
+fn seal(kind: Kind, broadcast: Broadcast?, edit bytes: [u8]) {
+  require bytes.size >= header_size
+
+  digest = packet.fingerprint(bytes[header_size..])
+  bytes.store_le16(0, format_tag)
+  bytes.store_le16(2, u16(Int(kind)))
+  if broadcast is some(followed) { packet.store_broadcast(followed, edit bytes[4..24]) }
+  bytes.store_le64(24, u64(bytes.size - header_size))
+  bytes.store_le64(32, digest)
+  bytes.store_le32(40, crc.crc32c(0, bytes[..40]))
+}
+
+fn load_header(bytes: [u8]) -> Header? {
+  if bytes.size < header_size or bytes.load_le16(0) != format_tag { return none }
+  if crc.crc32c(0, bytes[..40]) != bytes.load_le32(40) { return none }
+
+  kind = try Kind.all.get(bytes.load_le16(2))
+  broadcast = packet.load_broadcast(bytes[4..24])
+  if (kind == :nothing) != (broadcast is none) { return none }
+  Header { kind, broadcast, body_size: bytes.load_le64(24), digest: bytes.load_le64(32) }
+}
+
+fn record_size(broadcast: Broadcast) -> Size { broadcast.layout.symbol_size + packet.overhead }
+
+fn record_start(broadcast: Broadcast, index: Size) -> Int {
+  header_size + index * record_size(broadcast)
+}
+
+// Fills in the record that starts at offset `at` of a save.
+fn store_record(kept: Packet, at: Size, edit record: [u8]) {
+  require kept.payload.size == kept.broadcast.layout.symbol_size
+  require record.size == record_size(kept.broadcast)
+
+  end = record.size - checksum_size
+  packet.store_broadcast(kept.broadcast, edit record)
+  record.store_le64(packet.broadcast_size, kept.number)
+  record[packet.header_size..end].copy_from(kept.payload)
+  record.store_le32(end, crc.crc32c(u32.wrap(at), record[..end]))
+}
+
+// Returns none unless a sound record starts here.
+fn load_record(bytes: [u8], at: Size) -> Packet? {
+  if bytes.size - at < packet.overhead { return none }
+  broadcast = try packet.load_broadcast(bytes[at..])
+  size = record_size(broadcast)
+  if bytes.size - at < size { return none }
+
+  record = bytes[at..at + size]
+  end = size - checksum_size
+  if crc.crc32c(u32.wrap(at), record[..end]) != record.load_le32(end) { return none }
+  number = record.load_le64(packet.broadcast_size)
+  Packet { broadcast, number, payload: record[packet.header_size..end] }
+}
