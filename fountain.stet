@@ -13,6 +13,7 @@ import ./solver/assembly { Assembly }
 import ./wire/label
 import ./wire/layout { BookSize, Layout }
 import ./wire/packet { Broadcast }
+import ./wire/save
 
 pub type SymbolCount = layout.SymbolCount
 pub type SymbolSize = layout.SymbolSize
@@ -154,7 +155,7 @@ pub proof fn packets_have_their_label(encoder: Encoder, number: u64) {
   claim label_of(encoder.packet(number)) == encoder.label()
 }
 
-// What a decoder did with a packet.
+// What a decoder did with a packet, or with a save.
 pub type Outcome =
   | kept        // It was stored, and the book needs more.
   | finished    // It completed the book.
@@ -169,7 +170,7 @@ pub type Decoder { assembly: Assembly? = none }
 // The broadcast that it's listening to.
 spec fn Decoder.followed(self) -> Broadcast? { @assembly?.broadcast }
 
-// Makes a decoder that follows the broadcast of the first sound packet that it receives.
+// Makes a decoder that follows the broadcast of the first packet or save that it can read.
 pub fn Decoder.new() -> Decoder {
   claim result.followed() is none and result.book() is none
 
@@ -227,9 +228,58 @@ pub fn Decoder.receive(edit self, bytes: [u8]) -> Outcome {
   if @assembly is none { @assembly = Assembly.new(heard.broadcast) }
   edit assembly = @assembly else panic("it was just made")
   if heard.broadcast != assembly.broadcast { return :other_book }
-  if not assembly.receive(heard.number, heard.payload) { return :not_needed }
+  offer(edit assembly, heard.number, heard.payload)
+}
+
+inline fn offer(edit assembly: Assembly, number: u64, payload: [u8]) -> Outcome {
+  if not assembly.receive(number, payload) { return :not_needed }
   if not assembly.has_every_block() { return :kept }
   if assembly.finish() { :finished } else { :restarted }
+}
+
+// Returns all that it knows, as bytes to store or carry. Any decoder can take them.
+pub fn Decoder.save(self) -> List<u8> {
+  assembly = @assembly else return save.of_nothing()
+  if assembly.book is some(book) { return save.of_book(assembly.broadcast, book) }
+  save.of_packets(assembly.broadcast, assembly.numbers.list(), assembly.payloads)
+}
+
+// What a decoder did with a save.
+pub data Receipt {
+  // It's :kept if any packet was, and :damaged only if nothing could be read.
+  outcome: Outcome,
+
+  // This is false if the save was cut short, or had bytes changed or added.
+  is_whole: Bool,
+}
+
+// Adds what's sound in a save to what it already knows. Any bytes are safe to pass.
+pub fn Decoder.receive_save(edit self, bytes: [u8]) -> Receipt {
+  contents = save.read(bytes) else return Receipt { outcome: :damaged, is_whole: false }
+  Receipt { outcome: @pool(contents), is_whole: contents.is_whole }
+}
+
+fn Decoder.pool(edit self, contents: save.Contents) -> Outcome {
+  broadcast = contents.broadcast else return :not_needed
+  if @assembly is none { @assembly = Assembly.new(broadcast) }
+  edit assembly = @assembly else panic("it was just made")
+  if broadcast != assembly.broadcast { return :other_book }
+  if assembly.book is not none { return :not_needed }
+  if contents.book is some(book) {
+    assembly = Assembly.with_book(broadcast, book)
+    return :finished
+  }
+
+  // A packet that's turned away changes nothing. So a new decoder that's given the kept ones, in
+  // the order they came, ends up just like the one that saved them.
+  var outcome = Outcome.not_needed
+  for saved in contents.packets {
+    answer = offer(edit assembly, saved.number, saved.payload)
+    if answer is :finished | :restarted { return answer }
+    if answer == :kept { outcome = :kept }
+  }
+
+  outcome
 }
 
 // Returns the book, once it's finished.

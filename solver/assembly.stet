@@ -46,6 +46,14 @@ pub fn Assembly.new(broadcast: Broadcast) -> Assembly {
   }
 }
 
+// Makes one that's finished, with a book that another decoder rebuilt.
+pub fn Assembly.with_book(broadcast: Broadcast, book: [u8]) -> Assembly {
+  require packet.fingerprint(book) == broadcast.fingerprint
+
+  empty = Assembly.new(broadcast)
+  Assembly { ..empty, book, solvable_count: empty.block_count, needed_count: 0 }
+}
+
 // Returns whether the packet was kept.
 pub fn Assembly.receive(edit self, number: u64, payload: [u8]) -> Bool {
   require payload.size == @broadcast.layout.symbol_size

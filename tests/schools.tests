@@ -1,0 +1,35 @@
+// Books and schools, for the tests of saves.
+
+import fountain { Decoder, Encoder, Outcome, Receipt }
+import ../wire/packet
+
+// With the default options, each of these books is one block of 2,051 symbols.
+pub fn water_book() -> Text { "Water runs downhill. ".repeat(100_000) }
+pub fn seeds_book() -> Text { "Seeds need sunlight. ".repeat(100_000) }
+
+pub fn whole(outcome: Outcome) -> Receipt { Receipt { outcome, is_whole: true } }
+pub fn not_whole(outcome: Outcome) -> Receipt { Receipt { outcome, is_whole: false } }
+
+// Returns a decoder that has heard these packets, with both ends included.
+pub fn school(encoder: Encoder, first: u64, last: u64) -> Decoder {
+  var decoder = Decoder.new()
+  for number in first..=last { _ = decoder.receive(encoder.packet(number)) }
+  decoder
+}
+
+// Sends the packets from this one on, and returns the number of the one that finishes the book.
+pub fn finishing_number(edit decoder: Decoder, encoder: Encoder, first: u64) -> u64 {
+  for number in first..first + 20_000 {
+    if decoder.receive(encoder.packet(number)) == :finished { return number }
+  }
+
+  panic("it never finished")
+}
+
+pub fn needs(decoder: Decoder) -> Size? { decoder.progress()?.needed_packets }
+
+// Returns a packet with another payload, and a good checksum.
+pub fn forged(sound: [u8], payload: [u8]) -> List<u8> {
+  sent = packet.parse(sound) else panic("the packet is sound")
+  packet.write(sent.broadcast, sent.number, payload)
+}
