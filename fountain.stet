@@ -255,7 +255,8 @@ pub data Receipt {
 
 // Adds what's sound in a save to what it already knows. Any bytes are safe to pass.
 pub fn Decoder.receive_save(edit self, bytes: [u8]) -> Receipt {
-  contents = save.read(bytes) else return Receipt { outcome: :damaged, is_whole: false }
+  contents = save.read(bytes, @assembly?.broadcast)
+    else return Receipt { outcome: :damaged, is_whole: false }
   Receipt { outcome: @pool(contents), is_whole: contents.is_whole }
 }
 

@@ -67,23 +67,82 @@ pub fn of_packets(broadcast: Broadcast, numbers: [u64], payloads: [u8]) -> List<
   bytes
 }
 
-// Returns none unless the save is whole.
-pub fn read(bytes: [u8]) -> Contents? {
-  header = try load_header(bytes)
+// Returns what's sound in a save, or none if nothing is. `followed` is the reader's own broadcast.
+pub fn read(bytes: [u8], followed: Broadcast?) -> Contents? {
+  header = load_header(bytes)
+  if header is some(sound) and read_whole(bytes, sound) is some(contents) { return contents }
+  broadcast = likeliest_broadcast(bytes, header, followed) else {
+    return if header is none { none } else { Contents { broadcast: none, is_whole: false } }
+  }
+
+  if header is some(sound)
+      and sound.broadcast == broadcast
+      and book_in(bytes, sound) is some(book) {
+    return Contents { broadcast, book, is_whole: false }
+  }
+
+  // This goes on past the end that the header gives, which may be left over from an earlier save.
+  Contents { broadcast, packets: sound_packets(bytes, broadcast), is_whole: false }
+}
+
+fn read_whole(bytes: [u8], header: Header) -> Contents? {
+  require bytes.size >= header_size
+
   body = bytes[header_size..]
   if u64(body.size) != header.body_size or packet.fingerprint(body) != header.digest { return none }
-  broadcast = header.broadcast else return Contents { broadcast: none, is_whole: body.is_empty() }
-  if header.kind == :book {
-    if body.size != broadcast.layout.book_size or header.digest != broadcast.fingerprint {
-      return none
-    }
+  broadcast = header.broadcast else {
+    return if body.is_empty() { Contents { broadcast: none, is_whole: true } } else { none }
+  }
 
-    return Contents { broadcast, book: body, is_whole: true }
+  if header.kind == :book {
+    book = try book_in(bytes, header)
+    return if book.size == body.size { Contents { broadcast, book, is_whole: true } } else { none }
   }
 
   packets = sound_packets(bytes, broadcast)
   if record_start(broadcast, packets.size) != bytes.size { return none }
   Contents { broadcast, packets, is_whole: true }
+}
+
+// Returns a finished save's book, if it's all there and has its broadcast's fingerprint.
+fn book_in(bytes: [u8], header: Header) -> [u8]? {
+  if header.kind != :book { return none }
+  broadcast = try header.broadcast
+  book = try bytes.slice(header_size, header_size + broadcast.layout.book_size)
+  if packet.fingerprint(book) == broadcast.fingerprint { book } else { none }
+}
+
+// Says whose a damaged save is. If it was written over another book's, it can have sound parts of
+// both, and the header needn't be its own.
+fn likeliest_broadcast(bytes: [u8], header: Header?, followed: Broadcast?) -> Broadcast? {
+  announced = header?.broadcast
+  if followed is some(own) and (announced == own or not sound_packets(bytes, own).is_empty()) {
+    return own
+  }
+
+  // Bytes that were added at the end get no say, and nor do those inside a book.
+  var end = bytes.size
+  if header is some(sound) and announced is not none {
+    if book_in(bytes, sound) is not none { return announced }
+    end = header_size + Int(min(sound.body_size, u64(bytes.size)))
+  }
+
+  commonest_broadcast(bytes.first_items(end)) else announced
+}
+
+// Returns the broadcast whose sound records cover the most bytes.
+fn commonest_broadcast(bytes: [u8]) -> Broadcast? {
+  var covered = Map<Broadcast, Int>(), at: Size = header_size
+  while at < bytes.size {
+    if load_record(bytes, at) is some(found) {
+      covered.get_or_insert(found.broadcast, 0) += record_size(found.broadcast)
+      at += record_size(found.broadcast)
+    } else {
+      at += 1
+    }
+  }
+
+  covered.entry_list().max_by(entry => entry.value)?.key
 }
 
 // Returns the packet in each of this broadcast's records that's sound.
@@ -143,7 +202,9 @@ fn load_record(bytes: [u8], at: Size) -> Packet? {
   if bytes.size - at < packet.overhead { return none }
   broadcast = try packet.load_broadcast(bytes[at..])
   size = record_size(broadcast)
-  if bytes.size - at < size { return none }
+
+  // Testing the place first keeps a search from taking a long CRC at each byte that looks right.
+  if (at - header_size) % size != 0 or bytes.size - at < size { return none }
 
   record = bytes[at..at + size]
   end = size - checksum_size

@@ -34,11 +34,11 @@ test "each kind of save reads back" (numbers: List<u64>) {
     packets.push(Packet { broadcast: sample, number, payload: payloads.chunk(i, 3) })
   }
 
-  expect read(of_packets(sample, numbers, payloads))
+  expect read(of_packets(sample, numbers, payloads), none)
     == Contents { broadcast: sample, packets, is_whole: true }
-  expect read(of_book(sample, "hello"))
+  expect read(of_book(sample, "hello"), none)
     == Contents { broadcast: sample, book: "hello".bytes, is_whole: true }
-  expect read(of_nothing()) == Contents { broadcast: none, is_whole: true }
+  expect read(of_nothing(), none) == Contents { broadcast: none, is_whole: true }
 }
 
 test "a header that doesn't fit its body gives nothing, even with a good checksum" {
@@ -53,7 +53,15 @@ test "a header that doesn't fit its body gives nothing, even with a good checksu
     of_book(Broadcast { ..sample, fingerprint: packet.fingerprint("hell") }, "hell"),
   )
 
-  if read(bytes) is some(found) {
+  if read(bytes, each(none, sample)) is some(found) {
     expect not found.is_whole and found.book is none and found.packets.is_empty()
   }
+}
+
+test "a header that announces far more than is there costs no memory" {
+  huge = Broadcast { ..sample, layout: Layout { ..sample.layout, book_size: (1 << 48) - 1 } }
+  var bytes = each(of_packets(huge, [], []), of_book(huge, []))
+  bytes.store_le64(24, each(u64((1 << 48) - 1), u64.max_value()))
+  bytes.store_le32(40, crc.crc32c(0, bytes[..40]))
+  expect read(bytes, none) == Contents { broadcast: huge, is_whole: false }
 }

@@ -1,0 +1,175 @@
+// Saves that were cut short, changed or added to.
+
+import fountain { Decoder, Encoder, Options, SymbolSize }
+import random
+import ./schools { finishing_number, needs, not_whole, school, seeds_book, water_book }
+
+fn inverted(bytes: [u8], start: Size, count: Size) -> List<u8> {
+  var changed = copy bytes
+  for edit byte in changed[start..start + count] { byte = ~byte }
+  changed
+}
+
+test "a bad sector, a lost byte or added bytes cost only a few packets" {
+  water = Encoder.new(water_book())
+  saved = school(water, 0, 999).save()
+  (bytes, most_needed) = each(
+    (inverted(saved, 0, 4096), 1057),
+    (inverted(saved, saved.size / 2, 4096), 1057),
+    (inverted(saved, saved.size - 4096, 4096), 1057),
+    (copy saved[..saved.size - 1], 1053),
+    (saved + List.filled(512, u8(0)), 1051),
+  )
+
+  var taker = Decoder.new()
+  expect taker.receive_save(bytes) == not_whole(:kept) and taker.label() == water.label()
+  expect needs(taker) is some(needed) and 1051 <= needed <= most_needed
+  expect finishing_number(edit taker, water, 0) == 2050
+}
+
+test "bytes with nothing of a save in them change nothing" {
+  water = Encoder.new(water_book())
+  bytes = each(List<u8>(), copy "water".bytes, List.filled(1_000_000, u8(0)), water.packet(10))
+  before = each(Decoder.new(), school(water, 0, 9), school(water, 0, 2050))
+  var taker = copy before
+  expect taker.receive_save(bytes) == not_whole(:damaged)
+  expect taker.label() == before.label() and taker.save() == before.save()
+}
+
+const small = Options { symbol_size: 4, max_block_symbols: 10 }
+
+// Each of these is three blocks of nine symbols.
+fn short_water() -> Encoder { Encoder.new("Water runs downhill. ".repeat(5), small) }
+fn short_seeds() -> Encoder { Encoder.new("Seeds need sunlight. ".repeat(5), small) }
+
+test "no save is whole once it's cut anywhere, added to, or changed in any one byte" {
+  water = short_water()
+  saved = each(
+    Decoder.new(),
+    Decoder.for_label(water.label()),
+    school(water, 0, 9),
+    school(water, 0, 99),
+  ).save()
+
+  var versions = [saved + [0], saved + saved] + List.filled_by(saved.size, end => copy saved[..end])
+  for at in 0..saved.size { versions.push(inverted(saved, at, 1)) }
+  for bytes in versions {
+    var taker = Decoder.new()
+    expect not taker.receive_save(bytes).is_whole
+    expect taker.book() is none or taker.book() == "Water runs downhill. ".repeat(5).bytes
+  }
+}
+
+test "a finished save with a byte changed gives no book, and one with bytes added still does" {
+  water = Encoder.new(water_book())
+  saved = school(water, 0, 2050).save()
+  at = each(0, 2, 20, 43, 44, saved.size / 2, saved.size - 1)
+  var taker = Decoder.new()
+  expect taker.receive_save(inverted(saved, at, 1))
+    == not_whole(if at < 44 { :damaged } else { :not_needed })
+  expect taker.book() is none
+  expect taker.receive_save(saved + [0]) == not_whole(:finished)
+  expect taker.book() == water_book().bytes
+}
+
+type Filler = noise | zeros | ones | tags | moved
+type StretchCount = Int where 0 <= it <= 4
+
+test "each stretch that's changed or cut off costs at most its size in symbols, and two more" (
+  fillers: [Filler; 4],
+  stretch_count: StretchCount,
+  is_cut: Bool,
+  is_named: Bool,
+  seed: u32,
+) {
+  var rng = random.new(seed)
+  size = SymbolSize(rng.between(1, 1 << rng.below(9)))
+  encoder = Encoder.new(rng.bytes(100 * size), Options { symbol_size: size })
+  saved = school(encoder, 0, 79).save()
+  var bytes = copy saved, allowed = 0
+  for filler in fillers[..stretch_count] {
+    count = rng.between(1, min(saved.size, 1 << rng.below(13)))
+    start = [0, saved.size - count, rng.below(saved.size - count + 1)][rng.below(3)]
+    bytes[start..start + count].copy_from(match filler {
+      :noise => rng.bytes(count)
+      :zeros => List.filled(count, u8(0))
+      :ones => List.filled(count, u8(255))
+      :tags => copy "F1".repeat(count).bytes[..count]
+      :moved => copy saved[rng.below(saved.size - count + 1)..][..count]
+    })
+
+    allowed += count / size + 2
+  }
+
+  if is_cut {
+    count = rng.between(1, min(saved.size, 1 << rng.below(13)))
+    bytes.truncate(saved.size - count)
+    allowed += count / size + 2
+  }
+
+  var taker = if is_named { Decoder.for_label(encoder.label()) } else { Decoder.new() }
+  expect taker.receive_save(bytes).is_whole == (bytes == saved)
+  kept = 100 - (needs(taker) else 100)
+  expect 80 - allowed <= kept <= 80
+
+  // All that it took were true packets.
+  _ = finishing_number(edit taker, encoder, 80)
+}
+
+fn written_over(newer: [u8], older: [u8]) -> List<u8> {
+  concat([newer, older[min(newer.size, older.size)..]])
+}
+
+test "bytes added at the end cost nothing, even if they're a longer save of another book" {
+  maker = school(short_water(), 0, each(u64(0), 4, 99))
+  saved = maker.save()
+  longer = school(short_seeds(), 0, 24).save()
+  bytes = each(saved + longer, written_over(saved, longer), saved + saved)
+  var taker = Decoder.new()
+  expect not taker.receive_save(bytes).is_whole and taker.save() == saved
+}
+
+test "a first sector that's left over from another save costs only the packets in it" {
+  water = Encoder.new(water_book())
+  seeds = Encoder.new(seeds_book())
+  other = each(school(water, 0, 9), school(seeds, 0, 999), school(seeds, 0, 2050), Decoder.new())
+  bytes = written_over(other.save().first_items(4096), school(water, 0, 999).save())
+  var taker = each(Decoder.new(), Decoder.for_label(water.label()))
+  expect taker.receive_save(bytes) == not_whole(:kept) and taker.label() == water.label()
+  expect needs(taker) is some(needed) and needed <= 1057
+}
+
+test "of two books' saves that were mixed, each decoder takes its own book's part" {
+  water = short_water()
+  seeds = short_seeds()
+  start = school(water, 0, 4).save()
+  bytes = written_over(school(water, 0, 19).save()[..start.size], school(seeds, 0, 19).save())
+  var for_water = Decoder.for_label(water.label()), for_seeds = Decoder.for_label(seeds.label())
+  expect for_water.receive_save(bytes) == not_whole(:kept) and for_water.save() == start
+  expect for_seeds.receive_save(bytes) == not_whole(:kept)
+  expect for_seeds.save() == school(seeds, 5, 19).save()
+
+  var for_neither = school(Encoder.new("Soil", small), 0, 0)
+  expect for_neither.receive_save(bytes) == not_whole(:other_book)
+}
+
+test "two saves of one book that were mixed aren't whole, though each packet is sound" {
+  water = short_water()
+  end = school(water, 0, 4).save().size
+  bytes = written_over(school(water, 0, 9).save()[..end], school(water, 10, 19).save())
+  var taker = Decoder.new()
+  expect taker.receive_save(bytes) == not_whole(:kept) and needs(taker) == 17
+}
+
+test "a book that's made of another's save or packets isn't mistaken for them" {
+  seeds = short_seeds()
+  book = each(school(seeds, 0, 19).save(), List.filled_by(20, n => seeds.packet(u64(n))).flatten())
+
+  // With one symbol in a block, many payloads are just a piece of the book.
+  encoder = Encoder.new(book, Options { symbol_size: 100, max_block_symbols: 1 })
+  var waiting = Decoder.for_label(seeds.label()), taker = Decoder.new()
+  unfinished = inverted(school(encoder, 0, 6).save(), 0, 50)
+  expect waiting.receive_save(unfinished) == not_whole(:other_book)
+  expect taker.receive_save(unfinished) == not_whole(:kept) and taker.label() == encoder.label()
+  expect waiting.receive_save(inverted(school(encoder, 0, 999).save(), 0, 1)) == not_whole(:damaged)
+}
