@@ -1,5 +1,6 @@
 // Whole saves, as schools use them to go on and to pool.
 
+import codec
 import fountain { Decoder, Encoder, Options, Progress }
 import random
 import ./schools { finishing_number, forged, needs, school, seeds_book, water_book, whole }
@@ -147,4 +148,29 @@ test "ten megabytes take three evenings" {
   }
 
   expect needed == [none, 5566, 1366] and decoder.book() == book
+}
+
+// Later versions have to read these, so they must never be changed.
+test "saves that the first version wrote are still read" {
+  encoder = Encoder.new("A short textbook", Options { symbol_size: 4, max_block_symbols: 10 })
+  saves: List<List<Text>> = [
+    ["533100000000000000000000000000000000000000000000000000000000000099e9d85137db46ef99752f82"],
+    [
+      "5331010046310400040010000000000088cebbb62f0d96e24800000000000000427932e83c0d9cc24dd275d7",
+      "46310400040010000000000088cebbb62f0d96e2050000000000000035450b1c325a8989",
+      "46310400040010000000000088cebbb62f0d96e206000000000000006f7274203d8a7929",
+    ],
+    [
+      "5331020046310400040010000000000088cebbb62f0d96e2100000000000000088cebbb62f0d96e2b513900c",
+      "412073686f72742074657874626f6f6b",
+    ],
+  ]
+
+  makers = [Decoder.new(), school(encoder, 5, 6), school(encoder, 0, 99)]
+  for i, maker in makers {
+    saved = codec.from_hex(saves[i].join("")) else panic("it's hex")
+    var taker = Decoder.new()
+    expect taker.receive_save(saved).is_whole
+    expect taker.book() == maker.book() and taker.save() == maker.save()
+  }
 }
