@@ -239,6 +239,15 @@ inline fn offer(edit assembly: Assembly, number: u64, payload: [u8]) -> Outcome 
 
 // Returns all that it knows, as bytes to store or carry. Any decoder can take them.
 pub fn Decoder.save(self) -> List<u8> {
+  // It's whole, and has the broadcast and the book. Nothing proves that a rebuilt book has the size
+  // that was announced.
+  claim if @book() is none or @book()?.size == @followed()?.layout.book_size {
+    save.read(result, none) is some(found)
+      and found.is_whole
+      and found.broadcast == @followed()
+      and found.book == @book()
+  }
+
   assembly = @assembly else return save.of_nothing()
   if assembly.book is some(book) { return save.of_book(assembly.broadcast, book) }
   save.of_packets(assembly.broadcast, assembly.numbers.list(), assembly.payloads)
@@ -255,6 +264,31 @@ pub data Receipt {
 
 // Adds what's sound in a save to what it already knows. Any bytes are safe to pass.
 pub fn Decoder.receive_save(edit self, bytes: [u8]) -> Receipt {
+  spec found = save.read(bytes, (old self).followed())
+
+  claim (result.outcome == :damaged) == (found is none)
+  claim result.is_whole == (found?.is_whole else false)
+  claim if result.outcome is :damaged | :other_book { identical(self, old self) }
+  claim if found?.broadcast is none { identical(self, old self) }
+
+  // It keeps to its broadcast, or else takes the save's, and turns away just the saves of any
+  // other.
+  claim if found?.broadcast is some(saved) {
+    @followed() == ((old self).followed() else saved)
+      and (result.outcome == :other_book) == (@followed() != saved)
+  }
+
+  // A book appears just when this says so, and no save can change it.
+  claim (result.outcome == :finished) == ((old self).book() is none and @book() is not none)
+  claim if (old self).book() is not none { identical(self, old self) }
+
+  // A saved book finishes it, whatever packets it had.
+  claim if found?.book is some(book)
+      and result.outcome != :other_book
+      and (old self).book() is none {
+    @book() == book
+  }
+
   contents = save.read(bytes, @assembly?.broadcast)
     else return Receipt { outcome: :damaged, is_whole: false }
   Receipt { outcome: @pool(contents), is_whole: contents.is_whole }
@@ -275,6 +309,8 @@ fn Decoder.pool(edit self, contents: save.Contents) -> Outcome {
   // the order they came, ends up just like the one that saved them.
   var outcome = Outcome.not_needed
   for saved in contents.packets {
+    invariant assembly.book is none and assembly.broadcast == broadcast
+
     answer = offer(edit assembly, saved.number, saved.payload)
     if answer is :finished | :restarted { return answer }
     if answer == :kept { outcome = :kept }

@@ -16,6 +16,8 @@
 
 must not panic
 
+part proofs/save
+
 import crc
 import ./packet { Broadcast, Packet, checksum_size }
 
@@ -34,14 +36,29 @@ pub data Contents {
   is_whole: Bool,
 }
 
+// Whether its book and its packets are those of its broadcast.
+pub spec fn Contents.is_consistent(self) -> Bool {
+  broadcast = @broadcast else return @book is none and @packets.size == 0
+  (every kept in @packets {
+    kept.broadcast == broadcast and kept.payload.size == broadcast.layout.symbol_size
+  })
+    and if @book is some(book) {
+      book.size == broadcast.layout.book_size and packet.fingerprint(book) == broadcast.fingerprint
+    }
+}
+
 // Returns the save of a decoder that follows nothing.
 pub fn of_nothing() -> List<u8> {
+  claim result.size == header_size and is_sealed(result, :nothing, none)
+
   var bytes = List.filled(header_size, u8(0))
   seal(:nothing, none, edit bytes)
   bytes
 }
 
 pub fn of_book(broadcast: Broadcast, book: [u8]) -> List<u8> {
+  claim is_sealed(result, :book, broadcast) and result[header_size..] == book
+
   var bytes = List.filled(header_size + book.size, u8(0))
   bytes[header_size..].copy_from(book)
   seal(:book, broadcast, edit bytes)
@@ -52,8 +69,18 @@ pub fn of_book(broadcast: Broadcast, book: [u8]) -> List<u8> {
 pub fn of_packets(broadcast: Broadcast, numbers: [u64], payloads: [u8]) -> List<u8> {
   require payloads.size == numbers.size * broadcast.layout.symbol_size
 
+  claim result.size == header_size + payloads.size + numbers.size * packet.overhead
+  claim is_sealed(result, :records, broadcast)
+  claim every index in 0..numbers.size {
+    has_record(result, index, packet_at(broadcast, numbers, payloads, index))
+  }
+
   var bytes = List.filled(record_start(broadcast, numbers.size), u8(0))
   for index, number in numbers {
+    invariant every done in 0..index {
+      has_record(bytes, done, packet_at(broadcast, numbers, payloads, done))
+    }
+
     at = record_start(broadcast, index)
     payload = payloads.chunk(index, broadcast.layout.symbol_size)
     store_record(
@@ -69,6 +96,29 @@ pub fn of_packets(broadcast: Broadcast, numbers: [u64], payloads: [u8]) -> List<
 
 // Returns what's sound in a save, or none if nothing is. `followed` is the reader's own broadcast.
 pub fn read(bytes: [u8], followed: Broadcast?) -> Contents? {
+  claim terminates
+  claim if result is some(found) { found.is_consistent() }
+  claim if result is some(found) and found.is_whole { announces_its_size(bytes) }
+
+  // It makes up no packet, and misses no sound record of the broadcast that it settles on.
+  claim if result is some(found) {
+    every kept in found.packets {
+      any index: Int { has_record(bytes, index, kept) }
+    }
+  }
+
+  claim if result is some(found) and found.book is none and found.broadcast is some(broadcast) {
+    has_every_record(found.packets, bytes, broadcast)
+  }
+
+  // One sound record of the reader's own broadcast settles it, unless the save is another's and
+  // whole.
+  claim every index: Int, kept: Packet {
+    if has_record(bytes, index, kept) and followed == kept.broadcast {
+      result is some(found) and (found.broadcast == followed or found.is_whole)
+    }
+  }
+
   header = load_header(bytes)
   if header is some(sound) and read_whole(bytes, sound) is some(contents) { return contents }
   broadcast = likeliest_broadcast(bytes, header, followed) else {
@@ -134,6 +184,8 @@ fn likeliest_broadcast(bytes: [u8], header: Header?, followed: Broadcast?) -> Br
 fn commonest_broadcast(bytes: [u8]) -> Broadcast? {
   var covered = Map<Broadcast, Int>(), at: Size = header_size
   while at < bytes.size {
+    invariant every _, count in covered { 0 <= count <= at }
+
     if load_record(bytes, at) is some(found) {
       covered.get_or_insert(found.broadcast, 0) += record_size(found.broadcast)
       at += record_size(found.broadcast)
@@ -147,10 +199,22 @@ fn commonest_broadcast(bytes: [u8]) -> Broadcast? {
 
 // Returns the packet in each of this broadcast's records that's sound.
 fn sound_packets(bytes: [u8], broadcast: Broadcast) -> List<Packet> {
+  spec count = max(bytes.size - header_size, 0) / record_size(broadcast)
+
+  claim result.size <= count
+  claim has_every_record(result, bytes, broadcast) and has_only_records(result, bytes, broadcast)
+  claim if are_sound(bytes, broadcast, count) { are_in_order(result, bytes, count) }
+
   var packets = List<Packet>()
-  for index in 0..(bytes.size - header_size) / record_size(broadcast) {
+  for index in 0..max(bytes.size - header_size, 0) / record_size(broadcast) {
+    invariant has_only_records(packets, bytes, broadcast)
+    invariant if are_sound(bytes, broadcast, count) { are_in_order(packets, bytes, index) }
+
     found = load_record(bytes, record_start(broadcast, index)) else continue
-    if found.broadcast == broadcast { packets.push(found) }
+    if found.broadcast == broadcast {
+      prove has_record(bytes, index, found)
+      packets.push(found)
+    }
   }
 
   packets
@@ -159,10 +223,14 @@ fn sound_packets(bytes: [u8], broadcast: Broadcast) -> List<Packet> {
 // Writes the header before a body that's already in its place.
 fn seal(kind: Kind, broadcast: Broadcast?, edit bytes: [u8]) {
   require bytes.size >= header_size
+  proved require (kind == :nothing) == (broadcast is none)
+
+  claim is_sealed(bytes, kind, broadcast) and bytes[header_size..] == (old bytes)[header_size..]
 
   digest = packet.fingerprint(bytes[header_size..])
   bytes.store_le16(0, format_tag)
   bytes.store_le16(2, u16(Int(kind)))
+  bytes[4..24].fill(0)
   if broadcast is some(followed) { packet.store_broadcast(followed, edit bytes[4..24]) }
   bytes.store_le64(24, u64(bytes.size - header_size))
   bytes.store_le64(32, digest)
@@ -182,6 +250,8 @@ fn load_header(bytes: [u8]) -> Header? {
 fn record_size(broadcast: Broadcast) -> Size { broadcast.layout.symbol_size + packet.overhead }
 
 fn record_start(broadcast: Broadcast, index: Size) -> Int {
+  require index * record_size(broadcast) <= 1 << 55
+
   header_size + index * record_size(broadcast)
 }
 
@@ -189,6 +259,8 @@ fn record_start(broadcast: Broadcast, index: Size) -> Int {
 fn store_record(kept: Packet, at: Size, edit record: [u8]) {
   require kept.payload.size == kept.broadcast.layout.symbol_size
   require record.size == record_size(kept.broadcast)
+
+  claim is_record(record, at, kept)
 
   end = record.size - checksum_size
   packet.store_broadcast(kept.broadcast, edit record)
@@ -199,6 +271,13 @@ fn store_record(kept: Packet, at: Size, edit record: [u8]) {
 
 // Returns none unless a sound record starts here.
 fn load_record(bytes: [u8], at: Size) -> Packet? {
+  claim if result is some(found) { has_record_at(bytes, at, found) }
+  claim every kept: Packet {
+    if has_record_at(bytes, at, kept) and (at - header_size) % record_size(kept.broadcast) == 0 {
+      result == kept
+    }
+  }
+
   if bytes.size - at < packet.overhead { return none }
   broadcast = try packet.load_broadcast(bytes[at..])
   size = record_size(broadcast)
