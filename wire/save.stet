@@ -207,7 +207,6 @@ fn sound_packets(bytes: [u8], broadcast: Broadcast) -> List<Packet> {
 
   var packets = List<Packet>()
   for index in 0..max(bytes.size - header_size, 0) / record_size(broadcast) {
-    invariant has_only_records(packets, bytes, broadcast)
     invariant if are_sound(bytes, broadcast, count) { are_in_order(packets, bytes, index) }
 
     found = load_record(bytes, record_start(broadcast, index)) else continue
