@@ -2,6 +2,7 @@
 
 ## Open questions about the spec
 1. **Whose save is one that has sound parts of two broadcasts?** Writing a save over another book's can leave that, and either could be the one that was damaged. For now, a decoder takes the parts of the broadcast that it follows, if there are any. Otherwise the save counts as that of the broadcast with the most sound bytes, not counting any past the end that a sound header gives.
+2. **Is "well under a second" meant for the tiniest symbols too?** Taking a save is decoding its packets, and ten megabytes in one-byte symbols are ten million of them, which take 2 s. For now, that counts as part of the cost of tiny symbols.
 
 ## Rules that must always hold
 1. The book that a school finishes is the book that was sent, byte for byte, whatever the order or duplication of its packets.
@@ -42,4 +43,4 @@
 - Any other damage to a finished save costs its whole book.
 - If nothing of a save can be read, the answer is `:damaged`, and nothing changes. If only its header can, it counts as a save with no packets that isn't whole.
 - Progress says how many more packets are needed, at the least. Each block that isn't decoded counts its symbols less the packets kept for it, but at least 1. Asking takes the same time however many blocks there are.
-- Making or taking a save of a ten-megabyte book takes well under a second, damaged or not. Memory follows what a save holds, and not what it announces.
+- Making or taking a save of a ten-megabyte book takes well under a second, damaged or not, unless its symbols are just a few bytes or it was made to be slow. Memory follows what a save holds, and not what it announces.

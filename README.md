@@ -32,7 +32,9 @@ fn main() {
 | `Decoder.for_label(text)` | Makes a decoder that waits for the book with that label, or fails with `InvalidLabel`. |
 | `decoder.receive(bytes)` | Takes one packet, and returns `:kept`, `:finished`, `:not_needed`, `:damaged`, `:other_book` or `:restarted` (see fountain.stet). |
 | `decoder.book()` | Returns the book, or none until it's finished. |
-| `decoder.progress()` | Says how many of the blocks are decoded, or none while it follows nothing. |
+| `decoder.progress()` | Says how many of the blocks are decoded, and how many more packets are needed at the least, or none while it follows nothing. It's cheap enough to ask after every packet. |
+| `decoder.save()` | Returns all that it knows, as bytes to store or carry. |
+| `decoder.receive_save(bytes)` | Takes any decoder's save. It returns an `outcome`, as for a packet, and `is_whole`. |
 | `decoder.label()` | Returns the label that it follows, or none while it follows nothing. |
 | `radio.carry(packet)` | Returns what one school hears, after loss, outages, duplication, damage and delay. `drain()` returns the packets that are still on their way. |
 
@@ -71,6 +73,59 @@ A label has 59 characters, which are hex digits and hyphens (see wire/label.stet
 
 Capitals and small letters count as the same. Any other difference is refused, so trim a line that was typed before you pass it. A label has its own checksum, which always catches one character wrong, left out or added, and two different neighbors swapped. Until packets arrive, a decoder takes the same memory however large its book is.
 
+## Going on the next evening
+A new decoder that takes a whole save is just like the one that made it, so stopping costs nothing. Each run of this program is one evening, and the third finishes the book.
+
+```stet
+import io
+import school/fountain { Decoder, Encoder }
+
+fn main() {
+  water = Encoder.new("Water runs downhill. ".repeat(100_000))
+  var decoder = Decoder.for_label(water.label())
+  if io.exists("catch.save") {
+    receipt = decoder.receive_save(io.read("catch.save"))
+    if not receipt.is_whole { Console.print("The save was damaged, so some packets may be lost") }
+  }
+
+  // The power lasts for 800 packets, from wherever the station has got to.
+  first = u64(Random.below(1 << 40))
+  for number in first..first + 800 { _ = decoder.receive(water.packet(number)) }
+
+  io.save("catch.save", decoder.save())
+  if decoder.progress() is some(progress) {
+    Console.print("It needs at least {progress.needed_packets} more packets")
+  }
+}
+```
+
+## Pooling with a neighbor
+Any decoder can take any save of its book, and then knows all that both knew. It doesn't matter who takes whose, or how often.
+
+```stet
+import school/fountain { Decoder, Encoder }
+
+fn main() {
+  water = Encoder.new("Water runs downhill. ".repeat(100_000))
+  var hill = Decoder.new(), valley = Decoder.new()
+  for number in u64(0)..1200 { _ = hill.receive(water.packet(number)) }
+  for number in u64(1000)..2100 { _ = valley.receive(water.packet(number)) }
+
+  // Neither has enough alone. The valley's save finishes the hill's book, and the hill's new save
+  // takes that back. Both lines say "finished".
+  Console.print("{hill.receive_save(valley.save()).outcome}")
+  Console.print("{valley.receive_save(hill.save()).outcome}")
+}
+```
+
+A save is 44 bytes and then the packets that were kept, or the book once it's finished (see wire/save.stet). If it's damaged, `is_whole` is false, and the decoder takes what's sound:
+- In an unfinished save, each stretch of n bytes that's changed or cut off the end costs at most n / symbol size + 2 packets, even at its very start.
+- Bytes added at the end cost nothing.
+- A finished save has nothing to spare, so any other damage costs its whole book. Keep the book itself too.
+- If nothing can be read, the outcome is `:damaged`, and nothing changes.
+
+A save that was written over another book's can have sound parts of both. A decoder that's made from a label takes its own book's, while `Decoder.new()` has to guess (see NOTES.md).
+
 ## The demo
 A dozen schools, each with its own bad reception, rebuild a made-up ten-megabyte book:
 
@@ -84,6 +139,8 @@ bench/shelf.stet sends ten such books to the dozen schools, two of them with 200
 Most calls of `receive` just store a payload. The call that finishes a book solves all its blocks, unless they're under 64 KB, and takes about 4 ms for ten megabytes. That call, peeling and `Encoder.new` use idle cores, and give the same answers on any number of them.
 
 A decoder writes the book over the payloads that it stored. With the default options it needs about 1.6 times a ten-megabyte book's size in memory, and 1.4 times a much larger one's. A book of one block, or with symbols of up to 256 bytes, takes two or three times its size. Tiny symbols take far more, since their equations outweigh them: 3.5 times the book's size with 64 bytes, 10 times with 16, and 140 times with one.
+
+Making or taking a save of ten megabytes takes 5 to 20 ms with the default options, damaged or not, and under 0.2 s with 16-byte symbols or the largest or smallest blocks. Taking one costs about as much as hearing its packets did. So with one-byte symbols, where the save is 330 MB, it takes 2 s. So that it can save, a decoder keeps a byte or so for each packet's number.
 
 An encoder holds the book and its parity. That's a few percent extra for large blocks, but at least 36 symbols for every block, however small.
 
@@ -102,7 +159,7 @@ A few percent of spare packets are nearly always enough for each block of severa
 - An encoder keeps to its `Options`, and each packet is one symbol and 32 bytes long.
 - The stream goes in rounds, and each round has exactly one packet for every block.
 - `Encoder.packet` never panics. Its packet parses back with the book's header and its number, and the payload is the sum of the symbols that the number picks.
-- A decoder follows the book that its label names, or without a label the first that it hears, and keeps to it through a restart. It drops every packet of another book, and stays exactly as it was.
+- A decoder follows the book that its label names, or without a label the first that it hears or takes a save of, and keeps to it through a restart. It drops every packet of another book, and stays exactly as it was.
 - `receive` returns `:finished` exactly when the book appears, and nothing that's heard afterward changes it.
 
 **Labels**
@@ -112,13 +169,21 @@ A few percent of spare packets are nearly always enough for each block of severa
 - `Decoder.for_label` always ends, and never panics or allocates, whatever the text. Its decoder starts with no book, at 0 of that book's blocks.
 - Every packet has its encoder's label, and `label_of` gives none for just the bytes that a decoder calls damaged. A decoder gives the label that it follows.
 
+**Saves**
+- Reading a save's bytes always ends and never panics, whatever they are. It gives no packet that isn't there with a good checksum, and no book without its broadcast's size and fingerprint.
+- What's written into a save reads back as whole, with the same broadcast, and the same book or the same packets in the same order. A save of packets is 44 bytes larger than they are.
+- A whole save is no longer whole if it's cut short or added to.
+- A stretch of n bytes touches at most n / symbol size + 2 of a save's packets. Every packet whose own bytes are left alone is still read for a decoder that follows its broadcast, unless the damage has made the bytes into another whole save or a finished one.
+- A save that's `:damaged` or `:other_book` leaves the decoder exactly as it was, and so does any save once it's finished. A decoder keeps to its broadcast, or if it had none, follows the save's.
+- `receive_save` answers `:finished` exactly when the book appears. A saved book that's read finishes any unfinished decoder of its broadcast.
+
 **One block's solver** (solver/system.stet, solver/solving.stet), for any size of block and any packets, in any order and with any repeats
 - It works on the same equations as the encoder, and only drops a packet whose equation follows from those it kept.
 - It's solvable exactly when those equations have one solution, which is when plain Gaussian elimination would solve them.
 - If it's given the payloads that the encoder sent, it gives back exactly the block's bytes. That also holds when several blocks are solved together.
 - Peeling, elimination and solving never panic, as long as their callers pass the checks below. The peeler's loops all end.
 
-**Where the proofs stop.** solver/assembly.stet and solver/block.stet send each packet to its block, store its payload, choose when to peel and to solve, and join the book. That's only tested. So the solver's rules aren't proved of a whole `Decoder`, and neither is it proved that one ever finishes. `stet add` still counts guards, loops and calls of `panic` in the proved code, since it doesn't read the claims that rule them out.
+**Where the proofs stop.** solver/assembly.stet and solver/block.stet send each packet to its block, store its payload and its number (solver/numbers.stet), count how many are needed, choose when to peel and to solve, and join the book. That's only tested. So the solver's rules aren't proved of a whole `Decoder`, and neither is it proved that one ever finishes. `stet add` still counts guards, loops and calls of `panic` in the proved code, since it doesn't read the claims that rule them out.
 
 **Checked at run time**
 - A book is only handed over if it has the 64-bit fingerprint that its packets announced.
@@ -127,9 +192,12 @@ A few percent of spare packets are nearly always enough for each block of severa
 **Only tested**
 - That a whole decoder finishes with the original book, and decodes each block on the same packet as plain Gaussian elimination. The two are compared after every packet: on generated orders and repeats, on unfair choices of packets for blocks of up to 2,000 symbols, on a block of 8,192, on books whose blocks are solved together, and on the ten-megabyte book.
 - That a decoder made from a label gives the same answer to each of its book's packets as one that heard nothing else, and so finishes on the same packet.
-- That the assembly doesn't panic, whatever a header announces. Made-up packets with symbols of any size are sent until every block is solved, and again after a restart.
-- That `Encoder.new` doesn't panic, and that `progress` counts right.
-- That packets and labels stay the same from one version to the next.
-- How many spare packets blocks need (test/overhead.stet), the time at full size (test/full_size.stet), and the channel.
+- That a decoder's save has just the packets that it kept, and that one which goes on from it gives the same answers. The two are compared after every packet, with stops at random, and through restarts.
+- That schools which pool decode each block when plain Gaussian elimination on all their packets would. Three take each other's saves at random, and every answer and progress is compared.
+- That a save with bytes changed isn't whole, that bytes added to a finished one cost nothing, and that a decoder which follows nothing finds a damaged save's broadcast.
+- That the assembly doesn't panic, whatever a header announces. Made-up packets with symbols of any size are sent until every block is solved, and again after a restart. A save's packets go the same way.
+- That `Encoder.new` and `Decoder.save` don't panic, and that `progress` counts right.
+- That packets and labels stay the same from one version to the next, and that the first version's saves are still read.
+- How many spare packets blocks need (test/overhead.stet), the time at full size (test/full_size.stet, test/saves.stet), and the channel.
 
-The claims are beside the code, and the longer arguments are in code/proofs/, solver/proofs/ and solver/algebra.stet. `stet doc FILE --code` prints a file without them.
+The claims are beside the code, and the longer arguments are in code/proofs/, solver/proofs/, wire/proofs/ and solver/algebra.stet. `stet doc FILE --code` prints a file without them.
