@@ -1,8 +1,8 @@
 # Notes
 
 ## Open questions about the spec
-1. **Whose save is one that has sound parts of two broadcasts?** Writing a save over another book's can leave that, and either could be the one that was damaged. For now, a decoder takes the parts of the broadcast that it follows, if there are any. Otherwise the save counts as that of the broadcast with the most sound bytes, not counting any past the end that a sound header gives.
-2. **Is "well under a second" meant for the tiniest symbols too?** Taking a save is decoding its packets, and ten megabytes in one-byte symbols are ten million of them, which take 2 s. For now, that counts as part of the cost of tiny symbols.
+1. **What should damage in the middle of a recording cost?** The ticket only speaks of a last packet that's cut short. For now, a damaged packet is dropped and the sound ones after it are still taken, since nothing useful that a school caught may be lost.
+2. **Is a sound packet inside a damaged one a packet?** A book can have packets in it, so those bytes may be payload. Or the damaged packet may be shorter than it says, and then they were heard. For now, they're payload unless the recording shows otherwise, as the last rules below say. A wrong guess costs the packets in at most 64 KB.
 
 ## Rules that must always hold
 1. The book that a school finishes is the book that was sent, byte for byte, whatever the order or duplication of its packets.
@@ -16,6 +16,7 @@
 9. Stopping costs nothing: a school that goes on from a whole save finishes on the very packet that would have finished it anyway.
 10. Schools that pool whole saves decode a block exactly when plain Gaussian elimination on all their packets would, whoever takes whose, in any order and however often.
 11. No bytes given as a save can crash a decoder or give it a wrong book, and damage to an unfinished save costs only the packets near it.
+12. A recording of sound packets leaves a decoder just as hearing them one by one would.
 
 ## Other rules
 - The package guards against accidents, and not against someone who can transmit. Nothing is signed, and a block whose packets were hand-picked to defeat peeling takes cubic time: seconds at the default size, and many minutes at the largest.
@@ -31,7 +32,7 @@
 - A book has fewer than 2^48 bytes, which is what the header can say.
 - The same book, options and number always give the same packet, and the same broadcast always has the same label. A change to either needs a new format tag.
 - A label has at most 64 characters, all ASCII letters, digits or hyphens. Two broadcasts have the same label exactly when a decoder counts them as the same book. Bytes that count as damaged have no label.
-- A decoder that's made from a label follows that broadcast from the start, and after a restart. Until packets arrive, its memory doesn't depend on the book's size. One that's made without a label follows the first book that it hears or takes a save of, for good.
+- A decoder that's made from a label follows that broadcast from the start, and after a restart. Until packets arrive, its memory doesn't depend on the book's size. One that's made without a label follows the first book that it hears, alone or in a recording, or takes a save of, for good.
 - Capitals and small letters count as the same in a label. Any other text is refused, even a label with spaces around it or without its hyphens. One character wrong, left out or added, or two different neighbors swapped, is always refused.
 - Any decoder gives a save at any time, and isn't changed by that. A save is no larger than the packets that were kept, plus 1,024 bytes. Later versions must read it.
 - A new decoder that takes a whole save has its maker's label, progress and book, and gives the same answer to every later packet.
@@ -41,6 +42,14 @@
 - Whatever the answer, the caller learns whether the save was whole. One that's cut short, or has bytes changed or added at its end, isn't.
 - In an unfinished save, each stretch of n bytes that's changed or cut off the end costs at most n / symbol size + 2 packets. Bytes added at the end of any save cost nothing. Bytes put in or taken out elsewhere cost all that follows them.
 - Any other damage to a finished save costs its whole book.
+- If a save has sound parts of two broadcasts, a decoder takes the parts of the one that it follows, if there are any. Otherwise the save counts as that of the broadcast with the most sound bytes, not counting any past the end that a sound header gives.
 - If nothing of a save can be read, the answer is `:damaged`, and nothing changes. If only its header can, it counts as a save with no packets that isn't whole.
 - Progress says how many more packets are needed, at the least. Each block that isn't decoded counts its symbols less the packets kept for it, but at least 1. Asking takes the same time however many blocks there are.
 - Making or taking a save of a ten-megabyte book takes well under a second, damaged or not, unless its symbols are just a few bytes or it was made to be slow. Memory follows what a save holds, and not what it announces.
+- A recording is packets end to end, of any broadcasts. Any decoder takes them in order, each as if it had been heard alone. So unlike a save, a recording goes on after a restart.
+- A recording's answer is the first of these that any of its packets gave: `:finished`, `:restarted`, `:kept`, `:not_needed`, `:other_book`. If there's none, it's `:damaged`, and nothing changes.
+- Each recording stands alone. A last packet that's cut short is dropped, and isn't joined to the next recording. Two packets that are joined and given as one packet are still `:damaged`.
+- Taking a recording of ten megabytes takes well under a second, damaged or not, unless its symbols are just a few bytes.
+- After damage in a recording, whether bytes were changed, lost or added, reading goes on at the next sound packet.
+- Sound packets inside a damaged packet's payload are dropped with it, if its end can be told. That's where its checksum passes with its first four bytes put right. Or it's where its header says, if another packet seems to start there or the recording stops by then.
+- That header isn't believed if a sound packet crosses the edge of its payload, or one inside is of the header's own book, or one inside carries on the broadcast of the last sound packet, a whole number of packets later.
