@@ -13,6 +13,7 @@ import ./solver/assembly { Assembly }
 import ./wire/label
 import ./wire/layout { BookSize, Layout }
 import ./wire/packet { Broadcast }
+import ./wire/recording
 import ./wire/save
 
 pub type SymbolCount = layout.SymbolCount
@@ -155,7 +156,7 @@ pub proof fn packets_have_their_label(encoder: Encoder, number: u64) {
   claim label_of(encoder.packet(number)) == encoder.label()
 }
 
-// What a decoder did with a packet, or with a save.
+// What a decoder did with a packet, a recording or a save.
 pub type Outcome =
   | kept        // It was stored, and the book needs more.
   | finished    // It completed the book.
@@ -235,6 +236,28 @@ inline fn offer(edit assembly: Assembly, number: u64, payload: [u8]) -> Outcome 
   if not assembly.receive(number, payload) { return :not_needed }
   if not assembly.has_every_block() { return :kept }
   if assembly.finish() { :finished } else { :restarted }
+}
+
+// Takes packets that were recorded end to end, each as if it had been heard alone. Damaged ones are
+// dropped, and any bytes are safe to pass. The answer is the first of these that any packet gave:
+// :finished, :restarted, :kept, :not_needed, :other_book. If there's none, it's :damaged.
+pub fn Decoder.receive_recording(edit self, bytes: [u8]) -> Outcome {
+  var outcome = Outcome.damaged
+  for heard in recording.split(bytes) {
+    answer = @receive(heard)
+    if precedence(answer) > precedence(outcome) { outcome = answer }
+  }
+
+  outcome
+}
+
+table precedence(outcome: Outcome) -> Int {
+  :finished   => 5
+  :restarted  => 4
+  :kept       => 3
+  :not_needed => 2
+  :other_book => 1
+  :damaged    => 0
 }
 
 // Returns all that it knows, as bytes to store or carry. Any decoder can take them.

@@ -1,4 +1,4 @@
-// Books and schools, for the tests of saves.
+// Books and schools, for the tests of saves and recordings.
 
 import fountain { Decoder, Encoder, Outcome, Receipt }
 import ../wire/packet
@@ -15,6 +15,13 @@ pub fn school(encoder: Encoder, first: u64, last: u64) -> Decoder {
   var decoder = Decoder.new()
   for number in first..=last { _ = decoder.receive(encoder.packet(number)) }
   decoder
+}
+
+// Returns these packets end to end, with both ends included.
+pub fn recorded(encoder: Encoder, first: u64, last: u64) -> List<u8> {
+  var bytes = List<u8>()
+  for number in first..=last { bytes.extend(encoder.packet(number)) }
+  bytes
 }
 
 // Sends the packets from this one on, and returns the number of the one that finishes the book.

@@ -94,6 +94,12 @@ pub fn parse(bytes: [u8]) -> Packet? {
   Packet { broadcast, number: bytes.load_le64(20), payload: bytes[header_size..end] }
 }
 
+// Returns the size of the packet that these bytes start with, going by just its first four.
+pub fn announced_size(bytes: [u8]) -> Size? {
+  if bytes.size < 4 or bytes.load_le16(0) != format_tag { return none }
+  overhead + try SymbolSize.of(bytes.load_le16(2))
+}
+
 // Reads the start of a header. Returns none if it's of another format, or impossible.
 pub inline fn load_broadcast(bytes: [u8]) -> Broadcast? {
   require bytes.size >= broadcast_size
