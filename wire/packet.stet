@@ -27,6 +27,7 @@ pub const broadcast_size = 20
 
 // How many bytes a packet has besides its payload.
 pub const overhead = header_size + checksum_size
+pub const max_size = overhead + 65_535
 
 // One book, cut in one way. Packets can only be combined if they agree on all of this.
 pub data Broadcast { layout: Layout, fingerprint: u64 }

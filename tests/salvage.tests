@@ -1,0 +1,103 @@
+// Recordings with damage before their end.
+
+import fountain { Decoder, Encoder, Options, SymbolSize }
+import random
+import fountain/channel { Channel, Conditions }
+import ./schools { needs, recorded, school, water_book }
+import ../wire/recording
+
+fn found_in(bytes: [u8]) -> List<List<u8>> { recording.split(bytes).map(found => copy found) }
+
+test "a damaged packet costs only itself, and doesn't choose a new decoder's book" {
+  water = Encoder.new(water_book())
+  var bytes = Encoder.new("Soil").packet(0) + recorded(water, 0, 2050)
+  bytes[each(0, 1, 2, 3, 4, 12, 20, 500, 1055)] ^= 0x40
+  var decoder = Decoder.for_label(water.label()), for_any = Decoder.new()
+  expect decoder.receive_recording(bytes) == :finished
+  expect for_any.receive_recording(bytes) == :finished and for_any.book() == water_book().bytes
+}
+
+// Some wrong sizes end just where a later packet does, or the recording.
+fn mixed_packets() -> List<List<u8>> {
+  sizes: List<SymbolSize> = [4, 32, 224, 4, 1, 32]
+  sizes.map(symbol_size => Encoder.new("Soil, {symbol_size}", Options { symbol_size }).packet(0))
+}
+
+test "whatever size a damaged packet announces, the others are found" {
+  packets = mixed_packets()
+  index = each(0..6)
+  var heard = copy packets
+  for size in 0..65_536 {
+    if size + 32 == packets[index].size or (size > 600 and size % 255 != 0) { continue }
+    heard[index].store_le16(2, u16(size))
+    expect found_in(heard.flatten()) == packets[..index] + packets[index + 1..]
+  }
+}
+
+test "bytes that are changed, lost or added cost only the packets that they touch" {
+  water = Encoder.new(water_book())
+  before = recorded(water, 0, 499)
+  hit = recorded(water, 500, 503)
+  var rng = random.new(1)
+  damaged = each(
+    List.filled(hit.size, u8(0)),
+    List.filled(hit.size, u8(255)),
+    rng.bytes(100_000),
+    copy hit[..100],
+    copy hit[1..1056],
+    hit[..600] + hit[hit.size - 600..],
+    concat([hit[..600], "added", hit[600..1056]]),
+    copy "F1".repeat(50_000).bytes,
+  )
+
+  var decoder = Decoder.new(), listener = Decoder.new()
+  expect decoder.receive_recording(concat([before, damaged, recorded(water, 504, 999)])) == :kept
+  _ = listener.receive_recording(before + recorded(water, 504, 999))
+  expect needs(decoder) == 1055 and decoder.save() == listener.save()
+}
+
+test "a recording can start in the middle of a packet" {
+  water = Encoder.new(water_book())
+  var decoder = Decoder.new()
+  expect decoder.receive_recording(recorded(water, 0, 9)[each(1, 28, 1055)..]) == :kept
+  expect decoder.save() == school(water, 1, 9).save()
+}
+
+test "a recording of several books on a bad channel has just the packets that would be heard" (
+  seed: u32,
+) {
+  var rng = random.new(seed)
+  encoders = List.filled_by(rng.between(1, 3), _ => {
+    symbol_size = SymbolSize(rng.between(1, 1 << rng.below(12)))
+    Encoder.new(rng.bytes(20 * symbol_size), Options { symbol_size })
+  })
+
+  var radio = Channel.new(Conditions { loss: 0.1, duplication: 0.1, damage: rng.float() }, seed)
+  var heard = List<List<u8>>()
+  for number in 0..rng.below(1 << rng.below(9)) {
+    heard.append(radio.carry(encoders[rng.below(encoders.size)].packet(u64(number))))
+  }
+
+  if rng.chance(0.5) and edit heard.last() is some(last) { last.truncate(rng.below(last.size)) }
+  sound = heard.filter(bytes => fountain.label_of(bytes) is not none)
+  expect found_in(heard.flatten()) == sound
+}
+
+test "after one book's first packet, noise costs only the packets that it changes" (seed: u32) {
+  var rng = random.new(seed)
+  symbol_size = SymbolSize(rng.between(1, 1 << rng.below(9)))
+  size = symbol_size + 32
+  sent = recorded(Encoder.new(rng.bytes(20 * symbol_size), Options { symbol_size }), 0, 29)
+
+  // Half of the noise starts in a packet's size, where it misleads the most.
+  var bytes = copy sent
+  for _ in 0..rng.between(1, 6) {
+    start = rng.between(1, 29) * size
+      + if rng.chance(0.5) { rng.between(2, 3) } else { rng.below(size) }
+    count = min(rng.between(1, 1 << rng.below(9)), bytes.size - start)
+    bytes[start..start + count].copy_from(rng.bytes(count))
+  }
+
+  bytes.truncate(bytes.size - rng.below(size))
+  expect recording.split(bytes) == bytes.chunks(size).filter(piece => sent.chunks(size).has(piece))
+}
