@@ -3,7 +3,7 @@
 import fountain { Decoder, Encoder, Options, SymbolSize }
 import random
 import fountain/channel { Channel, Conditions }
-import ./schools { needs, recorded, school, water_book }
+import ./schools { forged, needs, recorded, school, water_book }
 import ../wire/recording
 
 fn found_in(bytes: [u8]) -> List<List<u8>> { recording.split(bytes).map(found => copy found) }
@@ -100,4 +100,66 @@ test "after one book's first packet, noise costs only the packets that it change
 
   bytes.truncate(bytes.size - rng.below(size))
   expect recording.split(bytes) == bytes.chunks(size).filter(piece => sent.chunks(size).has(piece))
+}
+
+fn short_seeds() -> Encoder {
+  Encoder.new("Seeds need sunlight.", Options { symbol_size: 4 })
+}
+
+// Returns a packet of another book, whose payload has three sound packets after `offset` bytes.
+fn carrier(offset: Size) -> List<u8> {
+  payload = List.filled(offset, u8(0)) + recorded(short_seeds(), 1, 3)
+  forged(Encoder.new("Soil", Options { symbol_size: SymbolSize(payload.size) }).packet(0), payload)
+}
+
+test "packets inside a sound one's payload aren't taken" {
+  var waiting = Decoder.for_label(short_seeds().label())
+  expect waiting.receive_recording(each(carrier(0), concat(["noise", carrier(0)]))) == :other_book
+}
+
+test "nor are those inside a last packet that's cut anywhere" {
+  // With eight bytes before them, they're a whole number of packets from the carrier's start.
+  (before, last): (List<List<u8>>, List<u8>) = each(
+    ([], carrier(0)),
+    ([], carrier(8)),
+    ([carrier(8)], carrier(8)),
+    ([short_seeds().packet(0)], carrier(0)),
+  )
+
+  for size in 0..last.size { expect found_in(before.flatten() + last[..size]) == before }
+}
+
+test "nor those inside packets with any one byte changed, even two in a row" {
+  sound = carrier(each(0, 8))
+  after = each(List<List<u8>>(), [short_seeds().packet(0)])
+  for at in 0..sound.size {
+    for flipped in [u8(1), 0x80, 0xff] {
+      var damaged = copy sound
+      damaged[at] ^= flipped
+      expect found_in(damaged + after.flatten()) == after
+      expect found_in(concat([damaged, damaged, after.flatten()])) == after
+    }
+  }
+}
+
+test "a packet that's cut short doesn't hide those that run on past its payload" {
+  seeds = short_seeds()
+  after = List.filled_by(5, number => seeds.packet(u64(number)))
+  cut = Encoder.new("Soil", Options { symbol_size: 100 }).packet(0)
+  for size in 0..cut.size { expect found_in(cut[..size] + after.flatten()) == after }
+}
+
+test "a packet with a wrong size and other damage doesn't hide those of its own book" {
+  var bytes = recorded(short_seeds(), 0, 3)
+  bytes[3] = 0xff
+  bytes[30] ^= 1
+  var decoder = Decoder.new()
+  expect decoder.receive_recording(bytes) == :kept
+  expect decoder.save() == school(short_seeds(), 1, 3).save()
+}
+
+test "a header that nothing speaks against is believed, though noise could have made it" {
+  var bytes = recorded(short_seeds(), 0, 3)
+  bytes[2..20].fill(0x11)
+  expect found_in(bytes).is_empty()
 }

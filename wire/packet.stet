@@ -22,6 +22,9 @@ const format_tag: u16 = 0x3146
 pub const header_size = 28
 pub const checksum_size = 4
 
+// A packet's lead is its tag and the size of its symbol, which say where it ends.
+pub const lead_size = 4
+
 // How many of a header's bytes describe the broadcast. The packet's number follows them.
 pub const broadcast_size = 20
 
@@ -95,10 +98,23 @@ pub fn parse(bytes: [u8]) -> Packet? {
   Packet { broadcast, number: bytes.load_le64(20), payload: bytes[header_size..end] }
 }
 
-// Returns the size of the packet that these bytes start with, going by just its first four.
+// Returns the size of the packet that these bytes start with, going by just its lead.
 pub fn announced_size(bytes: [u8]) -> Size? {
-  if bytes.size < 4 or bytes.load_le16(0) != format_tag { return none }
+  if bytes.size < lead_size or bytes.load_le16(0) != format_tag { return none }
   overhead + try SymbolSize.of(bytes.load_le16(2))
+}
+
+// Returns the lead of any packet of this size.
+pub fn lead(size: Size) -> [u8; lead_size] {
+  require overhead < size <= max_size
+
+  (u32(format_tag) | (u32(size - overhead) << 16)).le_bytes()
+}
+
+// Whether these bytes start with a packet's tag, allowing for one byte that's wrong or cut off.
+pub fn seems_to_start(bytes: [u8]) -> Bool {
+  tag = format_tag.le_bytes()
+  bytes.get(0) == tag[0] or bytes.get(1) == tag[1]
 }
 
 // Reads the start of a header. Returns none if it's of another format, or impossible.

@@ -1,9 +1,14 @@
 // A recording is packets end to end, with nothing between them (see packet.stet).
+//
+// Damage may have hit a packet's size, so the next one has to be searched for. But a book can have
+// packets in it, and those mustn't be taken for ones that were heard. So a damaged packet is
+// skipped as a whole if its end can be told, and only otherwise searched a byte at a time.
 
 must not panic
 
+import crc
 import ./checksum { residue }
-import ./packet
+import ./packet { Broadcast }
 import ./stretches { Stretches }
 
 // Returns a recording's sound packets, in order.
@@ -24,15 +29,72 @@ fn salvage(bytes: [u8], edit packets: List<[u8]>) {
   from bytes
 
   rest = Stretches.new(bytes, packet.max_size)
-  var at: Size = 0
+  var at: Size = 0, lost_at: Size? = none
   while at < bytes.size {
     if sound_packet(rest, at) is some(found) {
       packets.push(found)
       at += found.size
+
+      // A search for an end that failed went this far. Starting another sooner could take quadratic
+      // time.
+      if lost_at is some(start) and at - start >= packet.max_size { lost_at = none }
+    } else if lost_at is none and end_of_damaged(rest, at, packets.last()) is some(end) {
+      at = end
     } else {
+      lost_at = lost_at else at
       at += 1
     }
   }
+}
+
+// Returns where a damaged packet ends, if that can be told. `previous` is the last sound one.
+fn end_of_damaged(rest: Stretches, start: Size, previous: [u8]?) -> Size? {
+  bytes = rest.bytes
+  announced = announced_end(bytes, start)
+  for end in start + packet.overhead + 1..=min(start + packet.max_size, bytes.size) {
+    if end < bytes.size and not packet.seems_to_start(bytes[end..]) { continue }
+    if end == announced and is_believable(rest, start, end, previous) { return end }
+
+    // If the damage is all in its tag and size, its checksum shows its true end.
+    mended = crc.crc32c(0, packet.lead(end - start))
+    if rest.crc32c(mended, start + packet.lead_size, end) == residue { return end }
+  }
+
+  // What's left is a last packet that was cut short.
+  end = try announced
+  if end > bytes.size and is_believable(rest, start, end, previous) { bytes.size } else { none }
+}
+
+// Whether all the sound packets that start within a damaged one could be part of its payload.
+fn is_believable(rest: Stretches, start: Size, end: Int, previous: [u8]?) -> Bool {
+  own = broadcast_of(rest.bytes[start..])
+  var at = start + 1
+  while at < min(end, rest.bytes.size) {
+    found = sound_packet(rest, at) else {
+      at += 1
+      continue
+    }
+
+    if at < start + packet.header_size or at + found.size > end - packet.checksum_size {
+      return false
+    }
+
+    // A book can't hold its own fingerprint. And a stream that goes on in step is far likelier to
+    // have had noise in it than to have been copied into another book.
+    broadcast = broadcast_of(found)
+    if broadcast?.fingerprint == own?.fingerprint { return false }
+    if (at - start) % found.size == 0 and broadcast == broadcast_of(previous else []) {
+      return false
+    }
+
+    at += found.size
+  }
+
+  true
+}
+
+fn broadcast_of(bytes: [u8]) -> Broadcast? {
+  packet.load_broadcast(try bytes.slice(0, packet.broadcast_size))
 }
 
 // Returns where the packet that starts here says that it ends, which may be past the recording's
