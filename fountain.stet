@@ -242,13 +242,58 @@ inline fn offer(edit assembly: Assembly, number: u64, payload: [u8]) -> Outcome 
 // dropped, and any bytes are safe to pass. The answer is the first of these that any packet gave:
 // :finished, :restarted, :kept, :not_needed, :other_book. If there's none, it's :damaged.
 pub fn Decoder.receive_recording(edit self, bytes: [u8]) -> Outcome {
+  spec packets = recording.split(bytes)
+
+  // It ends up just as if it had heard them one by one, and gives the foremost of those answers.
+  claim identical(self, after_hearing(old self, packets))
+  claim every i in 0..packets.size {
+    precedence(result) >= precedence(answer_to(old self, packets, i))
+  }
+
+  claim result == :damaged or any i in 0..packets.size { result == answer_to(old self, packets, i) }
+  claim if result is :damaged | :other_book { identical(self, old self) }
+
+  // It keeps to its broadcast. A book appears just when this says so, and no recording changes it.
+  claim if (old self).followed() is not none { @followed() == (old self).followed() }
+  claim (result == :finished) == ((old self).book() is none and @book() is not none)
+  claim if (old self).book() is not none { identical(self, old self) }
+
   var outcome = Outcome.damaged
-  for heard in recording.split(bytes) {
+  for index, heard in recording.split(bytes) {
+    invariant identical(self, after_hearing(old self, packets[..index]))
+    invariant every i in 0..index {
+      precedence(outcome) >= precedence(answer_to(old self, packets, i))
+    }
+
+    invariant outcome == :damaged
+      or any i in 0..index { outcome == answer_to(old self, packets, i) }
+    invariant if outcome is :damaged | :other_book { identical(self, old self) }
+    invariant if (old self).followed() is not none { @followed() == (old self).followed() }
+    invariant (outcome == :finished) == ((old self).book() is none and @book() is not none)
+    invariant if (old self).book() is not none { identical(self, old self) }
+
     answer = @receive(heard)
     if precedence(answer) > precedence(outcome) { outcome = answer }
   }
 
   outcome
+}
+
+// A claim can't call `receive` itself, since that edits its decoder.
+fn hear(take decoder: Decoder, bytes: [u8]) -> (Decoder, Outcome) {
+  answer = decoder.receive(bytes)
+  (decoder, answer)
+}
+
+spec fn after_hearing(decoder: Decoder, packets: [[u8]]) -> Decoder {
+  last = packets.last() else return decoder
+  hear(after_hearing(decoder, packets[..packets.size - 1]), last).0
+}
+
+spec fn answer_to(decoder: Decoder, packets: [[u8]], index: Int) -> Outcome {
+  require 0 <= index < packets.size
+
+  hear(after_hearing(decoder, packets[..index]), packets[index]).1
 }
 
 table precedence(outcome: Outcome) -> Int {

@@ -11,10 +11,27 @@ import ./checksum { residue }
 import ./packet { Broadcast }
 import ./stretches { Stretches }
 
+// A recording from its first damaged packet on.
+type Rest = Stretches where it.longest == packet.max_size
+
 // Returns a recording's sound packets, in order.
 pub fn split(bytes: [u8]) -> List<[u8]> {
+  claim terminates
+  claim every heard: [[u8]] {
+    if is_made_of(bytes, heard) { result == heard }
+  }
+
   var packets = List<[u8]>(), at: Size = 0
   while announced_end(bytes, at) is some(end) and end <= bytes.size {
+    invariant at <= bytes.size
+    invariant every heard: [[u8]] {
+      if is_made_of(bytes, heard) {
+        packets.size <= heard.size
+          and packets == heard[..packets.size]
+          and is_made_of(bytes[at..], heard[packets.size..])
+      }
+    }
+
     if packet.parse(bytes[at..end]) is none { break }
     packets.push(bytes[at..end])
     at = end
@@ -22,6 +39,35 @@ pub fn split(bytes: [u8]) -> List<[u8]> {
 
   if at < bytes.size { salvage(bytes[at..], edit packets) }
   packets
+}
+
+// Whether the bytes are just these packets end to end, and each is sound.
+spec fn is_made_of(bytes: [u8], heard: [[u8]]) -> Bool {
+  first = heard.first() else return bytes.size == 0
+  first.size <= min(bytes.size, packet.max_size)
+    and bytes[..first.size] == first
+    and packet.parse(first) is not none
+    and is_made_of(bytes[first.size..], heard[1..])
+}
+
+spec fn joined(heard: [[u8]]) -> [u8] {
+  first = heard.first() else return []
+  first + joined(heard[1..])
+}
+
+// Sound packets come back just as they were recorded, whatever their broadcasts and payloads.
+pub proof fn sound_packets_read_back(heard: [[u8]]) {
+  require joined(heard).size <= Size.max_items()
+  require every bytes in heard {
+    bytes.size <= Size.max_items() and packet.parse(bytes) is not none
+  }
+
+  decreases heard.size
+
+  claim is_made_of(joined(heard), heard)
+  claim split(joined(heard)) == heard
+
+  if heard.size > 0 { sound_packets_read_back(heard[1..]) }
 }
 
 // Adds the sound packets in the rest of a recording, which starts with a damaged one.
@@ -48,7 +94,11 @@ fn salvage(bytes: [u8], edit packets: List<[u8]>) {
 }
 
 // Returns where a damaged packet ends, if that can be told. `previous` is the last sound one.
-fn end_of_damaged(rest: Stretches, start: Size, previous: [u8]?) -> Size? {
+fn end_of_damaged(rest: Rest, start: Size, previous: [u8]?) -> Size? {
+  require start < rest.bytes.size
+
+  claim if result is some(end) { start < end <= rest.bytes.size }
+
   bytes = rest.bytes
   announced = announced_end(bytes, start)
   for end in start + packet.overhead + 1..=min(start + packet.max_size, bytes.size) {
@@ -66,7 +116,9 @@ fn end_of_damaged(rest: Stretches, start: Size, previous: [u8]?) -> Size? {
 }
 
 // Whether all the sound packets that start within a damaged one could be part of its payload.
-fn is_believable(rest: Stretches, start: Size, end: Int, previous: [u8]?) -> Bool {
+fn is_believable(rest: Rest, start: Size, end: Int, previous: [u8]?) -> Bool {
+  require start < rest.bytes.size
+
   own = broadcast_of(rest.bytes[start..])
   var at = start + 1
   while at < min(end, rest.bytes.size) {
@@ -106,7 +158,7 @@ fn announced_end(bytes: [u8], start: Size) -> Int? {
 }
 
 // Returns none unless a sound packet starts here.
-fn sound_packet(rest: Stretches, start: Size) -> [u8]? {
+fn sound_packet(rest: Rest, start: Size) -> [u8]? {
   require start <= rest.bytes.size
 
   end = try announced_end(rest.bytes, start)

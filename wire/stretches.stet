@@ -16,11 +16,11 @@ const spacing = 16
 
 pub type Stretches {
   pub readonly bytes: [u8],
-  prefixes: List<u32>,  // the CRC of the bytes before each multiple of `spacing`
-  powers: List<u32>,    // what a CRC is multiplied by, for each number of bytes that follow
-} where prefixes.size == bytes.size / spacing + 1
+  pub readonly longest: Size,  // the size of the longest stretch that can be asked for
+  prefixes: List<u32>,         // the CRC of the bytes before each multiple of `spacing`
+  powers: List<u32>,           // what a CRC is multiplied by, for each number of bytes that follow
+} where prefixes.size == bytes.size / spacing + 1 and powers.size == min(longest, bytes.size) + 1
 
-// `longest` is the size of the longest stretch that will be asked for.
 pub fn Stretches.new(bytes: [u8], longest: Size) -> Stretches {
   var prefixes = List.filled(bytes.size / spacing + 1, u32(0))
   for i in 1..prefixes.size {
@@ -29,12 +29,12 @@ pub fn Stretches.new(bytes: [u8], longest: Size) -> Stretches {
 
   var powers = List.filled(min(longest, bytes.size) + 1, one)
   for i in 1..powers.size { powers[i] = product(powers[i - 1], one >> 8) }
-  Stretches { bytes, prefixes, powers }
+  Stretches { bytes, longest, prefixes, powers }
 }
 
 // Returns the same as `crc.crc32c(earlier, bytes[start..end])`.
 pub fn Stretches.crc32c(self, earlier: u32, start: Size, end: Size) -> u32 {
-  require start <= end <= @bytes.size, end - start < @powers.size
+  require start <= end <= @bytes.size, end - start <= @longest
 
   @crc_before(end) ^ product(@crc_before(start) ^ earlier, @powers[end - start])
 }
