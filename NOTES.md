@@ -3,6 +3,7 @@
 ## Open questions about the spec
 1. **What should damage in the middle of a recording cost?** The ticket only speaks of a last packet that's cut short. For now, a damaged packet is dropped and the sound ones after it are still taken, since nothing useful that a school caught may be lost.
 2. **Is a sound packet inside a damaged one a packet?** A book can have packets in it, so those bytes may be payload. Or the damaged packet may be shorter than it says, and then they were heard. For now, they're payload unless the recording shows otherwise, as the last rules below say. A wrong guess costs the packets in at most 64 KB.
+3. **Is "well under a second" meant for recordings with the tiniest blocks too?** With one symbol of up to 64 bytes in each block, ten megabytes are over 100,000 blocks to solve, which take 0.7 to 1.2 s, as they do packet by packet. For now, that counts as part of the cost of tiny blocks.
 
 ## Rules that must always hold
 1. The book that a school finishes is the book that was sent, byte for byte, whatever the order or duplication of its packets.
@@ -49,7 +50,7 @@
 - A recording is packets end to end, of any broadcasts. Any decoder takes them in order, each as if it had been heard alone. So unlike a save, a recording goes on after a restart.
 - A recording's answer is the first of these that any of its packets gave: `:finished`, `:restarted`, `:kept`, `:not_needed`, `:other_book`. If there's none, it's `:damaged`, and nothing changes.
 - Each recording stands alone. A last packet that's cut short is dropped, and isn't joined to the next recording. Two packets that are joined and given as one packet are still `:damaged`.
-- Taking a recording of ten megabytes takes well under a second, damaged or not, unless its symbols are just a few bytes.
+- Taking a recording of ten megabytes takes well under a second, damaged or not, unless its symbols or its blocks are tiny.
 - After damage in a recording, whether bytes were changed, lost or added, reading goes on at the next sound packet.
 - Sound packets inside a damaged packet's payload are dropped with it, if its end can be told. That's where its checksum passes with its first four bytes put right. Or it's where its header says, if another packet seems to start there or the recording stops by then. If it can't be told, every sound packet in the next 64 KB is taken.
 - That header isn't believed if a sound packet crosses the edge of its payload, or one inside is of the header's own book, or one inside carries on the broadcast of the last sound packet, a whole number of packets later.

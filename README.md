@@ -31,6 +31,7 @@ fn main() {
 | `Decoder.new()` | Makes a decoder that follows the first book that it hears. It needs no settings. |
 | `Decoder.for_label(text)` | Makes a decoder that waits for the book with that label, or fails with `InvalidLabel`. |
 | `decoder.receive(bytes)` | Takes one packet, and returns `:kept`, `:finished`, `:not_needed`, `:damaged`, `:other_book` or `:restarted` (see fountain.stet). |
+| `decoder.receive_recording(bytes)` | Takes packets that were recorded end to end, and returns one of those answers for them all. |
 | `decoder.book()` | Returns the book, or none until it's finished. |
 | `decoder.progress()` | Says how many of the blocks are decoded, and how many more packets are needed at the least, or none while it follows nothing. It's cheap enough to ask after every packet. |
 | `decoder.save()` | Returns all that it knows, as bytes to store or carry. |
@@ -126,6 +127,35 @@ A save is 44 bytes and then the packets that were kept, or the book once it's fi
 
 A save that was written over another book's can have sound parts of both. A decoder that's made from a label takes its own book's, while `Decoder.new()` has to guess (see NOTES.md).
 
+## Taking a recording
+Some radios write the packets that they hear end to end, in a recording. A decoder takes one in a single call, and each packet counts as if it had been heard alone. They can be of any books, with any sizes of symbol.
+
+```stet
+import school/fountain { Decoder, Encoder, Options }
+
+fn main() {
+  water = Encoder.new("Water runs downhill. ".repeat(100_000))
+  seeds = Encoder.new("Seeds need sunlight. ".repeat(100_000), Options { symbol_size: 200 })
+  var decoder = Decoder.for_label(water.label())
+
+  // This prints "kept" for the first evening, and "finished" for the second.
+  for evening in u64(0)..2 {
+    var recording = List<u8>()  // A real school would read its radio's file.
+    for number in evening * 1100..(evening + 1) * 1100 {
+      recording.extend(seeds.packet(number))
+      recording.extend(water.packet(number))
+    }
+
+    Console.print("{decoder.receive_recording(recording)}")
+  }
+}
+```
+
+The answer is the first of these that any packet gave: `:finished`, `:restarted`, `:kept`, `:not_needed`, `:other_book`. If there's none, it's `:damaged`, and nothing changes.
+- Each recording stands alone. A last packet that's cut short is dropped, and isn't joined to the next recording.
+- Other damaged packets are dropped too, and reading goes on at the next sound one.
+- What looks like a packet inside a damaged one's payload is left alone, since a book can have packets in it. If the damaged header is wrong about where that payload ends, the decoder may have to guess, which can cost up to 64 KB of packets (see NOTES.md).
+
 ## The demo
 A dozen schools, each with its own bad reception, rebuild a made-up ten-megabyte book:
 
@@ -141,6 +171,8 @@ Most calls of `receive` just store a payload. The call that finishes a book solv
 A decoder writes the book over the payloads that it stored. With the default options it needs about 1.6 times a ten-megabyte book's size in memory, and 1.4 times a much larger one's. A book of one block, or with symbols of up to 256 bytes, takes two or three times its size. Tiny symbols take far more, since their equations outweigh them: 3.5 times the book's size with 64 bytes, 10 times with 16, and 140 times with one.
 
 Making or taking a save of ten megabytes takes 5 to 20 ms with the default options, damaged or not, and under 0.2 s with 16-byte symbols or the largest or smallest blocks. Taking one costs about as much as hearing its packets did. So with one-byte symbols, where the save is 330 MB, it takes 2 s. So that it can save, a decoder keeps a byte or so for each packet's number.
+
+Taking a recording of ten megabytes takes 10 to 20 ms with the default options, damaged or not, and under 0.1 s with tiny symbols. Bytes that were made to look like packets all through took 0.45 s. Tiny blocks take longer, as they do packet by packet: with one symbol in a block, it's 0.1 s with 1,024-byte symbols, 0.7 s with 64, and 1.2 s with 32 or 16. The call needs 16 bytes for each packet, and a quarter of the size of all that follows the first damage.
 
 An encoder holds the book and its parity. That's a few percent extra for large blocks, but at least 36 symbols for every block, however small.
 
@@ -177,6 +209,12 @@ A few percent of spare packets are nearly always enough for each block of severa
 - A save that's `:damaged` or `:other_book` leaves the decoder exactly as it was, and so does any save once it's finished. A decoder keeps to its broadcast, or if it had none, follows the save's.
 - `receive_save` answers `:finished` exactly when the book appears. A saved book that's read finishes any unfinished decoder of its broadcast.
 
+**Recordings**
+- Cutting up a recording always ends and never panics, whatever its bytes. Sound packets that are end to end come back just as they were, in order.
+- A decoder ends up exactly as if it had been given those pieces one by one, so a recording of sound packets is the same as hearing them. The answer is `:damaged` or one that a piece gave.
+- A recording that's `:damaged` or `:other_book` leaves the decoder exactly as it was, and so does any recording once it's finished. A decoder keeps to its broadcast.
+- `receive_recording` answers `:finished` exactly when the book appears.
+
 **One block's solver** (solver/system.stet, solver/solving.stet), for any size of block and any packets, in any order and with any repeats
 - It works on the same equations as the encoder, and only drops a packet whose equation follows from those it kept.
 - It's solvable exactly when those equations have one solution, which is when plain Gaussian elimination would solve them.
@@ -195,9 +233,10 @@ A few percent of spare packets are nearly always enough for each block of severa
 - That a decoder's save has just the packets that it kept, and that one which goes on from it gives the same answers. The two are compared after every packet, with stops at random, and through restarts.
 - That schools which pool decode each block when plain Gaussian elimination on all their packets would. Three take each other's saves at random, and every answer and progress is compared.
 - That a save with bytes changed isn't whole, that bytes added to a finished one cost nothing, and that a decoder which follows nothing finds a damaged save's broadcast.
+- The order in which a recording's answers outrank each other, and which packets are found in one that's cut short or damaged (wire/stretches.stet, tests/salvage.tests). Each one that's found is checked again, as if it were heard alone.
 - That the assembly doesn't panic, whatever a header announces. Made-up packets with symbols of any size are sent until every block is solved, and again after a restart. A save's packets go the same way.
 - That `Encoder.new` and `Decoder.save` don't panic, and that `progress` counts right.
 - That packets and labels stay the same from one version to the next, and that the first version's saves are still read.
-- How many spare packets blocks need (test/overhead.stet), the time at full size (test/full_size.stet, test/saves.stet), and the channel.
+- How many spare packets blocks need (test/overhead.stet), the time at full size (test/full_size.stet, test/saves.stet, test/recordings.stet), and the channel.
 
 The claims are beside the code, and the longer arguments are in code/proofs/, solver/proofs/, wire/proofs/ and solver/algebra.stet. `stet doc FILE --code` prints a file without them.
