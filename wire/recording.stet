@@ -74,7 +74,8 @@ pub proof fn sound_packets_read_back(heard: [[u8]]) {
 fn salvage(bytes: [u8], edit packets: List<[u8]>) {
   from bytes
 
-  rest = Stretches.new(bytes, packet.max_size)
+  // Without its type here, an unoptimized build copies this at each call.
+  rest: Rest = Stretches.new(bytes, packet.max_size)
   var at: Size = 0, lost_at: Size? = none
   while at < bytes.size {
     if sound_packet(rest, at) is some(found) {
