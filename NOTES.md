@@ -3,7 +3,7 @@
 ## Open questions about the spec
 1. **What should damage in the middle of a recording cost?** The ticket only speaks of a last packet that's cut short. For now, a damaged packet is dropped and the sound ones after it are still taken, since nothing useful that a school caught may be lost.
 2. **Is a sound packet inside a damaged one a packet?** A book can have packets in it, so those bytes may be payload. Or the damaged packet may be shorter than it says, and then they were heard. For now, they're payload unless the recording shows otherwise, as the last rules below say. A wrong guess costs the packets in at most 64 KB.
-3. **Is "well under a second" meant for recordings with the tiniest blocks too?** With one symbol of up to 64 bytes in each block, ten megabytes are over 100,000 blocks to solve, which take 0.7 to 1.2 s, as they do packet by packet. For now, that counts as part of the cost of tiny blocks.
+3. **Is "well under a second" meant for recordings with the tiniest blocks too?** With one symbol of up to 64 bytes in each block, ten megabytes are over 100,000 blocks to solve, which take 0.7 to 2 s, as they do packet by packet. For now, that counts as part of the cost of tiny blocks.
 
 ## Rules that must always hold
 1. The book that a school finishes is the book that was sent, byte for byte, whatever the order or duplication of its packets.

@@ -172,7 +172,7 @@ A decoder writes the book over the payloads that it stored. With the default opt
 
 Making or taking a save of ten megabytes takes 5 to 20 ms with the default options, damaged or not, and under 0.2 s with 16-byte symbols or the largest or smallest blocks. Taking one costs about as much as hearing its packets did. So with one-byte symbols, where the save is 330 MB, it takes 2 s. So that it can save, a decoder keeps a byte or so for each packet's number.
 
-Taking a recording of ten megabytes takes 10 to 20 ms with the default options, damaged or not, and under 0.1 s with tiny symbols. Bytes that were made to look like packets all through took 0.45 s. Tiny blocks take longer, as they do packet by packet: with one symbol in a block, it's 0.1 s with 1,024-byte symbols, 0.7 s with 64, and 1.2 s with 32 or 16. The call needs 16 bytes for each packet, and a quarter of the size of all that follows the first damage.
+Taking a recording of ten megabytes takes 10 to 25 ms with the default options, damaged or not, and under 0.1 s with tiny symbols. Bytes that were made to look like packets all through took half a second. Tiny blocks take longer, as they do packet by packet: with one symbol in a block, it's 0.1 s with 1,024-byte symbols, 0.7 s with 64, and 1 to 2 s with 32 or 16. The call needs 16 bytes for each packet, and a quarter of the size of all that follows the first damage.
 
 An encoder holds the book and its parity. That's a few percent extra for large blocks, but at least 36 symbols for every block, however small.
 
