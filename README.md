@@ -186,7 +186,7 @@ A few percent of spare packets are nearly always enough for each block of severa
 
 ## What's proved
 **Packets**
-- A packet that fails its checksum is dropped, and leaves the decoder exactly as it was. Changing any one byte of a packet makes it fail. No bytes can make the parser panic.
+- `receive` drops a packet that fails its checksum, and leaves the decoder exactly as it was. Changing any one byte of a packet makes it fail. No bytes can make the parser panic.
 - The blocks that a book is cut into cover each of its bytes exactly once. An encoder holds each block's share of the book, with parity that satisfies every equation of the precode.
 - An encoder keeps to its `Options`, and each packet is one symbol and 32 bytes long.
 - The stream goes in rounds, and each round has exactly one packet for every block.
@@ -205,13 +205,14 @@ A few percent of spare packets are nearly always enough for each block of severa
 - Reading a save's bytes always ends and never panics, whatever they are. It gives no packet that isn't there with a good checksum, and no book without its broadcast's size and fingerprint.
 - What's written into a save reads back as whole, with the same broadcast, and the same book or the same packets in the same order. A save of packets is 44 bytes larger than they are.
 - A whole save is no longer whole if it's cut short or added to.
-- A stretch of n bytes touches at most n / symbol size + 2 of a save's packets. Every packet whose own bytes are left alone is still read for a decoder that follows its broadcast, unless the damage has made the bytes into another whole save or a finished one.
+- A stretch of n bytes touches at most n / symbol size + 2 of a save's packets. Every packet that's unchanged and in its place is still read for a decoder that follows its broadcast, unless the damage has made the bytes into another whole save or a finished one. Bytes that are put in or taken out move all the later packets, which are then lost.
 - A save that's `:damaged` or `:other_book` leaves the decoder exactly as it was, and so does any save once it's finished. A decoder keeps to its broadcast, or if it had none, follows the save's.
 - `receive_save` answers `:finished` exactly when the book appears. A saved book that's read finishes any unfinished decoder of its broadcast.
 
 **Recordings**
-- Cutting up a recording always ends and never panics, whatever its bytes. Sound packets that are end to end come back just as they were, in order.
-- A decoder ends up exactly as if it had been given those pieces one by one, so a recording of sound packets is the same as hearing them. The answer is `:damaged` or one that a piece gave.
+- Searching a recording for packets always ends and never panics, whatever its bytes.
+- A decoder ends up exactly as if it had heard the packets that were found, one by one. The answer is `:damaged` or one that a packet gave.
+- If a recording has nothing but sound packets, just those are found, in order. If it's damaged or cut short anywhere, which packets are found is only tested. Some may be missed, or come from inside a damaged packet (see REVIEWS.md).
 - A recording that's `:damaged` or `:other_book` leaves the decoder exactly as it was, and so does any recording once it's finished. A decoder keeps to its broadcast.
 - `receive_recording` answers `:finished` exactly when the book appears.
 
@@ -221,7 +222,7 @@ A few percent of spare packets are nearly always enough for each block of severa
 - If it's given the payloads that the encoder sent, it gives back exactly the block's bytes. That also holds when several blocks are solved together.
 - Peeling, elimination and solving never panic, as long as their callers pass the checks below. The peeler's loops all end.
 
-**Where the proofs stop.** solver/assembly.stet and solver/block.stet send each packet to its block, store its payload and its number (solver/numbers.stet), count how many are needed, choose when to peel and to solve, and join the book. That's only tested. So the solver's rules aren't proved of a whole `Decoder`, and neither is it proved that one ever finishes. `stet add` still counts guards, loops and calls of `panic` in the proved code, since it doesn't read the claims that rule them out.
+**Where the proofs stop.** solver/assembly.stet and solver/block.stet send each packet to its block, store its payload and its number (solver/numbers.stet), count how many are needed, choose when to peel and to solve, and join the book. That's only tested. So the solver's rules aren't proved of a whole `Decoder`. Nor is it proved that one keeps the packets that it reads, takes them without a panic, or ever finishes, whether they come alone, in a save or in a recording. `stet add` still counts guards, loops and calls of `panic` in the proved code, since it doesn't read the claims that rule them out.
 
 **Checked at run time**
 - A book is only handed over if it has the 64-bit fingerprint that its packets announced.
@@ -233,7 +234,7 @@ A few percent of spare packets are nearly always enough for each block of severa
 - That a decoder's save has just the packets that it kept, and that one which goes on from it gives the same answers. The two are compared after every packet, with stops at random, and through restarts.
 - That schools which pool decode each block when plain Gaussian elimination on all their packets would. Three take each other's saves at random, and every answer and progress is compared.
 - That a save with bytes changed isn't whole, that bytes added to a finished one cost nothing, and that a decoder which follows nothing finds a damaged save's broadcast.
-- The order in which a recording's answers outrank each other, and which packets are found in one that's cut short or damaged (wire/stretches.stet, tests/salvage.tests). Each one that's found is checked again, as if it were heard alone.
+- The order in which a recording's answers outrank each other, and which packets are found in one that's cut short or damaged (wire/stretches.stet, tests/salvage.tests).
 - That the assembly doesn't panic, whatever a header announces. Made-up packets with symbols of any size are sent until every block is solved, and again after a restart. A save's packets go the same way.
 - That `Encoder.new` and `Decoder.save` don't panic, and that `progress` counts right.
 - That packets and labels stay the same from one version to the next, and that the first version's saves are still read.
