@@ -49,3 +49,34 @@ Water and Seeds are "Water runs downhill. " and "Seeds need sunlight. ", each re
 1. **Should a header be believed when it points past the recording's end?** Add one byte of 255 after the first three of Water's packets 0 to 59. The recording is `:damaged`, and all 59 sound packets are lost. The same byte in packet 2,000 of 0 to 2,060 leaves a school 51 short of a book that it had heard. That's the guess in NOTES.md's second question, but it hurts ordinary books, to protect those that hold packets. It happened in up to 1 of 300 recordings that had some 15 bursts of damage each.
 2. **Should a save survive a byte that's taken out or put in?** With its byte 50 taken out, a save of 2,000 packets gives none of them. It's `:not_needed`, and not whole. NOTES.md allows that, though its rule 11 says that damage costs only the packets near it.
 3. **Should a finished save survive damage to its header?** With one bit of the header's checksum changed, it's `:damaged`, even to a decoder whose label could vouch for the untouched book. That's as documented.
+
+## 2027-01-07: review of rewritten saves, memory, large sizes and the channel
+It found two more bugs, and neither touches an ordinary school with the default options. It found no wrong book, panic or hang. The last review's two bugs are still open.
+
+Water, Seeds, options and ranges are as in the last review.
+
+**Bugs**
+1. **Old bytes after a save's end can undo a restart, so that a school never finishes.** This needs one wrong packet with a good checksum, and a save that's written over the last one without shortening the file.
+   - Input: Water's packet 1,500 has a good checksum, but "oops" 256 times as its payload. A decoder made from Water's label hears packets 0 to 1,599, and makes a save of 1,689,644 bytes. It hears 1,600 to 3,199, restarts at 2,050, and makes a save of 1,213,388 bytes. Add the first save's last 476,256 bytes to the end of the second. A new decoder with that label takes the result, and then hears packets from 3,200 on.
+   - Right answer: it finishes by packet 4,102, as it does without those bytes. README.md and NOTES.md both say that bytes added at a save's end cost nothing, and the second save is all there and has only true packets.
+   - What it did: `:restarted` at packet 3,650, which lost the save's 1,149 packets and all those since. It finished at 5,704.
+   - Likewise, let a school hear the next 800 packets of that stream each evening, starting from its file and then writing its save over it in that way. It should finish on the sixth evening, after one restart, as it does if the file is replaced. After 200 evenings it had restarted 198 times and had no book, though it had heard only that one wrong packet.
+2. **With small blocks, a decoder takes up to 20 times the memory that README.md gives.**
+   - Input: ten megabytes of random bytes, with `Options { symbol_size: 16, max_block_symbols: 2 }`. `Decoder.new()` takes the packets in order from 0, with none lost.
+   - Right answer: about 100 MB. README.md says 10 times the book's size with 16-byte symbols, and has no exception for small blocks. NOTES.md allows small blocks, and allows tiny symbols "at the cost in memory that README.md gives".
+   - What it did: it peaked at 1.9 GB, with no encoder in the program, or 1.6 GB with half the packets lost. With the default blocks it took 80 MB, with blocks of 8 it took 530 MB, and with blocks of 4 it took 1 GB.
+   - Likewise, in blocks of 2, 256-byte symbols took 14 times the book's size (README.md says two or three), and 64-byte symbols took 49 times (it says 3.5). With one-byte symbols, a book of just one megabyte took 3 GB (it says 140 times).
+
+**What was tried**
+- 68,000 saves of 20,000 random books, each written over the school's last one, with some sectors left as they were. Each gave just the packets or the book that were still in place, and `is_whole` was always right.
+- Every symbol size from 1 to 65,535, with blocks on both sides of 64 KB, in random and constant books. Each had repeats and losses, and went on from a save near its end.
+- 4,000 blocks of 8,193 to 65,535 symbols, with packets in order and at steps of up to 2^39. None needed over 0.34% more packets than it has symbols.
+- A damaged recording and a whole, a damaged and a finished save, each over 4 GB.
+- Time and memory for 47 choices of options with half the packets lost, and a recording and a save of packets that the school already had, for 24.
+- 24 tasks that each encode, take recordings and pool under a deadline of 0 to 23 ms, on one core, on four, and in an unoptimized build.
+- The channel with its largest delay and outage, chances of 0 and 1, and neighboring seeds. The demo and the benchmark.
+
+**For the owner to decide**
+1. **Should README.md's example of going on keep another book's save?** It ignores `:other_book`, and then replaces catch.save. After two evenings of Water and one of the same program for Seeds, Water's 1,600 packets were gone, with no warning. Callers are likely to copy it.
+2. **Should the save of a decoder that follows nothing choose a book?** Written over a save of Seeds' packets 0 to 9 without shortening the file, it makes `Decoder.new()` follow Seeds for good, and turn Water away. A test asks for that, as a first sector that's left over. But NOTES.md says that such a save changes nothing, and that added bytes cost nothing.
+3. **Is "well under a second" meant for a school that's nearly done?** Take ten megabytes with 16-byte symbols, and a decoder with packets 0 to 625,008, so that every block is full and none is decoded. It took those packets in 0.15 s, but its own save then takes 0.7 to 0.9 s, where README.md says under 0.2 s. With the largest blocks, that state takes 1.5 to 1.7 s. With the default options it takes 10 ms.
