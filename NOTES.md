@@ -18,6 +18,7 @@
 10. Schools that pool whole saves decode a block exactly when plain Gaussian elimination on all their packets would, whoever takes whose, in any order and however often.
 11. No bytes given as a save can crash a decoder or give it a wrong book, and damage to an unfinished save costs only the packets near it.
 12. A recording of sound packets leaves a decoder just as hearing them one by one would.
+13. README.md's example of going on, which schools copy, never replaces another book's save.
 
 ## Other rules
 - The package guards against accidents, and not against someone who can transmit. Nothing is signed, and a block whose packets were hand-picked to defeat peeling takes cubic time: seconds at the default size, and many minutes at the largest.

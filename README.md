@@ -81,11 +81,19 @@ A new decoder that takes a whole save is just like the one that made it, so stop
 import io
 import school/fountain { Decoder, Encoder }
 
-fn main() {
+fn main() -> u8 {
   water = Encoder.new("Water runs downhill. ".repeat(100_000))
   var decoder = Decoder.for_label(water.label())
-  if io.exists("catch.save") {
-    receipt = decoder.receive_save(io.read("catch.save"))
+
+  // Each broadcast has a file of its own, so that one book's catch never replaces another's.
+  file: Path = "./{water.label()}.save"
+  if io.exists(file) {
+    receipt = decoder.receive_save(io.read(file))
+    if receipt.outcome == :other_book {
+      Console.print("{file} is another book's save. Move it away, and try again")
+      return 1
+    }
+
     if not receipt.is_whole { Console.print("The save was damaged, so some packets may be lost") }
   }
 
@@ -93,12 +101,20 @@ fn main() {
   first = u64(Random.below(1 << 40))
   for number in first..first + 800 { _ = decoder.receive(water.packet(number)) }
 
-  io.save("catch.save", decoder.save())
+  io.save(file, decoder.save())
   if decoder.progress() is some(progress) {
     Console.print("It needs at least {progress.needed_packets} more packets")
   }
+
+  0
 }
 ```
+
+To try it, make a program with `stet new evening tool empty`. In its folder, run `stet add DIR school/fountain`, and put the code above in src/main.stet. A new program isn't allowed to use any file, so add this line to its package.stet, under `limits src/main.stet`:
+
+    may edit ./*.save
+
+Then each `stet run` is one evening. To go on from a save that has another name, such as catch.save, first rename it to its broadcast's label in small letters, followed by `.save`.
 
 ## Pooling with a neighbor
 Any decoder can take any save of its book, and then knows all that both knew. It doesn't matter who takes whose, or how often.
@@ -238,6 +254,7 @@ A few percent of spare packets are nearly always enough for each block of severa
 - That the assembly doesn't panic, whatever a header announces. Made-up packets with symbols of any size are sent until every block is solved, and again after a restart. A save's packets go the same way.
 - That `Encoder.new` and `Decoder.save` don't panic, and that `progress` counts right.
 - That packets and labels stay the same from one version to the next, and that the first version's saves are still read.
+- That the example of going on builds as a new program, and leaves other books' saves alone (test/going_on.sh).
 - How many spare packets blocks need (test/overhead.stet), the time at full size (test/full_size.stet, test/saves.stet, test/recordings.stet), and the channel.
 
 The claims are beside the code, and the longer arguments are in code/proofs/, solver/proofs/, wire/proofs/ and solver/algebra.stet. `stet doc FILE --code` prints a file without them.
