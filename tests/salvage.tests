@@ -3,7 +3,7 @@
 import fountain { Decoder, Encoder, Options, SymbolSize }
 import random
 import fountain/channel { Channel, Conditions }
-import ./schools { forged, needs, recorded, school, water_book }
+import ./schools { forged, needs, recorded, school, seeds_book, water_book }
 import ../wire/recording
 
 fn found_in(bytes: [u8]) -> List<List<u8>> { recording.split(bytes).map(found => copy found) }
@@ -162,4 +162,44 @@ test "a header that nothing speaks against is believed, though noise could have 
   var bytes = recorded(short_seeds(), 0, 3)
   bytes[2..20].fill(0x11)
   expect found_in(bytes).is_empty()
+}
+
+// This is Seeds in two blocks of 5,250 symbols.
+fn fine_seeds() -> Encoder { Encoder.new(seeds_book(), Options { symbol_size: 200 }) }
+
+test "a stray byte in a packet's size costs only that packet, at the start or near the end" {
+  water = Encoder.new(water_book())
+  var early = recorded(water, 0, 59), late = recorded(water, 0, 2060)
+  early.insert(3, 255)
+  late.insert(2000 * 1056 + 3, 255)
+  var decoder = each(Decoder.for_label(water.label()), Decoder.new())
+  var other = copy decoder
+  expect decoder.receive_recording(early) == :kept and needs(decoder) == 1992
+  expect other.receive_recording(late) == :finished
+}
+
+test "a header with a wrong size and fingerprint doesn't hide the rest of the recording" {
+  water = Encoder.new(water_book())
+  var bytes = recorded(water, 0, 49)
+  bytes[3] = 255
+  bytes[12] = 0
+  var decoder = Decoder.for_label(water.label())
+  expect decoder.receive_recording(bytes) == :kept and needs(decoder) == 2002
+}
+
+test "nor does one that's all noise, between two books' packets" {
+  water = Encoder.new(water_book())
+  fine = fine_seeds()
+  var packets = List.filled_by(1000, n => fine.packet(u64(n)) + water.packet(u64(n)))
+  packets[950][2..20].fill(255)
+  var decoder = Decoder.for_label(water.label())
+  expect decoder.receive_recording(packets.flatten()) == :kept and needs(decoder) == 1051
+}
+
+test "nor does that of a first packet that's cut short" {
+  fine = fine_seeds()
+  bytes = Encoder.new(water_book()).packet(0)[..500] + recorded(fine, 0, 1)
+  var decoder = Decoder.new()
+  expect decoder.receive_recording(bytes) == :kept
+  expect decoder.label() == fine.label() and needs(decoder) == 10_498
 }
