@@ -203,3 +203,47 @@ test "nor does that of a first packet that's cut short" {
   expect decoder.receive_recording(bytes) == :kept
   expect decoder.label() == fine.label() and needs(decoder) == 10_498
 }
+
+// Tries every byte as the start of a packet, and pays no heed to damaged ones.
+fn plain_search(bytes: [u8]) -> List<List<u8>> {
+  var found = List<List<u8>>(), at: Size = 0
+  while bytes.le16(at + 2) is some(symbol_size) {
+    if bytes[at..].starts_with("F1")
+        and bytes.slice(at, at + symbol_size + 32) is some(piece)
+        and fountain.label_of(piece) is not none {
+      found.push(copy piece)
+      at += piece.size
+    } else {
+      at += 1
+    }
+  }
+
+  found
+}
+
+test "no damage to one packet of an ordinary book hides another, unless it passes for the last" (
+  seed: u32,
+) {
+  var rng = random.new(seed)
+  encoders = List.filled_by(rng.between(1, 3), _ => {
+    symbol_size = SymbolSize(rng.between(1, 1 << rng.below(11)))
+    Encoder.new(rng.bytes(5 * symbol_size), Options { symbol_size })
+  })
+
+  heard = List.filled_by(rng.between(1, 12), n => encoders[rng.below(encoders.size)].packet(u64(n)))
+  for index, sound in heard {
+    // Some bytes give way to any number of others, most often in the header.
+    start = rng.below(min(sound.size, 1 << rng.between(2, 11)))
+    end = min(start + rng.below(1 << rng.below(11)), sound.size)
+    damaged = concat([sound[..start], rng.bytes(rng.below(1 << rng.below(6))), sound[end..]])
+    rest = damaged + heard[index + 1..].flatten()
+
+    // This could be the last packet of a broadcast that's on the air, cut short.
+    if heard[..index].any(earlier => rest.starts_with(earlier[..20]) and rest.size < earlier.size) {
+      continue
+    }
+
+    bytes = heard[..index].flatten() + rest
+    expect found_in(bytes) == plain_search(bytes)
+  }
+}
