@@ -53,5 +53,5 @@
 - Each recording stands alone. A last packet that's cut short is dropped, and isn't joined to the next recording. Two packets that are joined and given as one packet are still `:damaged`.
 - Taking a recording of ten megabytes takes well under a second, damaged or not, unless its symbols or its blocks are tiny.
 - After damage in a recording, whether bytes were changed, lost or added, reading goes on at the next sound packet.
-- Sound packets inside a damaged packet's payload are dropped with it, if its end can be told. That's where its checksum passes with its first four bytes put right. Or it's where its header says, if another packet seems to start there or the recording stops by then. If it can't be told, every sound packet in the next 64 KB is taken.
+- Sound packets inside a damaged packet's payload are dropped with it, if its end can be told. That's where its checksum passes with its first four bytes put right. Or it's where its header says, if another packet seems to start there or the recording stops there. A header that points past the recording's end is believed only if an earlier sound packet of that recording is of the same broadcast. If it can't be told, every sound packet in the next 64 KB is taken.
 - That header isn't believed if a sound packet crosses the edge of its payload, or one inside is of the header's own book, or one inside carries on the broadcast of the last sound packet, a whole number of packets later.

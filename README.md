@@ -170,7 +170,7 @@ fn main() {
 The answer is the first of these that any packet gave: `:finished`, `:restarted`, `:kept`, `:not_needed`, `:other_book`. If there's none, it's `:damaged`, and nothing changes.
 - Each recording stands alone. A last packet that's cut short is dropped, and isn't joined to the next recording.
 - Other damaged packets are dropped too, and reading goes on at the next sound one.
-- What looks like a packet inside a damaged one's payload is left alone, since a book can have packets in it. If the damaged header is wrong about where that payload ends, the decoder may have to guess, which can cost up to 64 KB of packets (see NOTES.md).
+- What looks like a packet inside a damaged one's payload is left alone, since a book can have packets in it. But a header that points past the recording's end is believed only if an earlier sound packet of that recording is of the same broadcast. If the damaged header is wrong about where that payload ends, the decoder may have to guess, which can cost up to 64 KB of packets (see NOTES.md).
 
 ## The demo
 A dozen schools, each with its own bad reception, rebuild a made-up ten-megabyte book:

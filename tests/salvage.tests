@@ -117,13 +117,13 @@ test "packets inside a sound one's payload aren't taken" {
   expect waiting.receive_recording(each(carrier(0), concat(["noise", carrier(0)]))) == :other_book
 }
 
-test "nor are those inside a last packet that's cut anywhere" {
+test "nor are those inside a last packet that's cut anywhere, if its broadcast was heard before" {
   // With eight bytes before them, they're a whole number of packets from the carrier's start.
   (before, last): (List<List<u8>>, List<u8>) = each(
-    ([], carrier(0)),
-    ([], carrier(8)),
+    ([carrier(0)], carrier(0)),
     ([carrier(8)], carrier(8)),
-    ([short_seeds().packet(0)], carrier(0)),
+    ([carrier(0), short_seeds().packet(0)], carrier(0)),
+    ([carrier(8), carrier(0)], carrier(8)),
   )
 
   for size in 0..last.size { expect found_in(before.flatten() + last[..size]) == before }
@@ -158,10 +158,21 @@ test "a packet with a wrong size and other damage doesn't hide those of its own 
   expect decoder.save() == school(short_seeds(), 1, 3).save()
 }
 
-test "a header that nothing speaks against is believed, though noise could have made it" {
+test "a header that points past the end isn't believed just because nothing speaks against it" {
   var bytes = recorded(short_seeds(), 0, 3)
   bytes[2..20].fill(0x11)
-  expect found_in(bytes).is_empty()
+  expect found_in(bytes).flatten() == recorded(short_seeds(), 1, 3)
+}
+
+test "so a last packet that's cut short gives up those inside it, if its broadcast wasn't heard" {
+  // The third of these is the same book, cut in another way.
+  before: List<List<u8>> = each([], [short_seeds().packet(0)], [carrier(1)])
+  offset = each(0, 8)
+  last = carrier(offset)
+  for size in 0..last.size {
+    inside = recorded(short_seeds(), 1, u64(max(size - 28 - offset, 0) / 36))
+    expect found_in(before.flatten() + last[..size]).flatten() == before.flatten() + inside
+  }
 }
 
 // This is Seeds in two blocks of 5,250 symbols.

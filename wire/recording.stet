@@ -85,7 +85,7 @@ fn salvage(bytes: [u8], edit packets: List<[u8]>) {
       // A search for an end that failed went this far. Starting another sooner could take quadratic
       // time.
       if lost_at is some(start) and at - start >= packet.max_size { lost_at = none }
-    } else if lost_at is none and end_of_damaged(rest, at, packets.last()) is some(end) {
+    } else if lost_at is none and end_of_damaged(rest, at, packets) is some(end) {
       at = end
     } else {
       lost_at = lost_at else at
@@ -94,8 +94,8 @@ fn salvage(bytes: [u8], edit packets: List<[u8]>) {
   }
 }
 
-// Returns where a damaged packet ends, if that can be told. `previous` is the last sound one.
-fn end_of_damaged(rest: Rest, start: Size, previous: [u8]?) -> Size? {
+// Returns where a damaged packet ends, if that can be told. `earlier` has the sound ones so far.
+fn end_of_damaged(rest: Rest, start: Size, earlier: [[u8]]) -> Size? {
   require start < rest.bytes.size
 
   claim if result is some(end) { start < end <= rest.bytes.size }
@@ -104,16 +104,19 @@ fn end_of_damaged(rest: Rest, start: Size, previous: [u8]?) -> Size? {
   announced = announced_end(bytes, start)
   for end in start + packet.overhead + 1..=min(start + packet.max_size, bytes.size) {
     if end < bytes.size and not packet.seems_to_start(bytes[end..]) { continue }
-    if end == announced and is_believable(rest, start, end, previous) { return end }
+    if end == announced and is_believable(rest, start, end, earlier.last()) { return end }
 
     // If the damage is all in its tag and size, its checksum shows its true end.
     mended = crc.crc32c(0, packet.lead(end - start))
     if rest.crc32c(mended, start + packet.lead_size, end) == residue { return end }
   }
 
-  // What's left is a last packet that was cut short.
+  // What's left is a last packet that was cut short. Noise in a size looks the same, so a sound
+  // packet has to vouch for the header.
   end = try announced
-  if end > bytes.size and is_believable(rest, start, end, previous) { bytes.size } else { none }
+  own = broadcast_of(bytes[start..])
+  if end <= bytes.size or not earlier.any(sound => broadcast_of(sound) == own) { return none }
+  if is_believable(rest, start, end, earlier.last()) { bytes.size } else { none }
 }
 
 // Whether all the sound packets that start within a damaged one could be part of its payload.
