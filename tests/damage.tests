@@ -1,8 +1,8 @@
 // Saves that were cut short, changed or added to.
 
-import fountain { Decoder, Encoder, Options, SymbolSize }
+import fountain { Decoder, Encoder, Options, Outcome, SymbolSize }
 import random
-import ./schools { finishing_number, needs, not_whole, school, seeds_book, water_book }
+import ./schools { finishing_number, forged, needs, not_whole, school, seeds_book, water_book }
 
 fn inverted(bytes: [u8], start: Size, count: Size) -> List<u8> {
   var changed = copy bytes
@@ -172,4 +172,62 @@ test "a book that's made of another's save or packets isn't mistaken for them" {
   expect waiting.receive_save(unfinished) == not_whole(:other_book)
   expect taker.receive_save(unfinished) == not_whole(:kept) and taker.label() == encoder.label()
   expect waiting.receive_save(inverted(school(encoder, 0, 999).save(), 0, 1)) == not_whole(:damaged)
+}
+
+// Sends Water's packets, with both ends included. Packet 1,500 is wrong, but has a good checksum.
+// Returns the numbers of those that restarted or finished the book.
+fn mislead(edit decoder: Decoder, water: Encoder, first: u64, last: u64) -> List<(u64, Outcome)> {
+  var events = List<(u64, Outcome)>()
+  for number in first..=last {
+    sound = water.packet(number)
+    answer = decoder.receive(if number == 1500 { forged(sound, "oops".repeat(256)) } else { sound })
+    if answer is :restarted | :finished { events.push((number, answer)) }
+  }
+
+  events
+}
+
+test "old bytes after a save don't undo a restart" {
+  water = Encoder.new(water_book())
+  var maker = Decoder.for_label(water.label()), taker = Decoder.for_label(water.label())
+  expect mislead(edit maker, water, 0, 1599).is_empty()
+  older = maker.save()
+  expect mislead(edit maker, water, 1600, 3199) == [(2050, :restarted)]
+  newer = maker.save()
+  expect older.size == 1_689_644 and newer.size == 1_213_388
+
+  expect taker.receive_save(written_over(newer, older)) == not_whole(:kept) and needs(taker) == 902
+  expect mislead(edit taker, water, 3200, 5999) == [(4102, :finished)]
+}
+
+test "a school that never shortens its file restarts once, and finishes on the sixth evening" {
+  water = Encoder.new(water_book())
+  var file = List<u8>(), events = List<(u64, Outcome)>()
+  for evening in u64(1)..=6 {
+    var decoder = Decoder.for_label(water.label())
+    _ = decoder.receive_save(file)
+    for (_, answer) in mislead(edit decoder, water, (evening - 1) * 800, evening * 800 - 1) {
+      events.push((evening, answer))
+    }
+
+    file = written_over(decoder.save(), file)
+  }
+
+  expect events == [(3, :restarted), (6, :finished)]
+}
+
+test "the save of a decoder that follows nothing chooses no book, even written over one" {
+  bytes = written_over(Decoder.new().save(), school(Encoder.new(seeds_book()), 0, 9).save())
+  var taker = Decoder.new()
+  expect taker.receive_save(bytes) == not_whole(:not_needed) and taker.label() is none
+}
+
+test "an older save that's intact at the start is all that's taken, unless its header is lost" {
+  water = Encoder.new(water_book())
+  (header, needed) =
+    each((copy school(water, 0, 799).save()[..44], 1251), (List.filled(44, u8(0)), 451))
+
+  var taker = Decoder.for_label(water.label())
+  expect taker.receive_save(written_over(header, school(water, 0, 1599).save())) == not_whole(:kept)
+  expect needs(taker) == needed
 }
