@@ -1,6 +1,6 @@
 // Saves that were cut short, changed or added to.
 
-import fountain { Decoder, Encoder, Options, Outcome, SymbolSize }
+import fountain { Decoder, Encoder, Options, Outcome, Receipt, SymbolSize }
 import random
 import ./schools { finishing_number, forged, needs, not_whole, school, seeds_book, water_book }
 
@@ -230,4 +230,26 @@ test "an older save that's intact at the start is all that's taken, unless its h
   var taker = Decoder.for_label(water.label())
   expect taker.receive_save(written_over(header, school(water, 0, 1599).save())) == not_whole(:kept)
   expect needs(taker) == needed
+}
+
+test "whatever follows a whole save, any decoder takes just that save" (seed: u32) {
+  var rng = random.new(seed)
+  encoders = [short_water(), short_seeds()]
+
+  // Some follow nothing, some have no packets, and some are finished.
+  schools = List.filled_by(3, _ => {
+    encoder = encoders[rng.below(2)]
+    var decoder = if rng.chance(0.5) { Decoder.for_label(encoder.label()) } else { Decoder.new() }
+    for _ in 0..rng.below(1 << rng.below(7)) { _ = decoder.receive(encoder.packet(rng.next())) }
+    decoder
+  })
+
+  saved = schools[0].save()
+  other = schools[1].save()
+  for bytes in [written_over(saved, other), saved + other, saved + rng.bytes(rng.below(100))] {
+    var taker = copy schools[2], plain = copy schools[2]
+    outcome = plain.receive_save(saved).outcome
+    expect taker.receive_save(bytes) == Receipt { outcome, is_whole: bytes == saved }
+    expect taker.save() == plain.save()
+  }
 }

@@ -121,6 +121,15 @@ pub proof fn only_one_size_is_whole(short: [u8], long: [u8], followed: Broadcast
     or not (read(long, followed)?.is_whole else false)
 }
 
+// Whatever is added after a whole save, any reader gets just what was saved.
+pub proof fn added_bytes_change_nothing(saved: [u8], longer: [u8], followed: Broadcast?) {
+  require saved.is_prefix_of(longer), saved.size < longer.size <= Size.max_items()
+
+  claim if read(saved, followed) is some(found) and found.is_whole {
+    read(longer, followed) == Contents { ..found, is_whole: false }
+  }
+}
+
 // A record whose own bytes are left alone stays sound, whatever happens to the rest of the save.
 pub proof fn damage_stays_put(saved: [u8], damaged: [u8], index: Int, kept: Packet) {
   spec start = start_of(kept.broadcast, index)
