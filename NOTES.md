@@ -16,9 +16,10 @@
 8. A label always reads back as the broadcast that it was made for, and no text given as a label can crash the program.
 9. Stopping costs nothing: a school that goes on from a whole save finishes on the very packet that would have finished it anyway.
 10. Schools that pool whole saves decode a block exactly when plain Gaussian elimination on all their packets would, whoever takes whose, in any order and however often.
-11. No bytes given as a save can crash a decoder or give it a wrong book, and damage to an unfinished save costs only the packets near it.
+11. No bytes given as a save can crash a decoder or give it a wrong book, and bytes that are changed in an unfinished save, or cut off it, cost only the packets near them, unless they leave another save intact at its start.
 12. A recording of sound packets leaves a decoder just as hearing them one by one would.
 13. README.md's example of going on, which schools copy, never replaces another book's save.
+14. Bytes added after a whole save change nothing but the report of whether it's whole.
 
 ## Other rules
 - The package guards against accidents, and not against someone who can transmit. Nothing is signed, and a block whose packets were hand-picked to defeat peeling takes cubic time: seconds at the default size, and many minutes at the largest.
@@ -42,9 +43,10 @@
 - A decoder that follows nothing starts to follow a save's broadcast, even if the save has no packets. The save of such a decoder is `:not_needed` to all, and changes nothing.
 - A finished decoder's whole save finishes any unfinished decoder of that broadcast, whatever that one held. A finished decoder never changes.
 - Whatever the answer, the caller learns whether the save was whole. One that's cut short, or has bytes changed or added at its end, isn't.
-- In an unfinished save, each stretch of n bytes that's changed or cut off the end costs at most n / symbol size + 2 packets. Bytes added at the end of any save cost nothing. Bytes put in or taken out elsewhere cost all that follows them.
+- A save that's all there and unchanged ends where its header says. Whatever follows is ignored, of any book. This comes before the other rules for damaged saves.
+- In an unfinished save, each stretch of n bytes that's changed or cut off the end costs at most n / symbol size + 2 packets. Bytes put in or taken out before its end cost all that follows them.
 - Any other damage to a finished save costs its whole book.
-- If a save has sound parts of two broadcasts, a decoder takes the parts of the one that it follows, if there are any. Otherwise the save counts as that of the broadcast with the most sound bytes, not counting any past the end that a sound header gives.
+- If a damaged save has sound parts of two broadcasts, a decoder takes the parts of the one that it follows, if there are any. Otherwise the save counts as that of the broadcast with the most sound bytes, not counting any past the end that a sound header gives.
 - If nothing of a save can be read, the answer is `:damaged`, and nothing changes. If only its header can, it counts as a save with no packets that isn't whole.
 - Progress says how many more packets are needed, at the least. Each block that isn't decoded counts its symbols less the packets kept for it, but at least 1. Asking takes the same time however many blocks there are.
 - Making or taking a save of a ten-megabyte book takes well under a second, damaged or not, unless its symbols are just a few bytes or it was made to be slow. Memory follows what a save holds, and not what it announces.

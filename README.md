@@ -136,12 +136,13 @@ fn main() {
 ```
 
 A save is 44 bytes and then the packets that were kept, or the book once it's finished (see wire/save.stet). If it's damaged, `is_whole` is false, and the decoder takes what's sound:
+- A save that's all there and unchanged ends where its header says, and whatever follows is ignored, of any book. So a save can be written over a longer one without shortening the file. This comes before the other rules, and has a cost: if a failed write leaves the older save intact at the start, only that one is taken.
 - In an unfinished save, each stretch of n bytes that's changed or cut off the end costs at most n / symbol size + 2 packets, even at its very start.
-- Bytes added at the end cost nothing.
-- A finished save has nothing to spare, so any other damage costs its whole book. Keep the book itself too.
+- Bytes that are put in or taken out cost all the packets after them.
+- A finished save has nothing to spare, so any damage before its end, even to its header, costs its whole book. Keep the book itself too.
 - If nothing can be read, the outcome is `:damaged`, and nothing changes.
 
-A save that was written over another book's can have sound parts of both. A decoder that's made from a label takes its own book's, while `Decoder.new()` has to guess (see NOTES.md).
+A damaged save that was written over another can have sound parts of both. If they're of one book, all are taken, even packets that a restart had dropped. If they're of two, a decoder that's made from a label takes its own book's, while `Decoder.new()` has to guess (see NOTES.md).
 
 ## Taking a recording
 Some radios write the packets that they hear end to end, in a recording. A decoder takes one in a single call, and each packet counts as if it had been heard alone. They can be of any books, with any sizes of symbol.
@@ -220,8 +221,8 @@ A few percent of spare packets are nearly always enough for each block of severa
 **Saves**
 - Reading a save's bytes always ends and never panics, whatever they are. It gives no packet that isn't there with a good checksum, and no book without its broadcast's size and fingerprint.
 - What's written into a save reads back as whole, with the same broadcast, and the same book or the same packets in the same order. A save of packets is 44 bytes larger than they are.
-- A whole save is no longer whole if it's cut short or added to.
-- A stretch of n bytes touches at most n / symbol size + 2 of a save's packets. Every packet that's unchanged and in its place is still read for a decoder that follows its broadcast, unless the damage has made the bytes into another whole save or a finished one. Bytes that are put in or taken out move all the later packets, which are then lost.
+- A whole save is no longer whole if it's cut short or added to. Bytes that are added after it change nothing else that's read, whatever they are.
+- A stretch of n bytes touches at most n / symbol size + 2 of a save's packets. Every packet that's unchanged and in its place is still read for a decoder that follows its broadcast, unless the bytes now start with another save that's all there and unchanged. Bytes that are put in or taken out move all the later packets, which are then lost.
 - A save that's `:damaged` or `:other_book` leaves the decoder exactly as it was, and so does any save once it's finished. A decoder keeps to its broadcast, or if it had none, follows the save's.
 - `receive_save` answers `:finished` exactly when the book appears. A saved book that's read finishes any unfinished decoder of its broadcast.
 
@@ -249,7 +250,7 @@ A few percent of spare packets are nearly always enough for each block of severa
 - That a decoder made from a label gives the same answer to each of its book's packets as one that heard nothing else, and so finishes on the same packet.
 - That a decoder's save has just the packets that it kept, and that one which goes on from it gives the same answers. The two are compared after every packet, with stops at random, and through restarts.
 - That schools which pool decode each block when plain Gaussian elimination on all their packets would. Three take each other's saves at random, and every answer and progress is compared.
-- That a save with bytes changed isn't whole, that bytes added to a finished one cost nothing, and that a decoder which follows nothing finds a damaged save's broadcast.
+- That a save with bytes changed isn't whole, and that a decoder which follows nothing finds a damaged save's broadcast.
 - The order in which a recording's answers outrank each other, and which packets are found in one that's cut short or damaged (wire/stretches.stet, tests/salvage.tests).
 - That the assembly doesn't panic, whatever a header announces. Made-up packets with symbols of any size are sent until every block is solved, and again after a restart. A save's packets go the same way.
 - That `Encoder.new` and `Decoder.save` don't panic, and that `progress` counts right.

@@ -132,11 +132,21 @@ test "bytes added at the end cost nothing, even if they're a longer save of anot
 test "a first sector that's left over from another save costs only the packets in it" {
   water = Encoder.new(water_book())
   seeds = Encoder.new(seeds_book())
-  other = each(school(water, 0, 9), school(seeds, 0, 999), school(seeds, 0, 2050), Decoder.new())
+  other = each(school(water, 2000, 2009), school(seeds, 0, 999), school(seeds, 0, 2050))
   bytes = written_over(other.save().first_items(4096), school(water, 0, 999).save())
   var taker = each(Decoder.new(), Decoder.for_label(water.label()))
   expect taker.receive_save(bytes) == not_whole(:kept) and taker.label() == water.label()
   expect needs(taker) is some(needed) and needed <= 1057
+}
+
+test "but if that sector leaves the other save intact, only that one is taken" {
+  water = Encoder.new(water_book())
+  other = each(school(water, 0, 9), Decoder.new()).save()
+  bytes = written_over(other.first_items(4096), school(water, 0, 999).save())
+  var taker = each(Decoder.new(), Decoder.for_label(water.label()))
+  var plain = copy taker
+  expect taker.receive_save(bytes) == not_whole(plain.receive_save(other).outcome)
+  expect taker.save() == plain.save()
 }
 
 test "of two books' saves that were mixed, each decoder takes its own book's part" {

@@ -12,6 +12,9 @@
 // be read with no help from the rest, and only counts in its own place: a packet inside a payload,
 // or a second save after the end, isn't mistaken for one.
 //
+// A save that's all there and unchanged ends where its header says. What follows may be left over
+// from an older save, with packets that were dropped since, so it's ignored.
+//
 // Numbers are little-endian. Later versions have to read all this, so a change needs a new tag.
 
 must not panic
@@ -99,8 +102,10 @@ pub fn read(bytes: [u8], followed: Broadcast?) -> Contents? {
   claim terminates
   claim if result is some(found) { found.is_consistent() }
   claim if result is some(found) and found.is_whole { announces_its_size(bytes) }
+  claim if result is some(found) and found.book is not none { found.is_whole or is_added_to(bytes) }
 
-  // It makes up no packet, and misses no sound record of the broadcast that it settles on.
+  // It makes up no packet, and misses no sound record of the broadcast that it settles on. For an
+  // intact save with more bytes after it, see `added_bytes_change_nothing`.
   claim if result is some(found) {
     every kept in found.packets {
       any index: Int { has_record(bytes, index, kept) }
@@ -108,58 +113,50 @@ pub fn read(bytes: [u8], followed: Broadcast?) -> Contents? {
   }
 
   claim if result is some(found) and found.book is none and found.broadcast is some(broadcast) {
-    has_every_record(found.packets, bytes, broadcast)
+    has_every_record(found.packets, bytes, broadcast) or is_added_to(bytes)
   }
 
   // One sound record of the reader's own broadcast settles it, unless the save is another's and
-  // whole.
+  // intact.
   claim every index: Int, kept: Packet {
     if has_record(bytes, index, kept) and followed == kept.broadcast {
-      result is some(found) and (found.broadcast == followed or found.is_whole)
+      result is some(found)
+        and (found.broadcast == followed or found.is_whole or is_added_to(bytes))
     }
   }
 
   header = load_header(bytes)
-  if header is some(sound) and read_whole(bytes, sound) is some(contents) { return contents }
+  if header is some(sound) and read_intact(bytes, sound) is some(contents) { return contents }
   broadcast = likeliest_broadcast(bytes, header, followed) else {
     return if header is none { none } else { Contents { broadcast: none, is_whole: false } }
-  }
-
-  if header is some(sound)
-      and sound.broadcast == broadcast
-      and book_in(bytes, sound) is some(book) {
-    return Contents { broadcast, book, is_whole: false }
   }
 
   // This goes on past the end that the header gives, which may be left over from an earlier save.
   Contents { broadcast, packets: sound_packets(bytes, broadcast), is_whole: false }
 }
 
-fn read_whole(bytes: [u8], header: Header) -> Contents? {
+// Returns none unless the save that the header describes is all there and unchanged.
+fn read_intact(bytes: [u8], header: Header) -> Contents? {
   require bytes.size >= header_size
 
-  body = bytes[header_size..]
-  if u64(body.size) != header.body_size or packet.fingerprint(body) != header.digest { return none }
+  if header.body_size > u64(bytes.size - header_size) { return none }
+  saved = bytes[..header_size + Int(header.body_size)]
+  body = saved[header_size..]
+  if packet.fingerprint(body) != header.digest { return none }
+
+  is_whole = saved.size == bytes.size
   broadcast = header.broadcast else {
-    return if body.is_empty() { Contents { broadcast: none, is_whole: true } } else { none }
+    return if body.is_empty() { Contents { broadcast: none, is_whole } } else { none }
   }
 
   if header.kind == :book {
-    book = try book_in(bytes, header)
-    return if book.size == body.size { Contents { broadcast, book, is_whole: true } } else { none }
+    is_its_book = body.size == broadcast.layout.book_size and header.digest == broadcast.fingerprint
+    return if is_its_book { Contents { broadcast, book: body, is_whole } } else { none }
   }
 
-  packets = sound_packets(bytes, broadcast)
-  if record_start(broadcast, packets.size) != bytes.size { return none }
-  Contents { broadcast, packets, is_whole: true }
-}
-
-// Returns a finished save's book, if it's all there and has its broadcast's fingerprint.
-fn book_in(bytes: [u8], header: Header) -> [u8]? {
-  if header.kind != :book { return none }
-  broadcast = try header.broadcast
-  book = try bytes.slice(header_size, header_size + broadcast.layout.book_size)
-  if packet.fingerprint(book) == broadcast.fingerprint { book } else { none }
+  packets = sound_packets(saved, broadcast)
+  if record_start(broadcast, packets.size) != saved.size { return none }
+  Contents { broadcast, packets, is_whole }
 }
 
 // Says whose a damaged save is. If it was written over another book's, it can have sound parts of
@@ -170,10 +167,9 @@ fn likeliest_broadcast(bytes: [u8], header: Header?, followed: Broadcast?) -> Br
     return own
   }
 
-  // Bytes that were added at the end get no say, and nor do those inside a book.
+  // Bytes that were added at the end get no say.
   var end = bytes.size
   if header is some(sound) and announced is not none {
-    if book_in(bytes, sound) is not none { return announced }
     end = header_size + Int(min(sound.body_size, u64(bytes.size)))
   }
 

@@ -71,6 +71,14 @@ spec fn is_sealed(bytes: [u8], kind: Kind, broadcast: Broadcast?) -> Bool {
     and header.digest == packet.fingerprint(bytes[header_size..])
 }
 
+// Whether the bytes are a save that's all there and unchanged, and then some more.
+pub spec fn is_added_to(bytes: [u8]) -> Bool {
+  bytes.size <= Size.max_items()
+    and load_header(bytes) is some(header)
+    and header.body_size < bytes.size - header_size
+    and header.digest == packet.fingerprint(bytes[header_size..header_size + header.body_size])
+}
+
 pub spec fn announces_its_size(bytes: [u8]) -> Bool {
   bytes.size >= header_size and bytes.load_le64(24) == bytes.size - header_size
 }
