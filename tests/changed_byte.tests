@@ -1,7 +1,8 @@
 // One changed byte in a recording costs just its own packet, whatever the books hold.
 
-import fountain { Decoder, Encoder, Options }
-import ./schools { recorded, school, seeds_book, water_book }
+import fountain { Decoder, Encoder, Options, SymbolSize }
+import random
+import ./schools { forged, found_in, recorded, school, seeds_book, water_book }
 
 // Returns a book's first packet, which now says that its symbol has 512 bytes and not 1,024.
 fn with_half_its_size(book: [u8]) -> List<u8> {
@@ -25,4 +26,81 @@ test "one that ends at a packet inside a book doesn't choose a new decoder's boo
   expect decoder.receive_recording(damaged + recorded(Encoder.new(water_book()), 0, 2050))
     == :finished
   expect decoder.book() == water_book().bytes
+}
+
+// Each of its packets has 36 bytes.
+fn inner_book() -> Encoder {
+  Encoder.new("Seeds need sunlight.", Options { symbol_size: 4 })
+}
+
+// Returns a packet of the book with this title, with any payload.
+fn carrying(title: Str, payload: [u8]) -> List<u8> {
+  forged(Encoder.new(title, Options { symbol_size: SymbolSize(payload.size) }).packet(0), payload)
+}
+
+// Returns 16 of its packets, each after a gap that could be the checksum of one that ends there.
+fn spaced_packets() -> List<u8> {
+  inner = inner_book()
+  List.filled_by(16, number => concat(["    ", inner.packet(u64(number))])).flatten()
+}
+
+test "any value of a byte at a packet's edges costs just that packet, however others lie in it" {
+  // From byte 28 on, the inner packets are in step with one before the carrier. If they lack their
+  // first or last byte, a changed byte can supply it.
+  inner = inner_book()
+  sound = carrying("Soil", recorded(inner, 1, 3)[each(0, 1, 28)..each(104, 107, 108)])
+  (before, after): (List<List<u8>>, List<List<u8>>) =
+    each(([], []), ([inner.packet(0)], [inner.packet(4), copy sound]))
+
+  for at in [0, 1, 2, 3, 27, sound.size - 4] {
+    var damaged = copy sound
+    for flipped in u8(1)..=255 {
+      damaged[at] = sound[at] ^ flipped
+      expect found_in(concat([before.flatten(), damaged, after.flatten()])) == before + after
+    }
+  }
+}
+
+test "so does any size at all, even after a packet with other damage" {
+  inner = inner_book()
+  sound = carrying("Soil", spaced_packets())
+  var noisy = carrying("Rain", recorded(inner, 17, 18)), damaged = copy sound
+  noisy[12..24].fill(0)
+  before = each(List<u8>(), noisy)
+  for size in 0..700 {
+    if size + 32 == sound.size { continue }
+    damaged.store_le16(2, u16(size))
+    expect found_in(concat([before, damaged, inner.packet(0)])) == [inner.packet(0)]
+  }
+}
+
+// Returns a packet of an ordinary book, or one whose payload is a piece of a recording or a text.
+fn any_packet(edit rng: random.Rng) -> List<u8> {
+  size = rng.between(1, 1 << rng.between(5, 9))
+  title = "Book {rng.below(2)}"
+  match rng.below(4) {
+    0 => inner_book().packet(rng.next())
+    1 => carrying(title, "Press F1. ".repeat(size).bytes[..size])
+    2 => carrying(title, recorded(inner_book(), 0, 15)[rng.below(36)..][..size])
+    else => carrying(title, spaced_packets()[rng.below(40)..][..size])
+  }
+}
+
+test "a changed byte in each of any packets costs just those, whatever they hold" (seed: u32) {
+  var rng = random.new(seed)
+  sent = List.filled_by(rng.between(1, 8), _ => any_packet(edit rng))
+  for _ in 0..50 {
+    var bytes = List<u8>(), sound = List<List<u8>>()
+    for heard in sent {
+      bytes.extend(heard)
+      if rng.chance(0.7) {
+        sound.push(heard)
+      } else {
+        at = if rng.chance(0.5) { rng.between(2, 3) } else { rng.below(heard.size) }
+        bytes[bytes.size - heard.size + at] ^= u8(rng.between(1, 255))
+      }
+    }
+
+    expect found_in(bytes) == sound
+  }
 }

@@ -3,10 +3,8 @@
 import fountain { Decoder, Encoder, Options, SymbolSize }
 import random
 import fountain/channel { Channel, Conditions }
-import ./schools { forged, needs, recorded, school, seeds_book, water_book }
+import ./schools { forged, found_in, needs, recorded, school, seeds_book, water_book }
 import ../wire/recording
-
-fn found_in(bytes: [u8]) -> List<List<u8>> { recording.split(bytes).map(found => copy found) }
 
 test "a damaged packet costs only itself, and doesn't choose a new decoder's book" {
   water = Encoder.new(water_book())

@@ -2,6 +2,7 @@
 
 import fountain { Decoder, Encoder, Outcome, Receipt }
 import ../wire/packet
+import ../wire/recording
 
 // With the default options, each of these books is one block of 2,051 symbols.
 pub fn water_book() -> Text { "Water runs downhill. ".repeat(100_000) }
@@ -23,6 +24,8 @@ pub fn recorded(encoder: Encoder, first: u64, last: u64) -> List<u8> {
   for number in first..=last { bytes.extend(encoder.packet(number)) }
   bytes
 }
+
+pub fn found_in(bytes: [u8]) -> List<List<u8>> { recording.split(bytes).map(found => copy found) }
 
 // Sends the packets from this one on, and returns the number of the one that finishes the book.
 pub fn finishing_number(edit decoder: Decoder, encoder: Encoder, first: u64) -> u64 {
