@@ -20,6 +20,7 @@
 12. A recording of sound packets leaves a decoder just as hearing them one by one would.
 13. README.md's example of going on, which schools copy, never replaces another book's save.
 14. Bytes added after a whole save change nothing but the report of whether it's whole.
+15. One changed byte in a recording costs just its own packet, whatever the books hold.
 
 ## Other rules
 - The package guards against accidents, and not against someone who can transmit. Nothing is signed, and a block whose packets were hand-picked to defeat peeling takes cubic time: seconds at the default size, and many minutes at the largest.
@@ -55,5 +56,6 @@
 - Each recording stands alone. A last packet that's cut short is dropped, and isn't joined to the next recording. Two packets that are joined and given as one packet are still `:damaged`.
 - Taking a recording of ten megabytes takes well under a second, damaged or not, unless its symbols or its blocks are tiny.
 - After damage in a recording, whether bytes were changed, lost or added, reading goes on at the next sound packet.
-- Sound packets inside a damaged packet's payload are dropped with it, if its end can be told. That's where its checksum passes with its first four bytes put right. Or it's where its header says, if another packet seems to start there or the recording stops there. A header that points past the recording's end is believed only if an earlier sound packet of that recording is of the same broadcast. If it can't be told, every sound packet in the next 64 KB is taken.
-- That header isn't believed if a sound packet crosses the edge of its payload, or one inside is of the header's own book, or one inside carries on the broadcast of the last sound packet, a whole number of packets later.
+- Sound packets inside a damaged packet's payload are dropped with it, if its end can be told. That's where its checksum passes with its first four bytes put right. Failing that, it's where its header says, if another packet seems to start there or the recording stops there. A header that points past the recording's end is believed only if an earlier sound packet of that recording is of the same broadcast. If it can't be told, every sound packet in the next 64 KB is taken.
+- That header isn't believed if a sound packet inside it is of its own book, or runs to its very end. Nor is it if one crosses the edge of its payload, or carries on the broadcast of the last sound packet a whole number of packets later, unless one changed byte would explain the damage.
+- So that noise can't make a recording slow, the searches for ends that lie beyond believed headers cover no more in all than has been read since the first damage, plus 1 MB. While that's used up, the header stands.

@@ -171,6 +171,7 @@ fn main() {
 The answer is the first of these that any packet gave: `:finished`, `:restarted`, `:kept`, `:not_needed`, `:other_book`. If there's none, it's `:damaged`, and nothing changes.
 - Each recording stands alone. A last packet that's cut short is dropped, and isn't joined to the next recording.
 - Other damaged packets are dropped too, and reading goes on at the next sound one.
+- One changed byte in a recording costs just its own packet, whatever the books hold.
 - What looks like a packet inside a damaged one's payload is left alone, since a book can have packets in it. But a header that points past the recording's end is believed only if an earlier sound packet of that recording is of the same broadcast. If the damaged header is wrong about where that payload ends, the decoder may have to guess, which can cost up to 64 KB of packets (see NOTES.md).
 
 ## The demo
@@ -251,7 +252,7 @@ A few percent of spare packets are nearly always enough for each block of severa
 - That a decoder's save has just the packets that it kept, and that one which goes on from it gives the same answers. The two are compared after every packet, with stops at random, and through restarts.
 - That schools which pool decode each block when plain Gaussian elimination on all their packets would. Three take each other's saves at random, and every answer and progress is compared.
 - That a save with bytes changed isn't whole, and that a decoder which follows nothing finds a damaged save's broadcast.
-- The order in which a recording's answers outrank each other, and which packets are found in one that's cut short or damaged (wire/stretches.stet, tests/salvage.tests).
+- The order in which a recording's answers outrank each other, and which packets are found in one that's cut short or damaged (wire/stretches.stet, tests/salvage.tests). That includes the rule that one changed byte costs just its own packet (tests/changed_byte.tests).
 - That the assembly doesn't panic, whatever a header announces. Made-up packets with symbols of any size are sent until every block is solved, and again after a restart. A save's packets go the same way.
 - That `Encoder.new` and `Decoder.save` don't panic, and that `progress` counts right.
 - That packets and labels stay the same from one version to the next, and that the first version's saves are still read.

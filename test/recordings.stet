@@ -31,6 +31,12 @@ fn try_options(limit: Duration, title: Str, options: Options) {
   take_within(limit, "{title}, with bad spots", bytes, :finished)
   for at in 3..bytes.size by 2 * packet_size { bytes[at] = ~bytes[at] }
   take_within(limit, "{title}, with wrong sizes", bytes, :kept)
+
+  // No header here shows where a search for an earlier packet's true end could stop.
+  var strangers = List.filled_by(count, number => encoder.packet(u64(number)))
+  for edit stranger in strangers { stranger[12..20].copy_from(rng.bytes(8)) }
+  take_within(limit, "{title}, with wrong fingerprints", strangers.flatten(), :damaged)
+
   for at in 0..bytes.size by 8 { bytes[at] ^= 2 }
   take_within(limit, "{title}, ruined", bytes, :damaged)
 }

@@ -74,6 +74,16 @@ test "so does any size at all, even after a packet with other damage" {
   }
 }
 
+test "and so it does after a long stretch of noise, once a packet or two have come through" {
+  water = Encoder.new(water_book())
+  var noisy = List.filled_by(200, number => water.packet(u64(number)))
+  for number, edit heard in noisy { heard[12..20].fill(u8(number)) }
+  var damaged = carrying("Soil", spaced_packets())
+  damaged.store_le16(2, 12)
+  sound = [water.packet(200), water.packet(201)]
+  expect found_in(concat([noisy.flatten(), sound[0], damaged, sound[1]])) == sound
+}
+
 // Returns a packet of an ordinary book, or one whose payload is a piece of a recording or a text.
 fn any_packet(edit rng: random.Rng) -> List<u8> {
   size = rng.between(1, 1 << rng.between(5, 9))

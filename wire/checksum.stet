@@ -1,5 +1,5 @@
 // Why a CRC-32C can be tested without being cut off from the bytes that it follows, and why it
-// catches any damage to four bytes in a row.
+// catches any damage to four bytes in a row. It also shows when just one byte may be wrong.
 
 import crc { Crc }
 
@@ -7,6 +7,27 @@ import crc { Crc }
 pub const residue: u32 = 0x4867_4bc7
 
 const polynomial: u32 = 0x82f6_3b78
+
+// Whether changing just one of these bytes would make them pass their checksum. That holds by
+// chance for up to one in 256 of the longest packets with other damage.
+pub fn is_one_byte_off(bytes: [u8]) -> Bool {
+  // A wrong byte is added to the register's low bits, and then shifted along with each later byte.
+  var error = crc.crc32c(0, bytes) ^ residue
+  for _ in bytes {
+    for _ in 0..8 { error = unshifted(error) }
+    if 0 < error < 256 { return true }
+  }
+
+  false
+}
+
+// Takes a register back by one bit.
+fn unshifted(register: u32) -> u32 {
+  claim Crc.shift_one_bit(result, polynomial) == register by bits
+
+  low = register >> 31
+  ((register ^ (polynomial * low)) <<% 1) | low
+}
 
 pub proof fn residue_shows_checksum(bytes: [u8]) {
   require bytes.size >= 4

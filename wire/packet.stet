@@ -117,6 +117,11 @@ pub fn seems_to_start(bytes: [u8]) -> Bool {
   bytes.get(0) == tag[0] or bytes.get(1) == tag[1]
 }
 
+// Whether two headers have the same fingerprint, allowing for damage to half of it.
+pub fn seem_to_share_a_book(a: [u8], b: [u8]) -> Bool {
+  a.le32(12) == b.le32(12) or a.le32(16) == b.le32(16)
+}
+
 // Reads the start of a header. Returns none if it's of another format, or impossible.
 pub inline fn load_broadcast(bytes: [u8]) -> Broadcast? {
   require bytes.size >= broadcast_size

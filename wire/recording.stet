@@ -7,12 +7,16 @@
 must not panic
 
 import crc
-import ./checksum { residue }
+import ./checksum { is_one_byte_off, residue }
 import ./packet { Broadcast }
 import ./stretches { Stretches }
 
 // A recording from its first damaged packet on.
 type Rest = Stretches where it.longest == packet.max_size
+
+// Searching 64 KB beyond each damaged packet could take quadratic time. So all those searches
+// together only cover as many bytes as have been read, and this many more.
+const spare_overshoot = 16 * packet.max_size
 
 // Returns a recording's sound packets, in order.
 pub fn split(bytes: [u8]) -> List<[u8]> {
@@ -76,7 +80,7 @@ fn salvage(bytes: [u8], edit packets: List<[u8]>) {
 
   // Without its type here, an unoptimized build copies this at each call.
   rest: Rest = Stretches.new(bytes, packet.max_size)
-  var at: Size = 0, lost_at: Size? = none
+  var at: Size = 0, lost_at: Size? = none, overshoot = 0
   while at < bytes.size {
     if sound_packet(rest, at) is some(found) {
       packets.push(found)
@@ -85,7 +89,7 @@ fn salvage(bytes: [u8], edit packets: List<[u8]>) {
       // A search for an end that failed went this far. Starting another sooner could take quadratic
       // time.
       if lost_at is some(start) and at - start >= packet.max_size { lost_at = none }
-    } else if lost_at is none and end_of_damaged(rest, at, packets) is some(end) {
+    } else if lost_at is none and end_of_damaged(rest, at, packets, edit overshoot) is some(end) {
       at = end
     } else {
       lost_at = lost_at else at
@@ -95,21 +99,32 @@ fn salvage(bytes: [u8], edit packets: List<[u8]>) {
 }
 
 // Returns where a damaged packet ends, if that can be told. `earlier` has the sound ones so far.
-fn end_of_damaged(rest: Rest, start: Size, earlier: [[u8]]) -> Size? {
+// `overshoot` counts all the bytes that have been searched beyond the ends that headers gave.
+fn end_of_damaged(rest: Rest, start: Size, earlier: [[u8]], edit overshoot: Int) -> Size? {
   require start < rest.bytes.size
 
   claim if result is some(end) { start < end <= rest.bytes.size }
 
   bytes = rest.bytes
   announced = announced_end(bytes, start)
+  var believed: Size? = none
   for end in start + packet.overhead + 1..=min(start + packet.max_size, bytes.size) {
-    if end < bytes.size and not packet.seems_to_start(bytes[end..]) { continue }
-    if end == announced and is_believable(rest, start, end, earlier.last()) { return end }
+    if believed is not none {
+      if overshoot >= start + spare_overshoot { break }
+      overshoot += 1
+    }
 
-    // If the damage is all in its tag and size, its checksum shows its true end.
+    if end < bytes.size and not packet.seems_to_start(bytes[end..]) { continue }
+
+    // If the damage is all in its tag and size, its checksum shows its true end. That outranks the
+    // header, so the search goes on to the book's next packet, which can't be inside this one.
     mended = crc.crc32c(0, packet.lead(end - start))
     if rest.crc32c(mended, start + packet.lead_size, end) == residue { return end }
+    if end == announced and is_believable(rest, start, end, earlier.last()) { believed = end }
+    if believed is not none and packet.seem_to_share_a_book(bytes[start..], bytes[end..]) { break }
   }
+
+  if believed is not none { return believed }
 
   // What's left is a last packet that was cut short. Noise in a size looks the same, so a sound
   // packet has to vouch for the header.
@@ -124,29 +139,29 @@ fn is_believable(rest: Rest, start: Size, end: Int, previous: [u8]?) -> Bool {
   require start < rest.bytes.size
 
   own = broadcast_of(rest.bytes[start..])
-  var at = start + 1
+  var at = start + 1, is_doubtful = false
   while at < min(end, rest.bytes.size) {
     found = sound_packet(rest, at) else {
       at += 1
       continue
     }
 
-    if at < start + packet.header_size or at + found.size > end - packet.checksum_size {
-      return false
-    }
-
-    // A book can't hold its own fingerprint. And a stream that goes on in step is far likelier to
-    // have had noise in it than to have been copied into another book.
+    // A packet that runs to the very end isn't payload, and a book can't hold its own fingerprint.
     broadcast = broadcast_of(found)
-    if broadcast?.fingerprint == own?.fingerprint { return false }
-    if (at - start) % found.size == 0 and broadcast == broadcast_of(previous else []) {
-      return false
+    if at + found.size >= end or broadcast?.fingerprint == own?.fingerprint { return false }
+
+    // A packet seldom crosses a payload's edge by chance. And a stream that goes on in step is far
+    // likelier to have had noise in it than to have been copied into another book.
+    if at < start + packet.header_size
+        or at + found.size > end - packet.checksum_size
+        or ((at - start) % found.size == 0 and broadcast == broadcast_of(previous else [])) {
+      is_doubtful = true
     }
 
     at += found.size
   }
 
-  true
+  not is_doubtful or (rest.bytes.slice(start, end) is some(damaged) and is_one_byte_off(damaged))
 }
 
 fn broadcast_of(bytes: [u8]) -> Broadcast? {
