@@ -1,18 +1,16 @@
 # Notes
 
 ## Open questions about the spec
-1. **What should damage in the middle of a recording cost?** The ticket only speaks of a last packet that's cut short. For now, a damaged packet is dropped and the sound ones after it are still taken, since nothing useful that a school caught may be lost.
-2. **Is a sound packet inside a damaged one a packet?** A book can have packets in it, so those bytes may be payload. Or the damaged packet may be shorter than it says, and then they were heard. For now, they're payload unless the recording shows otherwise, as the last rules below say. A wrong guess costs the packets in at most 64 KB.
-3. **Is "well under a second" meant for recordings with the tiniest blocks too?** With one symbol of up to 64 bytes in each block, ten megabytes are over 100,000 blocks to solve, which take 0.7 to 2 s, as they do packet by packet. For now, that counts as part of the cost of tiny blocks.
+None.
 
 ## Rules that must always hold
 1. The book that a school finishes is the book that was sent, byte for byte, whatever the order or duplication of its packets.
 2. A school never waits longer than it must: a block decodes on the very packet with which plain Gaussian elimination would solve it. Until then, nothing useful that it caught is lost.
-3. A packet that fails its checksum is dropped, and changes nothing.
+3. A packet that fails its checksum is dropped, and changes nothing. Only in a recording, and only if its end can't be told, are sound packets inside it taken.
 4. Nothing that a school hears can crash its decoder.
 5. For each block of several hundred symbols or more, a few percent more packets than it has symbols are nearly always enough, whichever ones the weather takes.
 6. A dozen schools each rebuild a ten-megabyte book in seconds.
-7. A school that names its book gets that book and no other, on the very packet that would have finished it had nothing else been on the air.
+7. A school that names its book gets that book and no other, on the very packet that would have finished it had nothing else been on the air. Only a damaged recording can delay it, within the limits that README.md gives.
 8. A label always reads back as the broadcast that it was made for, and no text given as a label can crash the program.
 9. Stopping costs nothing: a school that goes on from a whole save finishes on the very packet that would have finished it anyway.
 10. Schools that pool whole saves decode a block exactly when plain Gaussian elimination on all their packets would, whoever takes whose, in any order and however often.
@@ -23,7 +21,7 @@
 15. One changed byte in a recording costs just its own packet, whatever the books hold.
 
 ## Other rules
-- The package guards against accidents, and not against someone who can transmit. Nothing is signed, and a block whose packets were hand-picked to defeat peeling takes cubic time: seconds at the default size, and many minutes at the largest.
+- The package guards against accidents, and not against someone who can transmit. Nothing is signed, a book can be built to fool a checksum or to hold its own fingerprint, and a block whose packets were hand-picked to defeat peeling takes cubic time: seconds at the default size, and many minutes at the largest.
 - Small blocks are allowed, though a block of ten symbols needs as many spare packets as one of thousands. A short book can have more symbols with a smaller `symbol_size`.
 - Tiny symbols are allowed, at the cost in memory that README.md gives.
 - The assembly of blocks may go without a proof, so long as README.md says so.
@@ -54,8 +52,8 @@
 - A recording is packets end to end, of any broadcasts. Any decoder takes them in order, each as if it had been heard alone. So unlike a save, a recording goes on after a restart.
 - A recording's answer is the first of these that any of its packets gave: `:finished`, `:restarted`, `:kept`, `:not_needed`, `:other_book`. If there's none, it's `:damaged`, and nothing changes.
 - Each recording stands alone. A last packet that's cut short is dropped, and isn't joined to the next recording. Two packets that are joined and given as one packet are still `:damaged`.
-- Taking a recording of ten megabytes takes well under a second, damaged or not, unless its symbols or its blocks are tiny.
+- Taking a recording of ten megabytes takes well under a second, damaged or not, unless its symbols or its blocks are tiny. Tiny blocks may be slow, as they are packet by packet.
 - After damage in a recording, whether bytes were changed, lost or added, reading goes on at the next sound packet.
-- Sound packets inside a damaged packet's payload are dropped with it, if its end can be told. That's where its checksum passes with its first four bytes put right. Failing that, it's where its header says, if another packet seems to start there or the recording stops there. A header that points past the recording's end is believed only if an earlier sound packet of that recording is of the same broadcast. If it can't be told, every sound packet in the next 64 KB is taken.
+- Sound packets inside a damaged packet's payload are dropped with it, if its end can be told. That's where its checksum passes with its first four bytes put right. Failing that, it's where its header says, if another packet seems to start there or the recording stops there. A header that points past the recording's end is believed only if an earlier sound packet of that recording is of the same broadcast. If it can't be told, every sound packet after its start is taken, and for the next 64 KB no other damaged packet's end is looked for. No bound is promised on what that costs when a book holds packets.
 - That header isn't believed if a sound packet inside it is of its own book, or runs to its very end. Nor is it if one crosses the edge of its payload, or carries on the broadcast of the last sound packet a whole number of packets later, unless one changed byte would explain the damage.
 - So that noise can't make a recording slow, the searches for ends that lie beyond believed headers cover no more in all than has been read since the first damage, plus 1 MB. While that's used up, the header stands.

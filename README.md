@@ -39,7 +39,7 @@ fn main() {
 | `decoder.label()` | Returns the label that it follows, or none while it follows nothing. |
 | `radio.carry(packet)` | Returns what one school hears, after loss, outages, duplication, damage and delay. `drain()` returns the packets that are still on their way. |
 
-The checksum and the fingerprint catch accidents, and not forgery. Someone who can transmit could send a different book, or pick packets that take minutes to solve.
+The checksum and the fingerprint catch accidents, and not forgery. Someone who can transmit could send a different book, pick packets that take minutes to solve, or build a book to fool the checksum of a damaged packet around it.
 
 ## Waiting for a book
 If a station sends books one after another, the first packet that a school hears may be a late one of the last book, and `Decoder.new()` would follow that book for good. So the station prints each broadcast's label in its timetable, and the school names the one that it wants.
@@ -172,7 +172,14 @@ The answer is the first of these that any packet gave: `:finished`, `:restarted`
 - Each recording stands alone. A last packet that's cut short is dropped, and isn't joined to the next recording.
 - Other damaged packets are dropped too, and reading goes on at the next sound one.
 - One changed byte in a recording costs just its own packet, whatever the books hold.
-- What looks like a packet inside a damaged one's payload is left alone, since a book can have packets in it. But a header that points past the recording's end is believed only if an earlier sound packet of that recording is of the same broadcast. If the damaged header is wrong about where that payload ends, the decoder may have to guess, which can cost up to 64 KB of packets (see NOTES.md).
+- What looks like a packet inside a damaged one's payload is left alone, since a book can have packets in it. But a header that points past the recording's end is believed only if an earlier sound packet of that recording is of the same broadcast.
+- Where a damaged packet's end can't be told, every sound packet after its start is taken. NOTES.md has the exact rules.
+
+### What more damage can cost
+If bytes are lost or added, or more than one is changed, a recording can't always show which packets were heard. It never gives a wrong book, since the fingerprint is checked, but these are its limits:
+- **A book that holds packets,** such as a recording of another broadcast, can cost a school its whole catch, however large. After one lost byte, the packets inside a damaged one may be taken as if they had been heard. `Decoder.new()` may then follow that inner book for good, though it isn't on the air. And a payload is a sum of symbols, so the packets inside it can be wrong and still have good checksums. A decoder that follows the inner book keeps them, and later answers `:restarted` and drops all that it had. Its saves can pass them on to a neighbor.
+- **A label** guards against following the wrong book. Packets from inside a damaged one are then turned away, unless they're of the very broadcast that it names. So it doesn't prevent that restart.
+- **Ordinary books** can lose the sound packets that lie where a damaged header says that its payload is, which is at most 64 KB for each such header. At a recording's end, that happens when a packet of a broadcast that was already heard is cut short, and another's shorter packets follow in its place. Elsewhere it takes more damage just before the end that the header gives, or a rare chance. And one in 256 packets that lose their last byte is completed by the next one's first, so that the next is lost in its place.
 
 ## The demo
 A dozen schools, each with its own bad reception, rebuild a made-up ten-megabyte book:
@@ -230,7 +237,7 @@ A few percent of spare packets are nearly always enough for each block of severa
 **Recordings**
 - Searching a recording for packets always ends and never panics, whatever its bytes.
 - A decoder ends up exactly as if it had heard the packets that were found, one by one. The answer is `:damaged` or one that a packet gave.
-- If a recording has nothing but sound packets, just those are found, in order. If it's damaged or cut short anywhere, which packets are found is only tested. Some may be missed, or come from inside a damaged packet (see REVIEWS.md).
+- If a recording has nothing but sound packets, just those are found, in order. If it's damaged or cut short anywhere, which packets are found is only tested. Some may be missed, or come from inside a damaged packet, as "What more damage can cost" says.
 - A recording that's `:damaged` or `:other_book` leaves the decoder exactly as it was, and so does any recording once it's finished. A decoder keeps to its broadcast.
 - `receive_recording` answers `:finished` exactly when the book appears.
 
@@ -252,7 +259,7 @@ A few percent of spare packets are nearly always enough for each block of severa
 - That a decoder's save has just the packets that it kept, and that one which goes on from it gives the same answers. The two are compared after every packet, with stops at random, and through restarts.
 - That schools which pool decode each block when plain Gaussian elimination on all their packets would. Three take each other's saves at random, and every answer and progress is compared.
 - That a save with bytes changed isn't whole, and that a decoder which follows nothing finds a damaged save's broadcast.
-- The order in which a recording's answers outrank each other, and which packets are found in one that's cut short or damaged (wire/stretches.stet, tests/salvage.tests). That includes the rule that one changed byte costs just its own packet (tests/changed_byte.tests).
+- The order in which a recording's answers outrank each other, and which packets are found in one that's cut short or damaged (wire/stretches.stet, tests/salvage.tests, tests/limits.tests). That includes the rule that one changed byte costs just its own packet (tests/changed_byte.tests).
 - That the assembly doesn't panic, whatever a header announces. Made-up packets with symbols of any size are sent until every block is solved, and again after a restart. A save's packets go the same way.
 - That `Encoder.new` and `Decoder.save` don't panic, and that `progress` counts right.
 - That packets and labels stay the same from one version to the next, and that the first version's saves are still read.
