@@ -193,11 +193,11 @@ bench/shelf.stet sends ten such books to the dozen schools, two of them with 200
 
 Most calls of `receive` just store a payload. The call that finishes a book solves all its blocks, unless they're under 64 KB, and takes about 4 ms for ten megabytes. That call, peeling and `Encoder.new` use idle cores, and give the same answers on any number of them.
 
-A decoder writes the book over the payloads that it stored. With the default options it needs about 1.6 times a ten-megabyte book's size in memory, and 1.4 times a much larger one's. A book of one block, or with symbols of up to 256 bytes, takes two or three times its size. Tiny symbols take far more, since their equations outweigh them: 3.5 times the book's size with 64 bytes, 10 times with 16, and 140 times with one.
+A decoder writes the book over the payloads that it stored. With the default options it needs about 1.6 times a ten-megabyte book's size in memory, and 1.4 times a much larger one's. A book of one block, or with symbols of up to 256 bytes, takes two or three times its size. Tiny symbols take far more, since their equations outweigh them: 3.5 times the book's size with 64 bytes, 10 times with 16, and 140 times with one. Blocks of just a few symbols multiply that by up to 20: in blocks of 2, ten megabytes with 16-byte symbols take about 2 GB.
 
-Making or taking a save of ten megabytes takes 5 to 20 ms with the default options, damaged or not, and under 0.2 s with 16-byte symbols or the largest or smallest blocks. Taking one costs about as much as hearing its packets did. So with one-byte symbols, where the save is 330 MB, it takes 2 s. So that it can save, a decoder keeps a byte or so for each packet's number.
+Making or taking a save of ten megabytes takes 5 to 20 ms with the default options, damaged or not, and under 0.2 s with 16-byte symbols or the largest or smallest blocks. But with 16-byte symbols, a school that's nearly done can take 0.7 to 1.7 s over packets that it already has. Otherwise, taking one costs about as much as hearing its packets did. So with one-byte symbols, where the save is 330 MB, it takes 2 s. So that it can save, a decoder keeps a byte or so for each packet's number.
 
-Taking a recording of ten megabytes takes 10 to 25 ms with the default options, damaged or not, and under 0.1 s with tiny symbols. Bytes that were made to look like packets all through took half a second. Tiny blocks take longer, as they do packet by packet: with one symbol in a block, it's 0.1 s with 1,024-byte symbols, 0.7 s with 64, and 1 to 2 s with 32 or 16. The call needs 16 bytes for each packet, and a quarter of the size of all that follows the first damage.
+Taking a recording of ten megabytes takes 10 to 25 ms with the default options, or up to 60 ms if most of its packets are damaged, and under 0.1 s with tiny symbols. Bytes that were made to look like packets all through took half a second. Tiny blocks take longer, as they do packet by packet: with one symbol in a block, it's 0.1 s with 1,024-byte symbols, 0.7 s with 64, and 1 to 2 s with 32 or 16. The call needs 16 bytes for each packet, and a quarter of the size of all that follows the first damage.
 
 An encoder holds the book and its parity. That's a few percent extra for large blocks, but at least 36 symbols for every block, however small.
 

@@ -50,6 +50,8 @@ Water and Seeds are "Water runs downhill. " and "Seeds need sunlight. ", each re
 2. **Should a save survive a byte that's taken out or put in?** With its byte 50 taken out, a save of 2,000 packets gives none of them. It's `:not_needed`, and not whole. NOTES.md allows that, though its rule 11 says that damage costs only the packets near it.
 3. **Should a finished save survive damage to its header?** With one bit of the header's checksum changed, it's `:damaged`, even to a decoder whose label could vouch for the untouched book. That's as documented.
 
+The owner has since answered all three, and NOTES.md has the answers as rules. Bug 2 is fixed, and bug 1 is now a limit that README.md gives.
+
 ## 2027-01-07: review of rewritten saves, memory, large sizes and the channel
 It found two more bugs, and neither touches an ordinary school with the default options. It found no wrong book, panic or hang. The last review's two bugs are still open.
 
@@ -80,3 +82,5 @@ Water, Seeds, options and ranges are as in the last review.
 1. **Should README.md's example of going on keep another book's save?** It ignores `:other_book`, and then replaces catch.save. After two evenings of Water and one of the same program for Seeds, Water's 1,600 packets were gone, with no warning. Callers are likely to copy it.
 2. **Should the save of a decoder that follows nothing choose a book?** Written over a save of Seeds' packets 0 to 9 without shortening the file, it makes `Decoder.new()` follow Seeds for good, and turn Water away. A test asks for that, as a first sector that's left over. But NOTES.md says that such a save changes nothing, and that added bytes cost nothing.
 3. **Is "well under a second" meant for a school that's nearly done?** Take ten megabytes with 16-byte symbols, and a decoder with packets 0 to 625,008, so that every block is full and none is decoded. It took those packets in 0.15 s, but its own save then takes 0.7 to 0.9 s, where README.md says under 0.2 s. With the largest blocks, that state takes 1.5 to 1.7 s. With the default options it takes 10 ms.
+
+Bug 1 has since been fixed, and the owner has answered questions 1 and 2. For bug 2 and question 3 the code is unchanged, and README.md gives these figures.
