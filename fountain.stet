@@ -363,6 +363,8 @@ pub fn Decoder.receive_save(edit self, bytes: [u8]) -> Receipt {
 }
 
 fn Decoder.pool(edit self, contents: save.Contents) -> Outcome {
+  claim (result == :finished) == ((old self).book() is none and @book() is not none)
+
   broadcast = contents.broadcast else return :not_needed
   if @assembly is none { @assembly = Assembly.new(broadcast) }
   edit assembly = @assembly else panic("it was just made")
