@@ -110,7 +110,7 @@ fn main() -> u8 {
 }
 ```
 
-To try it, make a program with `stet new evening tool empty`. In its folder, run `stet add DIR school/fountain`, and put the code above in src/main.stet. A new program isn't allowed to use any file, so add this line to its package.stet, under `limits src/main.stet`:
+To try it, make a program with `stet new evening tool empty`. In its folder, run `stet add DIR school/fountain`, which can take a few minutes the first time, and put the code above in src/main.stet. A new program isn't allowed to use any file, so add this line to its package.stet, under `limits src/main.stet`:
 
     may edit ./*.save
 
@@ -263,7 +263,7 @@ A few percent of spare packets are nearly always enough for each block of severa
 - That the assembly doesn't panic, whatever a header announces. Made-up packets with symbols of any size are sent until every block is solved, and again after a restart. A save's packets go the same way.
 - That `Encoder.new` and `Decoder.save` don't panic, and that `progress` counts right.
 - That packets and labels stay the same from one version to the next, and that the first version's saves are still read.
-- That the example of going on builds as a new program, and leaves other books' saves alone (test/going_on.sh).
+- That the example of going on leaves other books' saves alone (test/going_on.sh), and runs as a new program (slow/new_program.sh, which is run by hand).
 - How many spare packets blocks need (test/overhead.stet), the time at full size (test/full_size.stet, test/saves.stet, test/recordings.stet), and the channel.
 
 The claims are beside the code, and the longer arguments are in code/proofs/, solver/proofs/, wire/proofs/ and solver/algebra.stet. `stet doc FILE --code` prints a file without them.

@@ -1,26 +1,16 @@
 #!/bin/sh
-# Builds README.md's example of going on as a new program, as a school would, and runs it.
+# Builds README.md's example of going on for several books, and runs them as a school would.
 set -eu
 
-package=$PWD
-work=$(mktemp -d)
+mkdir -p tmp
+work=$(mktemp -d "$PWD/tmp/going_on.XXXXXX")
 trap 'rm -rf "$work"' EXIT
-
-sed -n '/^## Going on/,/^## Pooling/p' README.md > "$work/section"
-cd "$work"
-stet new program tool empty
-cd program
-stet add "$package" school/fountain
-
-# It's allowed just what README.md says that it needs.
-sed -n 's/^ *may /  may /p' "$work/section" > "$work/allowed"
-sed "/^limits /r $work/allowed" package.stet > "$work/package.stet"
-mv "$work/package.stet" package.stet
 
 # Builds the example under this name, with its text changed by a sed command.
 build() {
-  sed -n '/^```stet/,/^```$/p' "$work/section" | sed -e '/^```/d' -e "$2" > src/main.stet
-  stet build --dev -o "$work/$1"
+  sed -n '/^## Going on/,/^## Pooling/p' README.md | sed -n '/^```stet/,/^```$/p' |
+    sed -e '/^```/d' -e 's|school/fountain|fountain|' -e "$2" > "$work/$1.stet"
+  stet build --dev "$work/$1.stet" -o "$work/$1"
 }
 
 build water ''
