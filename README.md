@@ -39,7 +39,7 @@ fn main() {
 | `decoder.label()` | Returns the label that it follows, or none while it follows nothing. |
 | `radio.carry(packet)` | Returns what one school hears, after loss, outages, duplication, damage and delay. `drain()` returns the packets that are still on their way. |
 
-The checksum and the fingerprint catch accidents, and not forgery. Someone who can transmit could send a different book, pick packets that take minutes to solve, or build a book to fool the checksum of a damaged packet around it.
+The checksum and the fingerprint catch accidents, and not forgery. Someone who can transmit could send a different book, since nothing is signed. They could pick packets that make a block take cubic time, which is seconds at the default size and many minutes at the largest. And they could build a book to fool the checksum of a damaged packet around it, or to hold its own fingerprint.
 
 ## Waiting for a book
 If a station sends books one after another, the first packet that a school hears may be a late one of the last book, and `Decoder.new()` would follow that book for good. So the station prints each broadcast's label in its timetable, and the school names the one that it wants.
