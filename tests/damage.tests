@@ -2,7 +2,9 @@
 
 import fountain { Decoder, Encoder, Options, Outcome, Receipt, SymbolSize }
 import random
-import ./schools { finishing_number, forged, needs, not_whole, school, seeds_book, water_book }
+import ./schools {
+  finishing_number, forged, needs, not_whole, recorded, school, seeds_book, water_book, whole,
+}
 
 fn inverted(bytes: [u8], start: Size, count: Size) -> List<u8> {
   var changed = copy bytes
@@ -262,4 +264,40 @@ test "whatever follows a whole save, any decoder takes just that save" (seed: u3
     expect taker.receive_save(bytes) == Receipt { outcome, is_whole: bytes == saved }
     expect taker.save() == plain.save()
   }
+}
+
+test "a byte that's taken out of a save, or put in, costs all the packets after it" {
+  saved = school(Encoder.new(water_book()), 0, 999).save()
+  bytes = saved[..528_044] + each(copy saved[528_045..], concat([[0], saved[528_044..]]))
+  var taker = Decoder.new()
+  expect taker.receive_save(bytes) == not_whole(:kept) and needs(taker) == 1551
+}
+
+test "a damaged save over another book's goes by a label, then its header, then the larger part" {
+  water = Encoder.new(water_book())
+  seeds = Encoder.new(seeds_book())
+  mixed = written_over(school(water, 0, 299).save(), school(seeds, 0, 999).save())
+  headless = written_over([0; 44], mixed)
+  (before, bytes, followed, needed) = each(
+    (Decoder.new(), inverted(mixed, 100, 1), water.label(), 1752),
+    (Decoder.new(), copy headless, seeds.label(), 1351),
+    (Decoder.for_label(water.label()), copy headless, water.label(), 1751),
+  )
+
+  var taker = copy before
+  expect taker.receive_save(bytes) == not_whole(:kept)
+  expect taker.label() == followed and needs(taker) == needed
+}
+
+test "the empty book's save is just a header, which may be added to but not cut short" {
+  var maker = Decoder.new()
+  expect maker.receive_recording(recorded(Encoder.new(""), 0, 9)) == :finished
+  expect maker.book() == "".bytes
+  saved = maker.save()
+  expect saved.size == 44
+
+  var of_whole = Decoder.new(), of_longer = Decoder.new(), of_shorter = Decoder.new()
+  expect of_whole.receive_save(saved) == whole(:finished)
+  expect of_longer.receive_save(saved + [0]) == not_whole(:finished)
+  expect of_shorter.receive_save(saved[..43]) == not_whole(:damaged) and of_shorter.label() is none
 }

@@ -1,7 +1,7 @@
 // What README.md says that a damaged recording can cost.
 
 import fountain { Decoder, Encoder, Options }
-import ./schools { finishing_number, found_in, needs, recorded, seeds_book, water_book }
+import ./schools { finishing_number, found_in, needs, recorded, school, seeds_book, water_book }
 
 fn small_water() -> Encoder { Encoder.new(water_book(), Options { symbol_size: 224 }) }
 
@@ -56,4 +56,13 @@ test "a packet that's cut short can hide an ordinary book's, if its header is be
   expect found_in(concat([cut, fourth, fine.packet(4)])).flatten() == recorded(fine, 0, 4)
   fourth[100] ^= 1
   expect found_in(concat([cut, fourth, fine.packet(4)])) == [fine.packet(4)]
+}
+
+test "a packet that lost its last byte can be completed by the next, which is lost in its place" {
+  water = Encoder.new(water_book())
+  expect water.packet(157).last() == 'F'
+  var decoder = Decoder.new(), listener = school(water, 157, 157)
+  expect decoder.receive_recording(water.packet(157)[..1055] + recorded(water, 158, 159)) == :kept
+  _ = listener.receive(water.packet(159))
+  expect needs(decoder) == 2049 and decoder.save() == listener.save()
 }

@@ -2,7 +2,7 @@
 
 import fountain { Decoder, Encoder, Options, Outcome, SymbolCount, SymbolSize }
 import random
-import ./schools { forged, needs, recorded, school, seeds_book, water_book }
+import ./schools { forged, needs, not_whole, recorded, school, seeds_book, water_book }
 
 test "three recordings make a book" {
   water = Encoder.new(water_book())
@@ -117,4 +117,13 @@ test "any recordings leave a decoder as their packets would, one by one" (
     expect taker.receive_recording(packets.flatten()) == expected
     expect taker.save() == listener.save() and taker.progress() == listener.progress()
   }
+}
+
+test "a save isn't taken for a recording, nor a recording for a save" {
+  water = Encoder.new(water_book())
+  var decoder = Decoder.new()
+  expect decoder.receive_recording(school(water, 0, 9).save()) == :damaged
+  expect decoder.label() is none
+  expect decoder.receive_save(recorded(water, 0, 9)) == not_whole(:damaged)
+  expect decoder.label() is none
 }

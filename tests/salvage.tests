@@ -1,6 +1,6 @@
 // Recordings with damage before their end.
 
-import fountain { Decoder, Encoder, Options, SymbolSize }
+import fountain { Decoder, Encoder, Options, Outcome, SymbolSize }
 import random
 import fountain/channel { Channel, Conditions }
 import ./schools { forged, found_in, needs, recorded, school, seeds_book, water_book }
@@ -255,4 +255,19 @@ test "no damage to one packet of an ordinary book hides another, unless it passe
     bytes = heard[..index].flatten() + rest
     expect found_in(bytes) == plain_search(bytes)
   }
+}
+
+test "for 64 KB after damage whose end can't be told, packets inside a damaged one are taken" {
+  fine = fine_seeds()
+  var damaged = Encoder.new(concat([" ".repeat(516), fine.packet(0)])).packet(0)
+  damaged[27] = 255
+  (noise, last, outcome, needed) = each(
+    ("", u64(61), Outcome.other_book, 10_500),
+    ("noise", u64(61), Outcome.kept, 10_499),
+    ("noise", u64(62), Outcome.other_book, 10_500),
+  )
+
+  bytes = concat([noise, recorded(Encoder.new(water_book()), 0, last), damaged])
+  var decoder = Decoder.for_label(fine.label())
+  expect decoder.receive_recording(bytes) == outcome and needs(decoder) == needed
 }
