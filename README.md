@@ -259,7 +259,7 @@ A few percent of spare packets are nearly always enough for each block of severa
 - That a decoder's save has just the packets that it kept, and that one which goes on from it gives the same answers. The two are compared after every packet, with stops at random, and through restarts.
 - That schools which pool decode each block when plain Gaussian elimination on all their packets would. Three take each other's saves at random, and every answer and progress is compared.
 - That a save with bytes changed isn't whole, and that a decoder which follows nothing finds a damaged save's broadcast.
-- The order in which a recording's answers outrank each other, and which packets are found in one that's cut short or damaged (wire/stretches.stet, tests/salvage.tests, tests/limits.tests). That includes the rule that one changed byte costs just its own packet (tests/changed_byte.tests).
+- The order in which a recording's answers outrank each other, and which packets are found in one that's cut short or damaged (wire/stretches.stet, tests/recordings_damaged.tests, tests/recordings_worst_damage.tests). That includes the rule that one changed byte costs just its own packet (tests/recordings_with_a_changed_byte.tests).
 - That the assembly doesn't panic, whatever a header announces. Made-up packets with symbols of any size are sent until every block is solved, and again after a restart. A save's packets go the same way.
 - That `Encoder.new` and `Decoder.save` don't panic, and that `progress` counts right.
 - That packets and labels stay the same from one version to the next, and that the first version's saves are still read.

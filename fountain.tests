@@ -1,7 +1,7 @@
 import codec
 import random
 import ./channel { Channel, Conditions }
-import ./tests/plain { Gauss }
+import ./tests/helpers/plain { Gauss }
 
 fn made_up_book(size: Size, seed: Int = 1) -> List<u8> {
   var rng = random.new(seed)

@@ -1,4 +1,4 @@
-import ../tests/plain
+import ../tests/helpers/plain
 
 fn columns_of(code: Code, round: u64) -> List<u32> {
   var room = [u32(0); max_packet_columns]

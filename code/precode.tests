@@ -1,5 +1,5 @@
 import random
-import ../tests/plain
+import ../tests/helpers/plain
 
 test "a block keeps its source, and satisfies every equation of the precode" (seed: u32) {
   code = Code.new(each(1, 2, 60))

@@ -1,6 +1,6 @@
 import random
 import ../wire/layout { BookSize, SymbolCount, SymbolSize }
-import ../tests/plain { Gauss }
+import ../tests/helpers/plain { Gauss }
 
 // Which packets get through. The unfair choices make peeling stall, or leave the rank short.
 type Luck = fair | only_heavy | only_pairs | never_first_symbols

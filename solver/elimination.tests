@@ -1,5 +1,5 @@
 import random
-import ../tests/plain { Gauss }
+import ../tests/helpers/plain { Gauss }
 
 fn set_bits(row: [u8]) -> List<u32> {
   List.filled_by(row.size * 8, bit => u32(bit)).filter(bit => bit_at(row, bit))

@@ -1,5 +1,5 @@
 import ../code/equations { Code, dense_count }
-import ../tests/plain
+import ../tests/helpers/plain
 
 type Column = u32 where it < 12
 

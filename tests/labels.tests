@@ -2,7 +2,7 @@
 
 import fountain { Decoder, Encoder, InvalidLabel, Options, Progress, label_of }
 import fountain/channel { Channel, Conditions }
-import ./typing
+import ./helpers/typing
 import ../wire/layout { Layout }
 import ../wire/packet { Broadcast }
 

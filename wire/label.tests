@@ -1,6 +1,6 @@
 import random
 import ./layout { Layout }
-import ../tests/typing
+import ../tests/helpers/typing
 
 const sample = Broadcast {
   layout: Layout { book_size: 0x0605_0403_0201, symbol_size: 3, block_symbols: 0x0102 },

@@ -3,8 +3,8 @@
 
 import fountain { Decoder, Encoder, Options, Outcome, Progress, SymbolSize, packet_overhead }
 import random
-import ./plain { Gauss }
-import ./schools { forged, needs, whole }
+import ./helpers/plain { Gauss }
+import ./helpers/schools { forged, needs, whole }
 import ../code/equations { Code }
 import ../wire/layout
 

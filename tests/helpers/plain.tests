@@ -2,7 +2,7 @@
 // code with it.
 
 import splitmix
-import ../code/equations { Code, dense_count }
+import ../../code/equations { Code, dense_count }
 
 // Returns the columns that a block's packet in this round is the sum of.
 pub fn packet_columns(code: Code, round: u64) -> List<u32> {

@@ -3,7 +3,7 @@
 import codec
 import fountain { Decoder, Encoder, Options, Progress }
 import random
-import ./schools { finishing_number, forged, needs, school, seeds_book, water_book, whole }
+import ./helpers/schools { finishing_number, forged, needs, school, seeds_book, water_book, whole }
 import ../wire/label
 import ../wire/layout { Layout }
 import ../wire/packet { Broadcast }

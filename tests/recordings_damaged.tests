@@ -3,7 +3,7 @@
 import fountain { Decoder, Encoder, Options, Outcome, SymbolSize }
 import random
 import fountain/channel { Channel, Conditions }
-import ./schools { forged, found_in, needs, recorded, school, seeds_book, water_book }
+import ./helpers/schools { forged, found_in, needs, recorded, school, seeds_book, water_book }
 import ../wire/recording
 
 test "a damaged packet costs only itself, and doesn't choose a new decoder's book" {

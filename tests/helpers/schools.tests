@@ -1,8 +1,8 @@
 // Books and schools, for the tests of saves and recordings.
 
 import fountain { Decoder, Encoder, Outcome, Receipt }
-import ../wire/packet
-import ../wire/recording
+import ../../wire/packet
+import ../../wire/recording
 
 // With the default options, each of these books is one block of 2,051 symbols.
 pub fn water_book() -> Text { "Water runs downhill. ".repeat(100_000) }

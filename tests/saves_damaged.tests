@@ -2,7 +2,7 @@
 
 import fountain { Decoder, Encoder, Options, Outcome, Receipt, SymbolSize }
 import random
-import ./schools {
+import ./helpers/schools {
   finishing_number, forged, needs, not_whole, recorded, school, seeds_book, water_book, whole,
 }
 

@@ -2,7 +2,7 @@
 
 import fountain { Decoder, Encoder, Options, Outcome, SymbolCount, SymbolSize }
 import random
-import ./schools { forged, needs, not_whole, recorded, school, seeds_book, water_book }
+import ./helpers/schools { forged, needs, not_whole, recorded, school, seeds_book, water_book }
 
 test "three recordings make a book" {
   water = Encoder.new(water_book())

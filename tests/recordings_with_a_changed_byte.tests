@@ -2,7 +2,7 @@
 
 import fountain { Decoder, Encoder, Options, SymbolSize }
 import random
-import ./schools { forged, found_in, recorded, school, seeds_book, water_book }
+import ./helpers/schools { forged, found_in, recorded, school, seeds_book, water_book }
 
 // Returns a book's first packet, which now says that its symbol has 512 bytes and not 1,024.
 fn with_half_its_size(book: [u8]) -> List<u8> {

@@ -1,7 +1,9 @@
 // What README.md says that a damaged recording can cost.
 
 import fountain { Decoder, Encoder, Options }
-import ./schools { finishing_number, found_in, needs, recorded, school, seeds_book, water_book }
+import ./helpers/schools {
+  finishing_number, found_in, needs, recorded, school, seeds_book, water_book,
+}
 
 fn small_water() -> Encoder { Encoder.new(water_book(), Options { symbol_size: 224 }) }
 
