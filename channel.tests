@@ -13,7 +13,7 @@ test "a perfect channel delivers each packet at once" (packet: List<u8>) {
   expect channel.carry(packet) == [packet] and channel.drain() == []
 }
 
-test "it loses and duplicates packets at the rates that were asked for" {
+test "a channel loses and duplicates packets at the rates that were asked for" {
   expect 6800 <= heard_of(10_000, Conditions { loss: 0.3 }).size <= 7200
   expect 11_800 <= heard_of(10_000, Conditions { duplication: 0.2 }).size <= 12_200
   expect heard_of(100, Conditions { loss: 1.0 }) == []
@@ -101,14 +101,14 @@ fn expect_plain_run(conditions: Conditions, seed: Int, count: Size) {
   expect channel.drain() == plain.arrivals(Int.max_value())
 }
 
-test "it does what the plain channel does, under any conditions" (
+test "a channel does what the plain one does, under any conditions" (
   conditions: Conditions,
   seed: Int,
 ) {
   expect_plain_run(conditions, seed, 50)
 }
 
-test "it does so over a long run, where many copies are due at once" {
+test "a channel does what the plain one does over a long run, with many copies due at once" {
   conditions = Conditions {
     loss: each(0.0, 0.3),
     outage: each(0.0, 0.002),

@@ -196,7 +196,7 @@ fn expect_to_survive(cut: Layout, numbers: [u64], seed: Int) {
   expect decoder.book() == zeros
 }
 
-test "nor can they with symbols of any size, when there are enough of them to solve" (
+test "enough made-up packets to solve can't crash a decoder, with symbols of any size" (
   symbol_size: SymbolSize,
   block_count: FewBlocks,
   numbers: List<u64>,
@@ -213,7 +213,7 @@ test "nor can they with symbols of any size, when there are enough of them to so
   expect_to_survive(Layout { book_size, symbol_size, block_symbols }, numbers, seed)
 }
 
-test "nor at the edges of a stripe, and of the size at which blocks are solved together" {
+test "made-up packets can't crash a decoder at the edges of a stripe or of a small block" {
   set_time_limit(120s)
   symbol_size = SymbolSize(each(2, 31, 32, 33, 96, 255, 256, 257, 513, 1025, 32_768, 65_535))
   block_symbols = SymbolCount((64 * 1024).ceil_div(symbol_size) - each(0, 1))
@@ -221,7 +221,10 @@ test "nor at the edges of a stripe, and of the size at which blocks are solved t
   expect_to_survive(Layout { book_size, symbol_size, block_symbols }, [u64.max_value(), 0], 1)
 }
 
-test "nor when they announce far more than they send" (cut: Layout, numbers: List<u64>) {
+test "made-up packets that announce a huge book can't crash a decoder" (
+  cut: Layout,
+  numbers: List<u64>,
+) {
   huge = Layout { ..cut, book_size: BookSize(max(cut.book_size, 1 << 40)) }
   payload = made_up_book(cut.symbol_size)
   var decoder = Decoder.new()
@@ -308,7 +311,7 @@ test "blocks that are solved together decode when plain elimination would" (
   expect_exact_decoding(encoder, book, numbers, seed)
 }
 
-test "so do many blocks, on either side of the size at which they're solved together" {
+test "many blocks decode when plain elimination would, whether solved together or not" {
   set_time_limit(120s)
   symbol_size = SymbolSize(each(1023, 1024))
   book = made_up_book(35 * 64 * symbol_size - 5000)
@@ -320,7 +323,7 @@ test "so do many blocks, on either side of the size at which they're solved toge
   )
 }
 
-test "so does the spec's book, from a stream with losses, repeats and delays" {
+test "the spec's book decodes when plain elimination would, with losses, repeats and delays" {
   set_time_limit(120s)
   book = made_up_book(10_000_000)
   var radio = Channel.new(Conditions { loss: 0.2, duplication: 0.1, max_delay: 200 }, 1)

@@ -55,20 +55,20 @@ test "a small block decodes exactly when plain elimination would" (
   expect_exact_decoding(count, luck, seed)
 }
 
-test "so does one whose remainder takes several words" {
+test "a block whose remainder takes several words decodes when plain elimination would" {
   expect_exact_decoding(300, each(Luck.all), each(1, 2))
 }
 
-test "so does one whose remainder takes several stripes" {
+test "a block whose remainder takes several stripes decodes when plain elimination would" {
   expect_exact_decoding(500, :only_heavy, 1)
 }
 
-test "so does one of thousands of symbols, whichever packets get through" {
+test "a block of thousands of symbols decodes when plain elimination would, however unlucky" {
   set_time_limit(120s)
   expect_exact_decoding(2000, each(Luck.all), 1, size: 33)
 }
 
-test "so does the largest block of the default options" {
+test "the largest block of the default options decodes when plain elimination would" {
   set_time_limit(120s)
   expect_exact_decoding(8192, :fair, 1, size: 8)
 }
@@ -102,7 +102,7 @@ test "the room for payloads follows those that arrive, and not what a header ann
   }
 }
 
-test "it remembers just the packets that it kept, even of solved blocks, until it restarts" (
+test "an assembly remembers just the packets it kept, even of solved blocks, until it restarts" (
   seed: u32,
 ) {
   cut = Layout { book_size: 40, symbol_size: 2, block_symbols: 4 }

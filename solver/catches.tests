@@ -1,4 +1,6 @@
-test "it gives back what was pushed, however far apart the rounds are" (drawn: List<(u64, u32)>) {
+test "Catches gives back what was pushed, however far apart the rounds are" (
+  drawn: List<(u64, u32)>,
+) {
   var catches = Catches.new(), pushed = List<Caught>(), slot: Size = 0
   for (round, gap) in drawn {
     slot += gap

@@ -5,7 +5,9 @@ fn set_bits(row: [u8]) -> List<u32> {
   List.filled_by(row.size * 8, bit => u32(bit)).filter(bit => bit_at(row, bit))
 }
 
-test "it accepts what plain elimination does, and its recipes isolate each unknown" (seed: u32) {
+test "an elimination accepts what a plain one does, and its recipes isolate each unknown" (
+  seed: u32,
+) {
   unknowns = each(1, 5, 64, 65)
   density = each(0.05, 0.5)
   var rng = random.new(seed), accepted = List<List<u32>>()
@@ -35,7 +37,7 @@ test "it accepts what plain elimination does, and its recipes isolate each unkno
   }
 }
 
-test "once it's complete, it accepts nothing more" {
+test "an elimination that's complete accepts nothing more" {
   var elimination = Elimination.new(1)
   bits = List.filled_by(bit_row_size(1), at => u8(at == 0))
   expect elimination.accept(bits)

@@ -1,4 +1,4 @@
-test "it gives back what was pushed, however far apart the numbers are" (drawn: List<u64>) {
+test "Numbers gives back what was pushed, however far apart the numbers are" (drawn: List<u64>) {
   pushed = drawn + [u64.max_value(), 0, 1 << 63, 0, 0]
   var numbers = Numbers.new()
   for number in pushed { numbers.push(number) }

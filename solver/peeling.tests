@@ -9,7 +9,7 @@ test "a chain peels with nothing inactivated" {
   expect planned.inactive == [] and planned.spare_rows == []
 }
 
-test "when it stalls, it inactivates a column of the largest cluster" {
+test "when peeling stalls, it inactivates a column of the largest cluster" {
   // Starting from the pair 0 and 1 would take a second inactivation.
   planned = plan(Rows.of([[0, 1], [2, 3], [3, 4], [4, 2], [2, 3, 0]]), 5)
   expect planned.inactive is [column] and column >= 2

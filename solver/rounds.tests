@@ -1,4 +1,4 @@
-test "it says what a Set would, for rounds that are close together or far apart" (
+test "Rounds says what a Set would, for rounds that are close together or far apart" (
   drawn: List<u64>,
 ) {
   spread = each(u64(100), 1000, u64.max_value())

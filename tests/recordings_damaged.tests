@@ -115,7 +115,7 @@ test "packets inside a sound one's payload aren't taken" {
   expect waiting.receive_recording(each(carrier(0), concat(["noise", carrier(0)]))) == :other_book
 }
 
-test "nor are those inside a last packet that's cut anywhere, if its broadcast was heard before" {
+test "packets inside a last one that's cut short aren't taken, if its broadcast was heard" {
   // With eight bytes before them, they're a whole number of packets from the carrier's start.
   (before, last): (List<List<u8>>, List<u8>) = each(
     ([carrier(0)], carrier(0)),
@@ -127,7 +127,7 @@ test "nor are those inside a last packet that's cut anywhere, if its broadcast w
   for size in 0..last.size { expect found_in(before.flatten() + last[..size]) == before }
 }
 
-test "nor those inside packets with any one byte changed, even two in a row" {
+test "packets inside one with any one byte changed aren't taken, even from two in a row" {
   sound = carrier(each(0, 8))
   after = each(List<List<u8>>(), [short_seeds().packet(0)])
   for at in 0..sound.size {
@@ -162,7 +162,7 @@ test "a header that points past the end isn't believed just because nothing spea
   expect found_in(bytes).flatten() == recorded(short_seeds(), 1, 3)
 }
 
-test "so a last packet that's cut short gives up those inside it, if its broadcast wasn't heard" {
+test "packets inside a last one that's cut short are taken, if its broadcast wasn't heard" {
   // The third of these is the same book, cut in another way.
   before: List<List<u8>> = each([], [short_seeds().packet(0)], [carrier(1)])
   offset = each(0, 8)
@@ -196,7 +196,7 @@ test "a header with a wrong size and fingerprint doesn't hide the rest of the re
   expect decoder.receive_recording(bytes) == :kept and needs(decoder) == 2002
 }
 
-test "nor does one that's all noise, between two books' packets" {
+test "a header that's all noise, between two books' packets, doesn't hide the rest" {
   water = Encoder.new(water_book())
   fine = fine_seeds()
   var packets = List.filled_by(1000, n => fine.packet(u64(n)) + water.packet(u64(n)))
@@ -205,7 +205,7 @@ test "nor does one that's all noise, between two books' packets" {
   expect decoder.receive_recording(packets.flatten()) == :kept and needs(decoder) == 1051
 }
 
-test "nor does that of a first packet that's cut short" {
+test "the header of a first packet that's cut short doesn't hide the rest of the recording" {
   fine = fine_seeds()
   bytes = Encoder.new(water_book()).packet(0)[..500] + recorded(fine, 0, 1)
   var decoder = Decoder.new()

@@ -19,7 +19,7 @@ test "a wrong size that ends at a book's \"F1\" doesn't hide the packets after i
   expect decoder.receive_recording(damaged + recorded(water, 2030, 2050)) == :finished
 }
 
-test "one that ends at a packet inside a book doesn't choose a new decoder's book" {
+test "a wrong size that ends at a packet inside a book doesn't choose a new decoder's book" {
   fine = Encoder.new(seeds_book(), Options { symbol_size: 200 })
   damaged = with_half_its_size(concat([" ".repeat(516), fine.packet(0)]))
   var decoder = Decoder.new()
@@ -61,7 +61,7 @@ test "any value of a byte at a packet's edges costs just that packet, however ot
   }
 }
 
-test "so does any size at all, even after a packet with other damage" {
+test "any wrong size at all costs just that packet, even after one with other damage" {
   inner = inner_book()
   sound = carrying("Soil", spaced_packets())
   var noisy = carrying("Rain", recorded(inner, 17, 18)), damaged = copy sound
@@ -74,7 +74,7 @@ test "so does any size at all, even after a packet with other damage" {
   }
 }
 
-test "and so it does after a long stretch of noise, once a packet or two have come through" {
+test "a wrong size costs just that packet after long noise, once a sound one has come through" {
   water = Encoder.new(water_book())
   var noisy = List.filled_by(200, number => water.packet(u64(number)))
   for number, edit heard in noisy { heard[12..20].fill(u8(number)) }

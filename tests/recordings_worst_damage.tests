@@ -28,7 +28,7 @@ test "a damaged packet whose end can be told costs a school of the book inside i
   expect decoder.receive_recording(changed + recorded(small, 29_000, 29_499)) == :finished
 }
 
-test "one whose end can't be told can cost it its whole catch, but gives it no wrong book" {
+test "a damaged packet whose end can't be told can cost a whole catch, but gives no wrong book" {
   small = small_water()
   bytes = relay_of(small).packet(1)[1..] + recorded(small, 29_000, 29_499)
   var decoder = nearly_done(small)
@@ -37,7 +37,7 @@ test "one whose end can't be told can cost it its whole catch, but gives it no w
   expect decoder.book() == water_book().bytes
 }
 
-test "it can make a new decoder follow the book inside, which a label prevents" {
+test "a lost byte can make a decoder follow the book inside a packet, which a label prevents" {
   small = small_water()
   relay = relay_of(small)
   bytes = relay.packet(1)[1..] + recorded(relay, 100, 2699)

@@ -141,7 +141,7 @@ test "a first sector that's left over from another save costs only the packets i
   expect needs(taker) is some(needed) and needed <= 1057
 }
 
-test "but if that sector leaves the other save intact, only that one is taken" {
+test "if a leftover first sector leaves another save intact, only that one is taken" {
   water = Encoder.new(water_book())
   other = each(school(water, 0, 9), Decoder.new()).save()
   bytes = written_over(other.first_items(4096), school(water, 0, 999).save())

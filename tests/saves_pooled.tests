@@ -108,7 +108,7 @@ test "schools that pool decode each block when plain elimination on all their pa
   expect_exact_pooling(book, Options { symbol_size, max_block_symbols }, seed)
 }
 
-test "so do they with blocks that are peeled early, on either side of being solved together" {
+test "pooled blocks that are peeled early decode when plain elimination would, small or not" {
   set_time_limit(120s)
   symbol_size = SymbolSize(each(1, 511, 512))
   seed = each(0..6)
@@ -150,7 +150,7 @@ test "a school that goes on from saves gives the same answers as one that never 
   expect_free_stops(book, Options { symbol_size, max_block_symbols }, 0.3, seed)
 }
 
-test "so does one with blocks that are peeled early, on either side of being solved together" {
+test "going on from saves changes no answer for blocks that are peeled early, small or not" {
   set_time_limit(120s)
   symbol_size = SymbolSize(each(1, 511, 512))
   seed = each(0..4)

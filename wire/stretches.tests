@@ -11,7 +11,7 @@ test "every stretch of a few bytes has the CRC that it has alone" (earlier: u32,
   }
 }
 
-test "so does one of each length, up to the longest" {
+test "a stretch of each length, up to the longest, has the CRC that it has alone" {
   var rng = random.new(1)
   bytes = rng.bytes(100_000)
   stretches = Stretches.new(bytes, 70_000)
