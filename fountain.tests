@@ -1,6 +1,7 @@
 import codec
 import random
 import ./channel { Channel, Conditions }
+import ./tests/helpers/books { ShortBook, Tiny, small }
 import ./tests/helpers/plain { Gauss }
 
 fn made_up_book(size: Size, seed: Int = 1) -> List<u8> {
@@ -24,8 +25,6 @@ test "a packet is the sum of the symbols that its number picks" (number: u64) {
   expect packet.parse(bytes) is some(sent) and sent.number == number and sent.payload == expected
 }
 
-const small = Options { symbol_size: 4, max_block_symbols: 10 }
-
 // Gives the decoder the stream from its start, and returns the first outcome that ends a book.
 fn listen(edit decoder: Decoder, encoder: Encoder) -> Outcome {
   for number in 0..(encoder.block_symbols() + 60) * encoder.block_count() {
@@ -45,9 +44,6 @@ test "books at the edges of a symbol and a block are rebuilt" {
   expect listen(edit decoder, Encoder.new(book, options)) == :finished
   expect decoder.book() == book
 }
-
-type Tiny = Int where 1 <= it <= 12
-type ShortBook = List<u8> where it.size <= 100
 
 // Sends these numbers and then random ones, and compares each outcome with plain elimination's.
 fn expect_exact_decoding(encoder: Encoder, book: [u8], numbers: [u64], seed: Int) {

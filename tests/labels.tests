@@ -2,15 +2,12 @@
 
 import fountain { Decoder, Encoder, InvalidLabel, Options, Progress, label_of }
 import fountain/channel { Channel, Conditions }
+import ./helpers/books {
+  seeds_book, short_seeds, short_water, short_water_book, small, water_book, wrong_packet,
+}
 import ./helpers/typing
 import ../wire/layout { Layout }
 import ../wire/packet { Broadcast }
-
-// With the default options, each of these books is one block of 2,051 symbols.
-fn water_book() -> Text { "Water runs downhill. ".repeat(100_000) }
-fn seeds_book() -> Text { "Seeds need sunlight. ".repeat(100_000) }
-
-const small = Options { symbol_size: 4, max_block_symbols: 10 }
 
 test "a decoder without a label takes that of the first book that it hears" {
   water = Encoder.new(water_book())
@@ -132,10 +129,8 @@ test "a label for the largest book, in the most blocks, makes a decoder at once"
 
 test "a decoder still waits for its book after a restart" {
   water = Encoder.new(water_book())
-  first = water.packet(0)
-  sound = packet.parse(first) else panic("the packet is sound")
   var decoder = Decoder.for_label(water.label())
-  expect decoder.receive(packet.write(sound.broadcast, 0, "oops".repeat(256))) == :kept
+  expect decoder.receive(wrong_packet(water, 0)) == :kept
   for number in u64(1)..2050 { expect decoder.receive(water.packet(number)) == :kept }
   expect decoder.receive(water.packet(2050)) == :restarted
 
@@ -148,9 +143,8 @@ test "a decoder still waits for its book after a restart" {
 test "a school that tunes in as the books change fares as if only its own were on the air" (
   seed: u32,
 ) {
-  book = "Water runs downhill. ".repeat(5)
-  water = Encoder.new(book, small)
-  seeds = Encoder.new("Seeds need sunlight. ".repeat(5), small)
+  water = short_water()
+  seeds = short_seeds()
   var radio = Channel.new(Conditions { loss: 0.3, damage: 0.01, max_delay: 10 }, seed)
   for number in u64(0)..50 { _ = radio.carry(seeds.packet(number)) }
 
@@ -168,5 +162,5 @@ test "a school that tunes in as the books change fares as if only its own were o
     }
   }
 
-  expect school.book() == book.bytes
+  expect school.book() == short_water_book().bytes
 }

@@ -3,7 +3,8 @@
 import fountain { Decoder, Encoder, Options, Outcome, SymbolSize }
 import random
 import fountain/channel { Channel, Conditions }
-import ./helpers/schools { forged, found_in, needs, recorded, school, seeds_book, water_book }
+import ./helpers/books { book_with_a_packet, carrying, fine_seeds, tiny_seeds, water_book }
+import ./helpers/schools { found_in, needs, recorded, school }
 import ../wire/recording
 
 test "a damaged packet costs only itself, and doesn't choose a new decoder's book" {
@@ -100,18 +101,13 @@ test "after one book's first packet, noise costs only the packets that it change
   expect recording.split(bytes) == bytes.chunks(size).filter(piece => sent.chunks(size).has(piece))
 }
 
-fn short_seeds() -> Encoder {
-  Encoder.new("Seeds need sunlight.", Options { symbol_size: 4 })
-}
-
 // Returns a packet of another book, whose payload has three sound packets after `offset` bytes.
 fn carrier(offset: Size) -> List<u8> {
-  payload = List.filled(offset, u8(0)) + recorded(short_seeds(), 1, 3)
-  forged(Encoder.new("Soil", Options { symbol_size: SymbolSize(payload.size) }).packet(0), payload)
+  carrying("Soil", List.filled(offset, u8(0)) + recorded(tiny_seeds(), 1, 3))
 }
 
 test "packets inside a sound one's payload aren't taken" {
-  var waiting = Decoder.for_label(short_seeds().label())
+  var waiting = Decoder.for_label(tiny_seeds().label())
   expect waiting.receive_recording(each(carrier(0), concat(["noise", carrier(0)]))) == :other_book
 }
 
@@ -120,7 +116,7 @@ test "packets inside a last one that's cut short aren't taken, if its broadcast 
   (before, last): (List<List<u8>>, List<u8>) = each(
     ([carrier(0)], carrier(0)),
     ([carrier(8)], carrier(8)),
-    ([carrier(0), short_seeds().packet(0)], carrier(0)),
+    ([carrier(0), tiny_seeds().packet(0)], carrier(0)),
     ([carrier(8), carrier(0)], carrier(8)),
   )
 
@@ -129,7 +125,7 @@ test "packets inside a last one that's cut short aren't taken, if its broadcast 
 
 test "packets inside one with any one byte changed aren't taken, even from two in a row" {
   sound = carrier(each(0, 8))
-  after = each(List<List<u8>>(), [short_seeds().packet(0)])
+  after = each(List<List<u8>>(), [tiny_seeds().packet(0)])
   for at in 0..sound.size {
     for flipped in [u8(1), 0x80, 0xff] {
       var damaged = copy sound
@@ -141,40 +137,37 @@ test "packets inside one with any one byte changed aren't taken, even from two i
 }
 
 test "a packet that's cut short doesn't hide those that run on past its payload" {
-  seeds = short_seeds()
+  seeds = tiny_seeds()
   after = List.filled_by(5, number => seeds.packet(u64(number)))
   cut = Encoder.new("Soil", Options { symbol_size: 100 }).packet(0)
   for size in 0..cut.size { expect found_in(cut[..size] + after.flatten()) == after }
 }
 
 test "a packet with a wrong size and other damage doesn't hide those of its own book" {
-  var bytes = recorded(short_seeds(), 0, 3)
+  var bytes = recorded(tiny_seeds(), 0, 3)
   bytes[3] = 0xff
   bytes[30] ^= 1
   var decoder = Decoder.new()
   expect decoder.receive_recording(bytes) == :kept
-  expect decoder.save() == school(short_seeds(), 1, 3).save()
+  expect decoder.save() == school(tiny_seeds(), 1, 3).save()
 }
 
 test "a header that points past the end isn't believed just because nothing speaks against it" {
-  var bytes = recorded(short_seeds(), 0, 3)
+  var bytes = recorded(tiny_seeds(), 0, 3)
   bytes[2..20].fill(0x11)
-  expect found_in(bytes).flatten() == recorded(short_seeds(), 1, 3)
+  expect found_in(bytes).flatten() == recorded(tiny_seeds(), 1, 3)
 }
 
 test "packets inside a last one that's cut short are taken, if its broadcast wasn't heard" {
   // The third of these is the same book, cut in another way.
-  before: List<List<u8>> = each([], [short_seeds().packet(0)], [carrier(1)])
+  before: List<List<u8>> = each([], [tiny_seeds().packet(0)], [carrier(1)])
   offset = each(0, 8)
   last = carrier(offset)
   for size in 0..last.size {
-    inside = recorded(short_seeds(), 1, u64(max(size - 28 - offset, 0) / 36))
+    inside = recorded(tiny_seeds(), 1, u64(max(size - 28 - offset, 0) / 36))
     expect found_in(before.flatten() + last[..size]).flatten() == before.flatten() + inside
   }
 }
-
-// This is Seeds in two blocks of 5,250 symbols.
-fn fine_seeds() -> Encoder { Encoder.new(seeds_book(), Options { symbol_size: 200 }) }
 
 test "a stray byte in a packet's size costs only that packet, at the start or near the end" {
   water = Encoder.new(water_book())
@@ -258,8 +251,7 @@ test "no damage to one packet of an ordinary book hides another, unless it passe
 }
 
 test "for 64 KB after damage whose end can't be told, packets inside a damaged one are taken" {
-  fine = fine_seeds()
-  var damaged = Encoder.new(concat([" ".repeat(516), fine.packet(0)])).packet(0)
+  var damaged = Encoder.new(book_with_a_packet()).packet(0)
   damaged[27] = 255
   (noise, last, outcome, needed) = each(
     ("", u64(61), Outcome.other_book, 10_500),
@@ -268,6 +260,6 @@ test "for 64 KB after damage whose end can't be told, packets inside a damaged o
   )
 
   bytes = concat([noise, recorded(Encoder.new(water_book()), 0, last), damaged])
-  var decoder = Decoder.for_label(fine.label())
+  var decoder = Decoder.for_label(fine_seeds().label())
   expect decoder.receive_recording(bytes) == outcome and needs(decoder) == needed
 }

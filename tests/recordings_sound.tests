@@ -2,7 +2,8 @@
 
 import fountain { Decoder, Encoder, Options, Outcome, SymbolCount, SymbolSize }
 import random
-import ./helpers/schools { forged, needs, not_whole, recorded, school, seeds_book, water_book }
+import ./helpers/books { fine_seeds, forged, seeds_book, water_book, wrong_packet }
+import ./helpers/schools { needs, not_whole, recorded, school }
 
 test "three recordings make a book" {
   water = Encoder.new(water_book())
@@ -26,7 +27,7 @@ test "a recording can go on past the end of the book" {
 
 test "a recording can have books with different sizes of symbol" {
   water = Encoder.new(water_book())
-  seeds = Encoder.new(seeds_book(), Options { symbol_size: 200 })
+  seeds = fine_seeds()
   expect seeds.block_count() == 2 and seeds.block_symbols() == 5250
   bytes = List.filled_by(2051, n => seeds.packet(u64(n)) + water.packet(u64(n))).flatten()
 
@@ -53,7 +54,7 @@ test "a recording with no whole packet leaves a new decoder following nothing" {
 
 test "a recording goes on after a restart" {
   water = Encoder.new(water_book())
-  wrong = forged(water.packet(0), "oops".repeat(256))
+  wrong = wrong_packet(water, 0)
   var short = Decoder.new(), long = Decoder.new()
   expect short.receive_recording(wrong + recorded(water, 1, 2060)) == :restarted
   expect short.label() == water.label() and needs(short) == 2041

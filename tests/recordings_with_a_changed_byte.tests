@@ -2,7 +2,8 @@
 
 import fountain { Decoder, Encoder, Options, SymbolSize }
 import random
-import ./helpers/schools { forged, found_in, recorded, school, seeds_book, water_book }
+import ./helpers/books { book_with_a_packet, carrying, tiny_seeds, water_book }
+import ./helpers/schools { found_in, recorded, school }
 
 // Returns a book's first packet, which now says that its symbol has 512 bytes and not 1,024.
 fn with_half_its_size(book: [u8]) -> List<u8> {
@@ -20,34 +21,23 @@ test "a wrong size that ends at a book's \"F1\" doesn't hide the packets after i
 }
 
 test "a wrong size that ends at a packet inside a book doesn't choose a new decoder's book" {
-  fine = Encoder.new(seeds_book(), Options { symbol_size: 200 })
-  damaged = with_half_its_size(concat([" ".repeat(516), fine.packet(0)]))
+  damaged = with_half_its_size(book_with_a_packet())
   var decoder = Decoder.new()
   expect decoder.receive_recording(damaged + recorded(Encoder.new(water_book()), 0, 2050))
     == :finished
   expect decoder.book() == water_book().bytes
 }
 
-// Each of its packets has 36 bytes.
-fn inner_book() -> Encoder {
-  Encoder.new("Seeds need sunlight.", Options { symbol_size: 4 })
-}
-
-// Returns a packet of the book with this title, with any payload.
-fn carrying(title: Str, payload: [u8]) -> List<u8> {
-  forged(Encoder.new(title, Options { symbol_size: SymbolSize(payload.size) }).packet(0), payload)
-}
-
-// Returns 16 of its packets, each after a gap that could be the checksum of one that ends there.
+// Returns 16 short packets, each after a gap that could be the checksum of one that ends there.
 fn spaced_packets() -> List<u8> {
-  inner = inner_book()
+  inner = tiny_seeds()
   List.filled_by(16, number => concat(["    ", inner.packet(u64(number))])).flatten()
 }
 
 test "any value of a byte at a packet's edges costs just that packet, however others lie in it" {
   // From byte 28 on, the inner packets are in step with one before the carrier. If they lack their
   // first or last byte, a changed byte can supply it.
-  inner = inner_book()
+  inner = tiny_seeds()
   sound = carrying("Soil", recorded(inner, 1, 3)[each(0, 1, 28)..each(104, 107, 108)])
   (before, after): (List<List<u8>>, List<List<u8>>) =
     each(([], []), ([inner.packet(0)], [inner.packet(4), copy sound]))
@@ -62,7 +52,7 @@ test "any value of a byte at a packet's edges costs just that packet, however ot
 }
 
 test "any wrong size at all costs just that packet, even after one with other damage" {
-  inner = inner_book()
+  inner = tiny_seeds()
   sound = carrying("Soil", spaced_packets())
   var noisy = carrying("Rain", recorded(inner, 17, 18)), damaged = copy sound
   noisy[12..24].fill(0)
@@ -89,9 +79,9 @@ fn any_packet(edit rng: random.Rng) -> List<u8> {
   size = rng.between(1, 1 << rng.between(5, 9))
   title = "Book {rng.below(2)}"
   match rng.below(4) {
-    0 => inner_book().packet(rng.next())
+    0 => tiny_seeds().packet(rng.next())
     1 => carrying(title, "Press F1. ".repeat(size).bytes[..size])
-    2 => carrying(title, recorded(inner_book(), 0, 15)[rng.below(36)..][..size])
+    2 => carrying(title, recorded(tiny_seeds(), 0, 15)[rng.below(36)..][..size])
     else => carrying(title, spaced_packets()[rng.below(40)..][..size])
   }
 }

@@ -1,9 +1,8 @@
 // What README.md says that a damaged recording can cost.
 
 import fountain { Decoder, Encoder, Options }
-import ./helpers/schools {
-  finishing_number, found_in, needs, recorded, school, seeds_book, water_book,
-}
+import ./helpers/books { fine_seeds, water_book }
+import ./helpers/schools { finishing_number, found_in, needs, recorded, school }
 
 fn small_water() -> Encoder { Encoder.new(water_book(), Options { symbol_size: 224 }) }
 
@@ -49,7 +48,7 @@ test "a lost byte can make a decoder follow the book inside a packet, which a la
 
 test "a packet that's cut short can hide an ordinary book's, if its header is believed" {
   water = Encoder.new(water_book())
-  fine = Encoder.new(seeds_book(), Options { symbol_size: 200 })
+  fine = fine_seeds()
   cut = water.packet(1)[..128] + recorded(fine, 0, 2)
   expect found_in(water.packet(0) + cut) == [water.packet(0)]
 

@@ -2,9 +2,10 @@
 
 import fountain { Decoder, Encoder, Options, Outcome, Receipt, SymbolSize }
 import random
-import ./helpers/schools {
-  finishing_number, forged, needs, not_whole, recorded, school, seeds_book, water_book, whole,
+import ./helpers/books {
+  seeds_book, short_seeds, short_water, short_water_book, small, water_book, wrong_packet,
 }
+import ./helpers/schools { finishing_number, needs, not_whole, recorded, school, whole }
 
 fn inverted(bytes: [u8], start: Size, count: Size) -> List<u8> {
   var changed = copy bytes
@@ -38,12 +39,6 @@ test "bytes with nothing of a save in them change nothing" {
   expect taker.label() == before.label() and taker.save() == before.save()
 }
 
-const small = Options { symbol_size: 4, max_block_symbols: 10 }
-
-// Each of these is three blocks of nine symbols.
-fn short_water() -> Encoder { Encoder.new("Water runs downhill. ".repeat(5), small) }
-fn short_seeds() -> Encoder { Encoder.new("Seeds need sunlight. ".repeat(5), small) }
-
 test "no save is whole once it's cut anywhere, added to, or changed in any one byte" {
   water = short_water()
   saved = each(
@@ -58,7 +53,7 @@ test "no save is whole once it's cut anywhere, added to, or changed in any one b
   for bytes in versions {
     var taker = Decoder.new()
     expect not taker.receive_save(bytes).is_whole
-    expect taker.book() is none or taker.book() == "Water runs downhill. ".repeat(5).bytes
+    expect taker.book() is none or taker.book() == short_water_book().bytes
   }
 }
 
@@ -191,8 +186,8 @@ test "a book that's made of another's save or packets isn't mistaken for them" {
 fn mislead(edit decoder: Decoder, water: Encoder, first: u64, last: u64) -> List<(u64, Outcome)> {
   var events = List<(u64, Outcome)>()
   for number in first..=last {
-    sound = water.packet(number)
-    answer = decoder.receive(if number == 1500 { forged(sound, "oops".repeat(256)) } else { sound })
+    heard = if number == 1500 { wrong_packet(water, number) } else { water.packet(number) }
+    answer = decoder.receive(heard)
     if answer is :restarted | :finished { events.push((number, answer)) }
   }
 

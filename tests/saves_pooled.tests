@@ -3,8 +3,9 @@
 
 import fountain { Decoder, Encoder, Options, Outcome, Progress, SymbolSize, packet_overhead }
 import random
+import ./helpers/books { ShortBook, Tiny, forged }
 import ./helpers/plain { Gauss }
-import ./helpers/schools { forged, needs, whole }
+import ./helpers/schools { needs, whole }
 import ../code/equations { Code }
 import ../wire/layout
 
@@ -95,9 +96,6 @@ fn expect_exact_pooling(book: [u8], options: Options, seed: Int) {
 
   expect decoders.all(decoder => decoder.book() == book)
 }
-
-type Tiny = Int where 1 <= it <= 12
-type ShortBook = List<u8> where it.size <= 100
 
 test "schools that pool decode each block when plain elimination on all their packets would" (
   book: ShortBook,

@@ -3,7 +3,8 @@
 import codec
 import fountain { Decoder, Encoder, Options, Progress }
 import random
-import ./helpers/schools { finishing_number, forged, needs, school, seeds_book, water_book, whole }
+import ./helpers/books { seeds_book, water_book, wrong_packet }
+import ./helpers/schools { finishing_number, needs, school, whole }
 import ../wire/label
 import ../wire/layout { Layout }
 import ../wire/packet { Broadcast }
@@ -105,7 +106,7 @@ test "a save for the largest book, in the most blocks, is made and taken at once
 // Returns a decoder with a wrong packet 0, and the true ones up to 999.
 fn misled_school(water: Encoder) -> Decoder {
   var decoder = Decoder.new()
-  _ = decoder.receive(forged(water.packet(0), "oops".repeat(256)))
+  _ = decoder.receive(wrong_packet(water, 0))
   for number in u64(1)..=999 { _ = decoder.receive(water.packet(number)) }
   decoder
 }

@@ -1,4 +1,4 @@
-fn with_checksum(bytes: [u8]) -> List<u8> { concat([bytes, crc.crc32c(0, bytes).le_bytes()]) }
+import ../tests/helpers/plain { with_checksum }
 
 test "bytes are one byte off just when some change to one of them passes the checksum" (
   start: [u8; 6],

@@ -1,11 +1,11 @@
+import ../tests/helpers/plain { with_checksum }
+
 const sample_broadcast = Broadcast {
   layout: Layout { book_size: 0x0605_0403_0201, symbol_size: 3, block_symbols: 0x0102 },
   fingerprint: 0x1817_1615_1413_1211,
 }
 
 fn sample() -> List<u8> { write(sample_broadcast, 0x2827_2625_2423_2221, "abc") }
-
-fn with_checksum(body: [u8]) -> List<u8> { concat([body, crc.crc32c(0, body).le_bytes()]) }
 
 test "the format, worked by hand" {
   expect sample() == with_checksum(concat([

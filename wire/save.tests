@@ -1,13 +1,10 @@
 import xxh
 import ./layout { Layout }
+import ../tests/helpers/plain { with_checksum }
 
 const sample = Broadcast {
   layout: Layout { book_size: 5, symbol_size: 3, block_symbols: 2 },
   fingerprint: packet.fingerprint("hello"),
-}
-
-fn with_checksum(start: u32, bytes: [u8]) -> List<u8> {
-  concat([bytes, crc.crc32c(start, bytes).le_bytes()])
 }
 
 fn sample_start() -> List<u8> {
@@ -16,12 +13,12 @@ fn sample_start() -> List<u8> {
 
 fn by_hand(kind: u8, start: [u8], body: [u8]) -> List<u8> {
   header = concat(["S1", [kind, 0], start, u64(body.size).le_bytes(), xxh.xxh64(body).le_bytes()])
-  concat([with_checksum(0, header), body])
+  concat([with_checksum(header), body])
 }
 
 test "the format, worked by hand" {
-  first = with_checksum(44, concat([sample_start(), u64(9).le_bytes(), "abc"]))
-  second = with_checksum(79, concat([sample_start(), u64(2).le_bytes(), "def"]))
+  first = with_checksum(concat([sample_start(), u64(9).le_bytes(), "abc"]), seed: 44)
+  second = with_checksum(concat([sample_start(), u64(2).le_bytes(), "def"]), seed: 79)
   expect of_packets(sample, [9, 2], "abcdef") == by_hand(1, sample_start(), first + second)
   expect of_book(sample, "hello") == by_hand(2, sample_start(), "hello")
   expect of_nothing() == by_hand(0, [0; 20], [])

@@ -1,8 +1,14 @@
 // Slow and obvious versions, for the real code to be compared with. They share only the shape of a
 // code with it.
 
+import crc
 import splitmix
 import ../../code/equations { Code, dense_count }
+
+// Returns the bytes and then their CRC-32C, which starts from `seed`.
+pub fn with_checksum(bytes: [u8], seed: u32 = 0) -> List<u8> {
+  concat([bytes, crc.crc32c(seed, bytes).le_bytes()])
+}
 
 // Returns the columns that a block's packet in this round is the sum of.
 pub fn packet_columns(code: Code, round: u64) -> List<u32> {

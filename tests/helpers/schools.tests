@@ -1,12 +1,7 @@
-// Books and schools, for the tests of saves and recordings.
+// Schools and what they hear, for the tests of saves and recordings.
 
 import fountain { Decoder, Encoder, Outcome, Receipt }
-import ../../wire/packet
 import ../../wire/recording
-
-// With the default options, each of these books is one block of 2,051 symbols.
-pub fn water_book() -> Text { "Water runs downhill. ".repeat(100_000) }
-pub fn seeds_book() -> Text { "Seeds need sunlight. ".repeat(100_000) }
 
 pub fn whole(outcome: Outcome) -> Receipt { Receipt { outcome, is_whole: true } }
 pub fn not_whole(outcome: Outcome) -> Receipt { Receipt { outcome, is_whole: false } }
@@ -37,9 +32,3 @@ pub fn finishing_number(edit decoder: Decoder, encoder: Encoder, first: u64) -> 
 }
 
 pub fn needs(decoder: Decoder) -> Size? { decoder.progress()?.needed_packets }
-
-// Returns a packet with another payload, and a good checksum.
-pub fn forged(sound: [u8], payload: [u8]) -> List<u8> {
-  sent = packet.parse(sound) else panic("the packet is sound")
-  packet.write(sent.broadcast, sent.number, payload)
-}
