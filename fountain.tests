@@ -2,7 +2,8 @@ import codec
 import random
 import ./channel { Channel, Conditions }
 import ./tests/helpers/books { ShortBook, Tiny, small }
-import ./tests/helpers/plain { Gauss }
+import ./tests/helpers/model { Model }
+import ./tests/helpers/plain
 
 fn made_up_book(size: Size, seed: Int = 1) -> List<u8> {
   var rng = random.new(seed)
@@ -47,36 +48,13 @@ test "books at the edges of a symbol and a block are rebuilt" {
 
 // Sends these numbers and then random ones, and compares each outcome with plain elimination's.
 fn expect_exact_decoding(encoder: Encoder, book: [u8], numbers: [u64], seed: Int) {
-  var models = List.filled(encoder.block_count(), Gauss.of_precode(encoder.code))
-  var decoder = Decoder.new(), rng = random.new(seed), sent = List<u64>()
-  var kept_counts = List.filled(models.size, 0)
+  var decoder = Decoder.new(), plain_school = Model.new(encoder)
+  var rng = random.new(seed), sent = List<u64>()
   while decoder.book() is none {
     number = numbers.get(sent.size)
       else if rng.chance(0.3) and rng.choice(sent) is some(repeat) { repeat } else { rng.next() }
-    outcome = decoder.receive(encoder.packet(number))
-    turn = layout.turn(number, encoder.block_count())
-    is_new = models[turn.block].add(plain.packet_columns(encoder.code, turn.round))
-    solved = models.count(model => model.is_solved())
-    expect (outcome == :finished) == (solved == models.size)
-
-    // Until a block has as many packets as symbols, it only turns away exact repeats.
-    is_filling = kept_counts[turn.block] < encoder.block_symbols()
-    if is_new or (is_filling and not sent.has(number)) {
-      expect outcome is :kept | :finished
-      kept_counts[turn.block] += 1
-    } else {
-      expect outcome == :not_needed
-    }
-
-    var needed_packets = 0
-    for block, model in models {
-      if not model.is_solved() {
-        needed_packets += max(encoder.block_symbols() - kept_counts[block], 1)
-      }
-    }
-
-    expect decoder.progress()
-      == Progress { decoded_blocks: solved, block_count: models.size, needed_packets }
+    expect decoder.receive(encoder.packet(number)) == plain_school.receive(number)
+    expect decoder.progress() == plain_school.progress()
     sent.push(number)
   }
 

@@ -1,72 +1,11 @@
 // Schools that save and pool at random, compared with plain elimination and with schools that never
 // stop.
 
-import fountain { Decoder, Encoder, Options, Outcome, Progress, SymbolSize, packet_overhead }
+import fountain { Decoder, Encoder, Options, SymbolSize, packet_overhead }
 import random
 import ./helpers/books { ShortBook, Tiny, forged }
-import ./helpers/plain { Gauss }
+import ./helpers/model { Model }
 import ./helpers/schools { needs, whole }
-import ../code/equations { Code }
-import ../wire/layout
-
-// What a school should know. It's worked out from the rules in NOTES.md, by plain elimination on
-// every packet that the school heard or that a school it pooled with did.
-type Model {
-  code: Code,
-  all_heard: List<Gauss>,
-  heard: Set<u64> = Set(),
-  kept: List<u64> = [],
-  kept_counts: List<Int>,
-}
-
-fn Model.new(encoder: Encoder) -> Model {
-  code = Code.new(layout.SymbolCount(encoder.block_symbols()))
-  Model {
-    code,
-    all_heard: List.filled(encoder.block_count(), Gauss.of_precode(code)),
-    kept_counts: List.filled(encoder.block_count(), 0),
-  }
-}
-
-fn Model.is_finished(self) -> Bool { @all_heard.all(gauss => gauss.is_solved()) }
-
-// Returns the packet's block, and whether it raised the rank there.
-fn Model.learn(edit self, number: u64) -> (Size, Bool) {
-  turn = layout.turn(number, @all_heard.size)
-  @heard.add(number)
-  (turn.block, @all_heard[turn.block].add(plain.packet_columns(@code, turn.round)))
-}
-
-fn Model.receive(edit self, number: u64) -> Outcome {
-  if @is_finished() { return :not_needed }
-  (block, is_new) = @learn(number)
-  is_filling = @kept_counts[block] < @code.source_count
-  if not is_new and (not is_filling or @kept.has(number)) { return :not_needed }
-  @kept.push(number)
-  @kept_counts[block] += 1
-  if @is_finished() { :finished } else { :kept }
-}
-
-fn Model.pool(edit self, other: Model) -> Outcome {
-  if @is_finished() { return :not_needed }
-  answers = other.kept.map(number => @receive(number))
-
-  // The packets that the other school dropped mustn't be missed.
-  for number in other.heard { _ = @learn(number) }
-  if @is_finished() { :finished } else if answers.has(:kept) { :kept } else { :not_needed }
-}
-
-fn Model.progress(self) -> Progress {
-  var needed_packets = 0
-  for block, gauss in @all_heard {
-    if not gauss.is_solved() {
-      needed_packets += max(@code.source_count - @kept_counts[block], 1)
-    }
-  }
-
-  decoded_blocks = @all_heard.count(gauss => gauss.is_solved())
-  Progress { decoded_blocks, block_count: @all_heard.size, needed_packets }
-}
 
 // Three schools listen and take each other's saves, and their own, until all have the book.
 fn expect_exact_pooling(book: [u8], options: Options, seed: Int) {
