@@ -3,8 +3,7 @@
 import fountain { Decoder, Encoder, Options }
 import random
 import fountain/channel { Channel, Conditions }
-
-data CheckFailed { why: Text }
+import ./trial { CheckFailed }
 
 // Each school must end with the book, having heard at most 3% more packets than it has symbols.
 fn broadcast(title: Str, size: Size, options: Options, schools: Size) {

@@ -3,8 +3,7 @@
 import fountain { Decoder, Encoder, Options, SymbolCount }
 import parallel
 import random
-
-data CheckFailed { why: Text }
+import ./trial { CheckFailed }
 
 fn spare_packets_needed(encoder: Encoder, school: Int) -> Int {
   var rng = random.stream(encoder.block_symbols(), school), decoder = Decoder.new()
