@@ -3,7 +3,7 @@
 
 import crc { Crc }
 
-// The CRC-32C of any bytes that end with their own.
+// The CRC-32C of any bytes that end with their own, whatever seed both start from.
 pub const residue: u32 = 0x4867_4bc7
 
 const polynomial: u32 = 0x82f6_3b78
@@ -29,18 +29,18 @@ fn unshifted(register: u32) -> u32 {
   ((register ^ (polynomial * low)) <<% 1) | low
 }
 
-pub proof fn residue_shows_checksum(bytes: [u8]) {
+pub proof fn residue_shows_checksum(bytes: [u8], seed: u32) {
   require bytes.size >= 4
 
-  claim (crc.crc32c_of(0, bytes) == residue)
-    == (crc.crc32c_of(0, bytes[..bytes.size - 4]) == bytes.load_le32(bytes.size - 4))
+  claim (crc.crc32c_of(seed, bytes) == residue)
+    == (crc.crc32c_of(seed, bytes[..bytes.size - 4]) == bytes.load_le32(bytes.size - 4))
 
   end = bytes.size - 4
   ones = ~u32(0)
-  crc.register_after_prefix(ones, polynomial, bytes, end, end)
-  register = Crc.register_after(ones, polynomial, bytes, end)
+  crc.register_after_prefix(~seed, polynomial, bytes, end, end)
+  register = Crc.register_after(~seed, polynomial, bytes, end)
   checksum = bytes.load_le32(end)
-  feeds_word(ones, bytes, end)
+  feeds_word(~seed, bytes, end)
   shifting_loses_nothing(register ^ checksum, ones, 32)
 
   // The checksum is right when it's the register's complement, and the residue is what that gives.

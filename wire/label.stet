@@ -166,8 +166,8 @@ pub proof fn slip_shows(broadcast: Broadcast, typed: [u8], at: Size) {
     }
 
     // Both would have the same CRC, so they'd be the same bytes, and the texts wouldn't differ.
-    residue_shows_checksum(bytes)
-    residue_shows_checksum(sealed)
+    residue_shows_checksum(bytes, 0)
+    residue_shows_checksum(sealed, 0)
     burst_shows(bytes, sealed, first)
     same_bytes_look_alike(typed, text, bytes)
   }

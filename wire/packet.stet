@@ -9,7 +9,8 @@
 //   a symbol  the payload
 //   4 bytes   the CRC-32C of all the above
 //
-// Numbers are little-endian.
+// Numbers are little-endian. On the air, the CRC starts from a seed of 0. A save stores packets
+// with other seeds (see save.stet).
 
 must not panic
 
@@ -18,15 +19,23 @@ import xxh
 import ./layout { Layout, SymbolCount, SymbolSize }
 import ./checksum { residue, residue_shows_checksum }
 
-const format_tag: u16 = 0x3146
-pub const header_size = 28
+pub const format_tag: u16 = 0x3146
+
+// Where each field starts, after the tag.
+const symbol_size_at = 2
+const block_symbols_at = 4
+const book_size_at = 6
+pub const fingerprint_at = 12
+const number_at = 20
+
+pub const header_size = number_at + 8
 pub const checksum_size = 4
 
 // A packet's lead is its tag and the size of its symbol, which say where it ends.
-pub const lead_size = 4
+pub const lead_size = block_symbols_at
 
-// How many of a header's bytes describe the broadcast. The packet's number follows them.
-pub const broadcast_size = 20
+// How many of a header's bytes describe the broadcast.
+pub const broadcast_size = number_at
 
 // How many bytes a packet has besides its payload.
 pub const overhead = header_size + checksum_size
@@ -53,18 +62,18 @@ pub fn write(broadcast: Broadcast, number: u64, payload: [u8]) -> List<u8> {
 }
 
 // Writes the header and the checksum around a payload that's already in its place.
-pub fn seal(broadcast: Broadcast, number: u64, edit bytes: [u8]) {
+pub fn seal(broadcast: Broadcast, number: u64, edit bytes: [u8], seed: u32 = 0) {
   require bytes.size == broadcast.layout.symbol_size + overhead
 
-  claim passes_checksum(bytes)
+  claim passes_checksum_from(bytes, seed)
   claim has_header(bytes, broadcast, number)
   claim bytes[header_size..bytes.size - checksum_size]
     == (old bytes)[header_size..bytes.size - checksum_size]
 
   store_broadcast(broadcast, edit bytes)
-  bytes.store_le64(20, number)
+  bytes.store_le64(number_at, number)
   end = bytes.size - checksum_size
-  bytes.store_le32(end, crc.crc32c(0, bytes[..end]))
+  bytes.store_le32(end, crc.crc32c(seed, bytes[..end]))
 }
 
 // Writes the start of a header, which is the same in all of a broadcast's packets.
@@ -73,16 +82,16 @@ pub inline fn store_broadcast(broadcast: Broadcast, edit bytes: [u8]) {
 
   layout = broadcast.layout
   bytes.store_le16(0, format_tag)
-  bytes.store_le16(2, u16(layout.symbol_size))
-  bytes.store_le16(4, u16(layout.block_symbols))
-  bytes.store_le32(6, u32(layout.book_size % (1 << 32)))
-  bytes.store_le16(10, u16(layout.book_size / (1 << 32)))
-  bytes.store_le64(12, broadcast.fingerprint)
+  bytes.store_le16(symbol_size_at, u16(layout.symbol_size))
+  bytes.store_le16(block_symbols_at, u16(layout.block_symbols))
+  bytes.store_le32(book_size_at, u32(layout.book_size % (1 << 32)))
+  bytes.store_le16(book_size_at + 4, u16(layout.book_size / (1 << 32)))
+  bytes.store_le64(fingerprint_at, broadcast.fingerprint)
 }
 
 // Returns none if the checksum is wrong, or the bytes aren't a packet of this format.
-pub fn parse(bytes: [u8]) -> Packet? {
-  claim if not passes_checksum(bytes) { result is none }
+pub fn parse(bytes: [u8], seed: u32 = 0) -> Packet? {
+  claim if not passes_checksum_from(bytes, seed) { result is none }
   claim if result is some(packet) { packet.payload.size == packet.broadcast.layout.symbol_size }
 
   if bytes.size < overhead { return none }
@@ -90,18 +99,18 @@ pub fn parse(bytes: [u8]) -> Packet? {
 
   // This is quicker than leaving the checksum out, since a packet is usually a whole number of
   // words.
-  proof residue_shows_checksum(bytes)
-  if crc.crc32c(0, bytes) != residue { return none }
+  proof residue_shows_checksum(bytes, seed)
+  if crc.crc32c(seed, bytes) != residue { return none }
 
   broadcast = try load_broadcast(bytes)
   if end - header_size != broadcast.layout.symbol_size { return none }
-  Packet { broadcast, number: bytes.load_le64(20), payload: bytes[header_size..end] }
+  Packet { broadcast, number: bytes.load_le64(number_at), payload: bytes[header_size..end] }
 }
 
 // Returns the size of the packet that these bytes start with, going by just its lead.
 pub fn announced_size(bytes: [u8]) -> Size? {
   if bytes.size < lead_size or bytes.load_le16(0) != format_tag { return none }
-  overhead + try SymbolSize.of(bytes.load_le16(2))
+  overhead + try SymbolSize.of(bytes.load_le16(symbol_size_at))
 }
 
 // Returns the lead of any packet of this size.
@@ -111,17 +120,6 @@ pub fn lead(size: Size) -> [u8; lead_size] {
   (u32(format_tag) | (u32(size - overhead) << 16)).le_bytes()
 }
 
-// Whether these bytes start with a packet's tag, allowing for one byte that's wrong or cut off.
-pub fn seems_to_start(bytes: [u8]) -> Bool {
-  tag = format_tag.le_bytes()
-  bytes.get(0) == tag[0] or bytes.get(1) == tag[1]
-}
-
-// Whether two headers have the same fingerprint, allowing for damage to half of it.
-pub fn seem_to_share_a_book(a: [u8], b: [u8]) -> Bool {
-  a.le32(12) == b.le32(12) or a.le32(16) == b.le32(16)
-}
-
 // Reads the start of a header. Returns none if it's of another format, or impossible.
 pub inline fn load_broadcast(bytes: [u8]) -> Broadcast? {
   require bytes.size >= broadcast_size
@@ -129,15 +127,17 @@ pub inline fn load_broadcast(bytes: [u8]) -> Broadcast? {
   if bytes.load_le16(0) != format_tag { return none }
 
   layout = Layout {
-    symbol_size: try SymbolSize.of(bytes.load_le16(2)),
-    block_symbols: try SymbolCount.of(bytes.load_le16(4)),
-    book_size: Int(bytes.load_le32(6)) + Int(bytes.load_le16(10)) * (1 << 32),
+    symbol_size: try SymbolSize.of(bytes.load_le16(symbol_size_at)),
+    block_symbols: try SymbolCount.of(bytes.load_le16(block_symbols_at)),
+    book_size: Int(bytes.load_le32(book_size_at))
+      + Int(bytes.load_le16(book_size_at + 4)) * (1 << 32),
   }
 
-  Broadcast { layout, fingerprint: bytes.load_le64(12) }
+  Broadcast { layout, fingerprint: bytes.load_le64(fingerprint_at) }
 }
 
-// Whether the bytes begin with the header for this broadcast and number.
+// Whether the bytes begin with the header for this broadcast and number. The places are written out
+// here, so that a slip in one of the constants breaks a proof.
 pub spec fn has_header(bytes: [u8], broadcast: Broadcast, number: u64) -> Bool {
   bytes.size >= header_size
     and bytes.load_le16(0) == format_tag
@@ -149,8 +149,11 @@ pub spec fn has_header(bytes: [u8], broadcast: Broadcast, number: u64) -> Bool {
 }
 
 // Whether the last four bytes are the CRC-32C of the rest.
-pub spec fn passes_checksum(bytes: [u8]) -> Bool {
-  bytes.size >= 4 and crc.crc32c_of(0, bytes[..bytes.size - 4]) == bytes.load_le32(bytes.size - 4)
+pub spec fn passes_checksum(bytes: [u8]) -> Bool { passes_checksum_from(bytes, 0) }
+
+pub spec fn passes_checksum_from(bytes: [u8], seed: u32) -> Bool {
+  bytes.size >= 4
+    and crc.crc32c_of(seed, bytes[..bytes.size - 4]) == bytes.load_le32(bytes.size - 4)
 }
 
 pub proof fn reads_back(broadcast: Broadcast, number: u64, payload: [u8]) {
@@ -174,7 +177,7 @@ pub proof fn sealed_reads_back(bytes: [u8], broadcast: Broadcast, number: u64) {
     and packet.number == number
     and packet.payload == bytes[header_size..bytes.size - checksum_size]
 
-  residue_shows_checksum(bytes)
+  residue_shows_checksum(bytes, 0)
 }
 
 // A change to any one byte of a packet makes it fail its checksum.

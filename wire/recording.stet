@@ -114,14 +114,14 @@ fn end_of_damaged(rest: Rest, start: Size, earlier: [[u8]], edit overshoot: Int)
       overshoot += 1
     }
 
-    if end < bytes.size and not packet.seems_to_start(bytes[end..]) { continue }
+    if end < bytes.size and not seems_to_start(bytes[end..]) { continue }
 
     // If the damage is all in its tag and size, its checksum shows its true end. That outranks the
     // header, so the search goes on to the book's next packet, which can't be inside this one.
     mended = crc.crc32c(0, packet.lead(end - start))
     if rest.crc32c(mended, start + packet.lead_size, end) == residue { return end }
     if end == announced and is_believable(rest, start, end, earlier.last()) { believed = end }
-    if believed is not none and packet.seem_to_share_a_book(bytes[start..], bytes[end..]) { break }
+    if believed is not none and seem_to_share_a_book(bytes[start..], bytes[end..]) { break }
   }
 
   if believed is not none { return believed }
@@ -162,6 +162,18 @@ fn is_believable(rest: Rest, start: Size, end: Int, previous: [u8]?) -> Bool {
   }
 
   not is_doubtful or (rest.bytes.slice(start, end) is some(damaged) and is_one_byte_off(damaged))
+}
+
+// Whether these bytes start with a packet's tag, allowing for one byte that's wrong or cut off.
+fn seems_to_start(bytes: [u8]) -> Bool {
+  tag = packet.format_tag.le_bytes()
+  bytes.get(0) == tag[0] or bytes.get(1) == tag[1]
+}
+
+// Whether two headers have the same fingerprint, allowing for damage to half of it.
+fn seem_to_share_a_book(a: [u8], b: [u8]) -> Bool {
+  at = packet.fingerprint_at
+  a.le32(at) == b.le32(at) or a.le32(at + 4) == b.le32(at + 4)
 }
 
 fn broadcast_of(bytes: [u8]) -> Broadcast? {

@@ -25,7 +25,15 @@ import crc
 import ./packet { Broadcast, Packet, checksum_size }
 
 const format_tag: u16 = 0x3153
-pub const header_size = 44
+
+// Where each of the header's fields starts, after the tag.
+const kind_at = 2
+const broadcast_at = 4
+const body_size_at = broadcast_at + packet.broadcast_size
+const digest_at = body_size_at + 8
+const checksum_at = digest_at + 8
+
+pub const header_size = checksum_at + checksum_size
 
 type Kind = nothing | records | book
 
@@ -224,22 +232,28 @@ fn seal(kind: Kind, broadcast: Broadcast?, edit bytes: [u8]) {
 
   digest = packet.fingerprint(bytes[header_size..])
   bytes.store_le16(0, format_tag)
-  bytes.store_le16(2, u16(Int(kind)))
-  bytes[4..24].fill(0)
-  if broadcast is some(followed) { packet.store_broadcast(followed, edit bytes[4..24]) }
-  bytes.store_le64(24, u64(bytes.size - header_size))
-  bytes.store_le64(32, digest)
-  bytes.store_le32(40, crc.crc32c(0, bytes[..40]))
+  bytes.store_le16(kind_at, u16(Int(kind)))
+  edit described = bytes[broadcast_at..body_size_at]
+  described.fill(0)
+  if broadcast is some(followed) { packet.store_broadcast(followed, edit described) }
+  bytes.store_le64(body_size_at, u64(bytes.size - header_size))
+  bytes.store_le64(digest_at, digest)
+  bytes.store_le32(checksum_at, crc.crc32c(0, bytes[..checksum_at]))
 }
 
 fn load_header(bytes: [u8]) -> Header? {
   if bytes.size < header_size or bytes.load_le16(0) != format_tag { return none }
-  if crc.crc32c(0, bytes[..40]) != bytes.load_le32(40) { return none }
+  if crc.crc32c(0, bytes[..checksum_at]) != bytes.load_le32(checksum_at) { return none }
 
-  kind = try Kind.all.get(bytes.load_le16(2))
-  broadcast = packet.load_broadcast(bytes[4..24])
+  kind = try Kind.all.get(bytes.load_le16(kind_at))
+  broadcast = packet.load_broadcast(bytes[broadcast_at..body_size_at])
   if (kind == :nothing) != (broadcast is none) { return none }
-  Header { kind, broadcast, body_size: bytes.load_le64(24), digest: bytes.load_le64(32) }
+  Header {
+    kind,
+    broadcast,
+    body_size: bytes.load_le64(body_size_at),
+    digest: bytes.load_le64(digest_at),
+  }
 }
 
 fn record_size(broadcast: Broadcast) -> Size { broadcast.layout.symbol_size + packet.overhead }
@@ -257,11 +271,8 @@ fn store_record(kept: Packet, at: Size, edit record: [u8]) {
 
   claim is_record(record, at, kept)
 
-  end = record.size - checksum_size
-  packet.store_broadcast(kept.broadcast, edit record)
-  record.store_le64(packet.broadcast_size, kept.number)
-  record[packet.header_size..end].copy_from(kept.payload)
-  record.store_le32(end, crc.crc32c(u32.wrap(at), record[..end]))
+  record[packet.header_size..][..kept.payload.size].copy_from(kept.payload)
+  packet.seal(kept.broadcast, kept.number, edit record, seed: u32.wrap(at))
 }
 
 // Returns none unless a sound record starts here.
@@ -274,15 +285,9 @@ fn load_record(bytes: [u8], at: Size) -> Packet? {
   }
 
   if bytes.size - at < packet.overhead { return none }
-  broadcast = try packet.load_broadcast(bytes[at..])
-  size = record_size(broadcast)
+  size = record_size(try packet.load_broadcast(bytes[at..]))
 
   // Testing the place first keeps a search from taking a long CRC at each byte that looks right.
   if (at - header_size) % size != 0 or bytes.size - at < size { return none }
-
-  record = bytes[at..at + size]
-  end = size - checksum_size
-  if crc.crc32c(u32.wrap(at), record[..end]) != record.load_le32(end) { return none }
-  number = record.load_le64(packet.broadcast_size)
-  Packet { broadcast, number, payload: record[packet.header_size..end] }
+  packet.parse(bytes[at..at + size], seed: u32.wrap(at))
 }
