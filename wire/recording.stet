@@ -9,16 +9,13 @@ must not panic
 part proofs/recording
 
 import crc
+import ./brakes { Brakes }
 import ./checksum { is_one_byte_off, residue }
 import ./packet { Broadcast }
 import ./stretches { Stretches }
 
 // A recording from its first damaged packet on.
 type Rest = Stretches where it.longest == packet.max_size
-
-// Searching 64 KB beyond each damaged packet could take quadratic time. So all those searches
-// together only cover as many bytes as have been read, and this many more.
-const spare_overshoot = 16 * packet.max_size
 
 // Returns a recording's sound packets, in order.
 pub fn split(bytes: [u8]) -> List<[u8]> {
@@ -53,58 +50,109 @@ fn salvage(bytes: [u8], edit packets: List<[u8]>) {
 
   // Without its type here, an unoptimized build copies this at each call.
   rest: Rest = Stretches.new(bytes, packet.max_size)
-  var at: Size = 0, lost_at: Size? = none, overshoot = 0
+  var at: Size = 0, brakes = Brakes.new()
   while at < bytes.size {
+    invariant brakes.allowance(at) >= 0
+
     if sound_packet(rest, at) is some(found) {
       packets.push(found)
       at += found.size
-
-      // A search for an end that failed went this far. Starting another sooner could take quadratic
-      // time.
-      if lost_at is some(start) and at - start >= packet.max_size { lost_at = none }
-    } else if lost_at is none and end_of_damaged(rest, at, packets, edit overshoot) is some(end) {
-      at = end
+      brakes.note_sound_packet(at)
+    } else if brakes.allow_search()
+        and end_of_damaged(rest, at, packets, brakes.allowance(at)) is some(ending) {
+      brakes.note_overshoot(at, ending.overshoot)
+      at = ending.end
     } else {
-      lost_at = lost_at else at
+      brakes.note_failure(at)
       at += 1
     }
   }
 }
 
+// Where a damaged packet ends, and how many bytes past its header's end were searched to tell that.
+data Ending { end: Size, overshoot: Size = 0 }
+
 // Returns where a damaged packet ends, if that can be told. `earlier` has the sound ones so far.
-// `overshoot` counts all the bytes that have been searched beyond the ends that headers gave.
-fn end_of_damaged(rest: Rest, start: Size, earlier: [[u8]], edit overshoot: Int) -> Size? {
-  require start < rest.bytes.size
+// Each kind of evidence outranks those below it:
+//
+//   1. its checksum, which passes at that end once its tag and size are put right
+//   2. its header, if that's believable, and a packet seems to start at that end
+//   3. the recording's end, if it's a believable last packet that was cut short
+//
+// Once a header is believed, the checksum is only tried for `allowance` bytes past its end.
+fn end_of_damaged(rest: Rest, start: Size, earlier: [[u8]], allowance: Int) -> Ending? {
+  require start < rest.bytes.size, allowance >= 0
 
-  claim if result is some(end) { start < end <= rest.bytes.size }
-
-  bytes = rest.bytes
-  announced = announced_end(bytes, start)
-  var believed: Size? = none
-  for end in start + packet.overhead + 1..=min(start + packet.max_size, bytes.size) {
-    if believed is not none {
-      if overshoot >= start + spare_overshoot { break }
-      overshoot += 1
-    }
-
-    if end < bytes.size and not seems_to_start(bytes[end..]) { continue }
-
-    // If the damage is all in its tag and size, its checksum shows its true end. That outranks the
-    // header, so the search goes on to the book's next packet, which can't be inside this one.
-    mended = crc.crc32c(0, packet.lead(end - start))
-    if rest.crc32c(mended, start + packet.lead_size, end) == residue { return end }
-    if end == announced and is_believable(rest, start, end, earlier.last()) { believed = end }
-    if believed is not none and seem_to_share_a_book(bytes[start..], bytes[end..]) { break }
+  claim if result is some(ending) {
+    start < ending.end <= rest.bytes.size and ending.overshoot <= allowance
   }
 
-  if believed is not none { return believed }
+  // Weighing a header is slow, so it waits until the checksum has been tried as far as its end.
+  farthest = farthest_end(rest, start)
+  tried = min(announced_end(rest.bytes, start) else farthest, farthest)
+  if end_by_checksum(rest, start, start, tried) is some(end) { return Ending { end } }
 
-  // What's left is a last packet that was cut short. Noise in a size looks the same, so a sound
-  // packet has to vouch for the header.
-  end = try announced
-  own = broadcast_of(bytes[start..])
-  if end <= bytes.size or not earlier.any(sound => broadcast_of(sound) == own) { return none }
-  if is_believable(rest, start, end, earlier.last()) { bytes.size } else { none }
+  if end_by_header(rest, start, earlier) is some(believed) {
+    return search_past_header(rest, start, believed, believed + min(allowance, farthest - believed))
+  }
+
+  if end_by_checksum(rest, start, tried, farthest) is some(end) { return Ending { end } }
+  Ending { end: try end_if_cut_short(rest, start, earlier) }
+}
+
+// Returns the first end that the checksum shows, after `tried` and up to `last`.
+fn end_by_checksum(rest: Rest, start: Size, tried: Size, last: Size) -> Size? {
+  require last <= farthest_end(rest, start)
+
+  for end in max(tried, start + packet.overhead) + 1..=last {
+    if could_end_at(rest.bytes, end) and checksum_shows_end(rest, start, end) { return end }
+  }
+
+  none
+}
+
+fn end_by_header(rest: Rest, start: Size, earlier: [[u8]]) -> Size? {
+  require start < rest.bytes.size
+
+  end = try announced_end(rest.bytes, start)
+  if end > rest.bytes.size or not could_end_at(rest.bytes, end) { return none }
+  if is_believable(rest, start, end, earlier.last()) { end } else { none }
+}
+
+// Returns an end that the checksum shows past a believed header's, up to `last`, or else the
+// header's. It stops early at the book's next packet, which can't be inside this one.
+fn search_past_header(rest: Rest, start: Size, believed: Size, last: Size) -> Ending {
+  require start + packet.overhead < believed <= last <= farthest_end(rest, start)
+
+  for end in believed..=last {
+    if not could_end_at(rest.bytes, end) { continue }
+    overshoot = end - believed
+    if overshoot > 0 and checksum_shows_end(rest, start, end) { return Ending { end, overshoot } }
+    if seem_to_share_a_book(rest.bytes[start..], rest.bytes[end..]) {
+      return Ending { end: believed, overshoot }
+    }
+  }
+
+  Ending { end: believed, overshoot: last - believed }
+}
+
+// Returns the recording's end, if the header points past that and is believed. Noise in a size
+// looks the same, so a sound packet of its broadcast has to vouch for it.
+fn end_if_cut_short(rest: Rest, start: Size, earlier: [[u8]]) -> Size? {
+  require start < rest.bytes.size
+
+  end = try announced_end(rest.bytes, start)
+  own = broadcast_of(rest.bytes[start..])
+  if end <= rest.bytes.size or not earlier.any(sound => broadcast_of(sound) == own) { return none }
+  if is_believable(rest, start, end, earlier.last()) { rest.bytes.size } else { none }
+}
+
+// Whether the packet would be sound if it ended here, as it is if all its damage is in its lead.
+fn checksum_shows_end(rest: Rest, start: Size, end: Size) -> Bool {
+  require start + packet.overhead < end <= farthest_end(rest, start)
+
+  mended = crc.crc32c(0, packet.lead(end - start))
+  rest.crc32c(mended, start + packet.lead_size, end) == residue
 }
 
 // Whether all the sound packets that start within a damaged one could be part of its payload.
@@ -137,10 +185,10 @@ fn is_believable(rest: Rest, start: Size, end: Int, previous: [u8]?) -> Bool {
   not is_doubtful or (rest.bytes.slice(start, end) is some(damaged) and is_one_byte_off(damaged))
 }
 
-// Whether these bytes start with a packet's tag, allowing for one byte that's wrong or cut off.
-fn seems_to_start(bytes: [u8]) -> Bool {
+// Whether the recording stops here, or has a packet's tag with at most one byte wrong or cut off.
+inline fn could_end_at(bytes: [u8], end: Size) -> Bool {
   tag = packet.format_tag.le_bytes()
-  bytes.get(0) == tag[0] or bytes.get(1) == tag[1]
+  end == bytes.size or bytes.get(end) == tag[0] or bytes.get(end + 1) == tag[1]
 }
 
 // Whether two headers have the same fingerprint, allowing for damage to half of it.
@@ -148,6 +196,8 @@ fn seem_to_share_a_book(a: [u8], b: [u8]) -> Bool {
   at = packet.fingerprint_at
   a.le32(at) == b.le32(at) or a.le32(at + 4) == b.le32(at + 4)
 }
+
+fn farthest_end(rest: Rest, start: Size) -> Size { min(start + packet.max_size, rest.bytes.size) }
 
 fn broadcast_of(bytes: [u8]) -> Broadcast? {
   packet.load_broadcast(try bytes.slice(0, packet.broadcast_size))
