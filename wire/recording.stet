@@ -116,7 +116,7 @@ fn end_by_header(rest: Rest, start: Size, earlier: [[u8]]) -> Size? {
 
   end = try announced_end(rest.bytes, start)
   if end > rest.bytes.size or not could_end_at(rest.bytes, end) { return none }
-  if is_believable(rest, start, end, earlier.last()) { end } else { none }
+  if is_believable(rest, start, end, earlier) { end } else { none }
 }
 
 // Returns an end that the checksum shows past a believed header's, up to `last`, or else the
@@ -144,7 +144,7 @@ fn end_if_cut_short(rest: Rest, start: Size, earlier: [[u8]]) -> Size? {
   end = try announced_end(rest.bytes, start)
   own = broadcast_of(rest.bytes[start..])
   if end <= rest.bytes.size or not earlier.any(sound => broadcast_of(sound) == own) { return none }
-  if is_believable(rest, start, end, earlier.last()) { rest.bytes.size } else { none }
+  if is_believable(rest, start, end, earlier) { rest.bytes.size } else { none }
 }
 
 // Whether the packet would be sound if it ended here, as it is if all its damage is in its lead.
@@ -155,34 +155,63 @@ fn checksum_shows_end(rest: Rest, start: Size, end: Size) -> Bool {
   rest.crc32c(mended, start + packet.lead_size, end) == residue
 }
 
-// Whether all the sound packets that start within a damaged one could be part of its payload.
-fn is_believable(rest: Rest, start: Size, end: Int, previous: [u8]?) -> Bool {
-  require start < rest.bytes.size
+// Why a sound packet that starts within a damaged one may not be part of its payload. One that
+// isn't final is overruled if a single changed byte would explain the damage.
+table Objection | is_final: Bool {
+  // A packet that runs to the very end isn't payload, and a book can't hold its own fingerprint.
+  reaches_end   | true
+  same_book     | true
+
+  // A packet seldom crosses a payload's edge by chance. And a stream that goes on in step is far
+  // likelier to have had noise in it than to have been copied into another book.
+  crosses_edge  | false
+  keeps_in_step | false
+}
+
+// Whether no objection stands against a header that says that its packet ends at `end`.
+fn is_believable(rest: Rest, start: Size, end: Int, earlier: [[u8]]) -> Bool {
+  require start < rest.bytes.size, start < end
 
   own = broadcast_of(rest.bytes[start..])
   var at = start + 1, is_doubtful = false
   while at < min(end, rest.bytes.size) {
-    found = sound_packet(rest, at) else {
+    inner = sound_packet(rest, at) else {
       at += 1
       continue
     }
 
-    // A packet that runs to the very end isn't payload, and a book can't hold its own fingerprint.
-    broadcast = broadcast_of(found)
-    if at + found.size >= end or broadcast?.fingerprint == own?.fingerprint { return false }
-
-    // A packet seldom crosses a payload's edge by chance. And a stream that goes on in step is far
-    // likelier to have had noise in it than to have been copied into another book.
-    if at < start + packet.header_size
-        or at + found.size > end - packet.checksum_size
-        or ((at - start) % found.size == 0 and broadcast == broadcast_of(previous else [])) {
+    if objection_from(inner, at - start, end - start, own, earlier) is some(objection) {
+      if objection.is_final { return false }
       is_doubtful = true
     }
 
-    at += found.size
+    at += inner.size
   }
 
   not is_doubtful or (rest.bytes.slice(start, end) is some(damaged) and is_one_byte_off(damaged))
+}
+
+// Returns the strongest objection from a sound packet that starts `offset` bytes into a damaged
+// one, whose header gives this size and its `own` broadcast.
+fn objection_from(
+  inner: [u8],
+  offset: Size,
+  size: Int,
+  own: Broadcast?,
+  earlier: [[u8]],
+) -> Objection? {
+  require inner.size > 0, size > 0
+
+  broadcast = broadcast_of(inner)
+  end = offset + inner.size
+  if end >= size { return :reaches_end }
+  if broadcast?.fingerprint == own?.fingerprint { return :same_book }
+  if offset < packet.header_size or end > size - packet.checksum_size { return :crosses_edge }
+  if offset % inner.size == 0 and broadcast == broadcast_of(earlier.last() else []) {
+    return :keeps_in_step
+  }
+
+  none
 }
 
 // Whether the recording stops here, or has a packet's tag with at most one byte wrong or cut off.
