@@ -25,7 +25,7 @@ pub fn Brakes.new() -> Brakes { Brakes {} }
 // After a search fails, there's no other until a sound packet ends beyond all that it covered.
 pub fn Brakes.allow_search(self) -> Bool { @failed_at is none }
 
-pub fn Brakes.note_failure(edit self, start: Size) { @failed_at = @failed_at else start }
+pub fn Brakes.note_failure(edit self, start: Size) { @failed_at = start }
 
 pub fn Brakes.note_sound_packet(edit self, end: Size) {
   if @failed_at is some(start) and end - start >= packet.max_size { @failed_at = none }

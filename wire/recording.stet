@@ -58,8 +58,9 @@ fn salvage(bytes: [u8], edit packets: List<[u8]>) {
       packets.push(found)
       at += found.size
       brakes.note_sound_packet(at)
-    } else if brakes.allow_search()
-        and end_of_damaged(rest, at, packets, brakes.allowance(at)) is some(ending) {
+    } else if not brakes.allow_search() {
+      at += 1
+    } else if end_of_damaged(rest, at, packets, brakes.allowance(at)) is some(ending) {
       brakes.note_overshoot(at, ending.overshoot)
       at = ending.end
     } else {
