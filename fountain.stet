@@ -226,10 +226,16 @@ pub fn Decoder.receive(edit self, bytes: [u8]) -> Outcome {
   claim if (old self).book() is not none { identical(self, old self) }
 
   heard = packet.parse(bytes) else return :damaged
-  if @assembly is none { @assembly = Assembly.new(heard.broadcast) }
-  edit assembly = @assembly else panic("it was just made")
-  if heard.broadcast != assembly.broadcast { return :other_book }
+  edit assembly = @follow(heard.broadcast) else return :other_book
   offer(edit assembly, heard.number, heard.payload)
+}
+
+// Starts to follow this broadcast if it follows nothing, and returns its assembly. Returns none if
+// it follows another.
+fn Decoder.follow(edit self, broadcast: Broadcast) -> edit Assembly? {
+  if @assembly is none { @assembly = Assembly.new(broadcast) }
+  if @assembly?.broadcast != broadcast { return none }
+  try @assembly
 }
 
 inline fn offer(edit assembly: Assembly, number: u64, payload: [u8]) -> Outcome {
@@ -366,9 +372,7 @@ fn Decoder.pool(edit self, contents: save.Contents) -> Outcome {
   claim (result == :finished) == ((old self).book() is none and @book() is not none)
 
   broadcast = contents.broadcast else return :not_needed
-  if @assembly is none { @assembly = Assembly.new(broadcast) }
-  edit assembly = @assembly else panic("it was just made")
-  if broadcast != assembly.broadcast { return :other_book }
+  edit assembly = @follow(broadcast) else return :other_book
   if assembly.book is not none { return :not_needed }
   if contents.book is some(book) {
     assembly = Assembly.with_book(broadcast, book)
