@@ -4,6 +4,8 @@
 
 pub module
 
+part proofs/fountain
+
 import parallel
 import ./code/blocks { block_at, has_parity, has_source }
 import ./code/equations { Code, max_packet_columns }
@@ -42,26 +44,6 @@ pub type Encoder {
   claim @block_count == @broadcast.layout.block_count()
   claim @code == Code.new(@broadcast.layout.block_symbols)
   claim @blocks.size == @block_count * (@code.column_count() * @broadcast.layout.symbol_size)
-
-// A block's source and parity symbols.
-spec fn Encoder.block(self, block: Int) -> [u8] {
-  block_at(@blocks, @code.column_count() * @broadcast.layout.symbol_size, block)
-}
-
-// Byte `k` of each of them.
-spec fn Encoder.lane(self, block: Int, k: Int) -> [u8] {
-  lane_of(@block(block), @broadcast.layout.symbol_size, k)
-}
-
-// Whether it announces this book, and each block is its share of the book with the right parity.
-spec fn Encoder.holds(self, book: [u8]) -> Bool {
-  size = @broadcast.layout.symbol_size
-  @broadcast.layout.book_size == book.size
-    and @broadcast.fingerprint == packet.fingerprint(book)
-    and every block in 0..@block_count {
-      has_source(@code, size, @block(block), book, block) and has_parity(@code, size, @block(block))
-    }
-}
 
 // The encoder keeps its own copy of the book.
 pub fn Encoder.new(book: [u8], options: Options = Options {}) -> Encoder {
@@ -152,10 +134,6 @@ pub fn label_of(bytes: [u8]) -> Text? {
   label.write(heard.broadcast)
 }
 
-pub proof fn packets_have_their_label(encoder: Encoder, number: u64) {
-  claim label_of(encoder.packet(number)) == encoder.label()
-}
-
 // What a decoder did with a packet, a recording or a save.
 pub type Outcome =
   | kept        // It was stored, and the book needs more.
@@ -167,9 +145,6 @@ pub type Outcome =
 
 // Rebuilds one book, and turns away the packets of any other.
 pub type Decoder { assembly: Assembly? = none }
-
-// The broadcast that it's listening to.
-spec fn Decoder.followed(self) -> Broadcast? { @assembly?.broadcast }
 
 // Makes a decoder that follows the broadcast of the first packet or save that it can read.
 pub fn Decoder.new() -> Decoder {
@@ -230,18 +205,40 @@ pub fn Decoder.receive(edit self, bytes: [u8]) -> Outcome {
   offer(edit assembly, heard.number, heard.payload)
 }
 
-// Starts to follow this broadcast if it follows nothing, and returns its assembly. Returns none if
-// it follows another.
-fn Decoder.follow(edit self, broadcast: Broadcast) -> edit Assembly? {
-  if @assembly is none { @assembly = Assembly.new(broadcast) }
-  if @assembly?.broadcast != broadcast { return none }
-  try @assembly
+// Returns the book, once it's finished.
+pub fn Decoder.book(self) -> [u8]? {
+  claim if result is some(book) { @followed()?.fingerprint == packet.fingerprint(book) }
+
+  assembly = try @assembly
+  if assembly.book is some(book) { book[..] } else { none }
 }
 
-inline fn offer(edit assembly: Assembly, number: u64, payload: [u8]) -> Outcome {
-  if not assembly.receive(number, payload) { return :not_needed }
-  if not assembly.has_every_block() { return :kept }
-  if assembly.finish() { :finished } else { :restarted }
+// Returns the label of the broadcast that it follows, or none while it follows nothing.
+pub fn Decoder.label(self) -> Text? {
+  claim (result is none) == (@followed() is none)
+  claim if @followed() is some(broadcast) { result == label.write(broadcast) }
+
+  assembly = try @assembly
+  label.write(assembly.broadcast)
+}
+
+// Returns none while it follows nothing.
+pub fn Decoder.progress(self) -> Progress? {
+  assembly = try @assembly
+  Progress {
+    decoded_blocks: assembly.decoded_count(),
+    block_count: assembly.broadcast.layout.block_count(),
+    needed_packets: assembly.needed_count,
+  }
+}
+
+pub data Progress {
+  decoded_blocks: Size,
+  block_count: Size,
+
+  // How many more it takes, at the least. It's 0 exactly when the book is finished, and only a
+  // restart raises it.
+  needed_packets: Size,
 }
 
 // Takes packets that were recorded end to end, each as if it had been heard alone. Damaged ones are
@@ -283,32 +280,6 @@ pub fn Decoder.receive_recording(edit self, bytes: [u8]) -> Outcome {
   }
 
   outcome
-}
-
-// A claim can't call `receive` itself, since that edits its decoder.
-fn hear(take decoder: Decoder, bytes: [u8]) -> (Decoder, Outcome) {
-  answer = decoder.receive(bytes)
-  (decoder, answer)
-}
-
-spec fn after_hearing(decoder: Decoder, packets: [[u8]]) -> Decoder {
-  last = packets.last() else return decoder
-  hear(after_hearing(decoder, packets[..packets.size - 1]), last).0
-}
-
-spec fn answer_to(decoder: Decoder, packets: [[u8]], index: Int) -> Outcome {
-  require 0 <= index < packets.size
-
-  hear(after_hearing(decoder, packets[..index]), packets[index]).1
-}
-
-table precedence(outcome: Outcome) -> Int {
-  :finished   => 5
-  :restarted  => 4
-  :kept       => 3
-  :not_needed => 2
-  :other_book => 1
-  :damaged    => 0
 }
 
 // Returns all that it knows, as bytes to store or carry. Any decoder can take them.
@@ -368,6 +339,29 @@ pub fn Decoder.receive_save(edit self, bytes: [u8]) -> Receipt {
   Receipt { outcome: @pool(contents), is_whole: contents.is_whole }
 }
 
+// Starts to follow this broadcast if it follows nothing, and returns its assembly. Returns none if
+// it follows another.
+fn Decoder.follow(edit self, broadcast: Broadcast) -> edit Assembly? {
+  if @assembly is none { @assembly = Assembly.new(broadcast) }
+  if @assembly?.broadcast != broadcast { return none }
+  try @assembly
+}
+
+inline fn offer(edit assembly: Assembly, number: u64, payload: [u8]) -> Outcome {
+  if not assembly.receive(number, payload) { return :not_needed }
+  if not assembly.has_every_block() { return :kept }
+  if assembly.finish() { :finished } else { :restarted }
+}
+
+table precedence(outcome: Outcome) -> Int {
+  :finished   => 5
+  :restarted  => 4
+  :kept       => 3
+  :not_needed => 2
+  :other_book => 1
+  :damaged    => 0
+}
+
 fn Decoder.pool(edit self, contents: save.Contents) -> Outcome {
   claim (result == :finished) == ((old self).book() is none and @book() is not none)
 
@@ -391,40 +385,4 @@ fn Decoder.pool(edit self, contents: save.Contents) -> Outcome {
   }
 
   outcome
-}
-
-// Returns the book, once it's finished.
-pub fn Decoder.book(self) -> [u8]? {
-  claim if result is some(book) { @followed()?.fingerprint == packet.fingerprint(book) }
-
-  assembly = try @assembly
-  if assembly.book is some(book) { book[..] } else { none }
-}
-
-// Returns the label of the broadcast that it follows, or none while it follows nothing.
-pub fn Decoder.label(self) -> Text? {
-  claim (result is none) == (@followed() is none)
-  claim if @followed() is some(broadcast) { result == label.write(broadcast) }
-
-  assembly = try @assembly
-  label.write(assembly.broadcast)
-}
-
-// Returns none while it follows nothing.
-pub fn Decoder.progress(self) -> Progress? {
-  assembly = try @assembly
-  Progress {
-    decoded_blocks: assembly.decoded_count(),
-    block_count: assembly.broadcast.layout.block_count(),
-    needed_packets: assembly.needed_count,
-  }
-}
-
-pub data Progress {
-  decoded_blocks: Size,
-  block_count: Size,
-
-  // How many more it takes, at the least. It's 0 exactly when the book is finished, and only a
-  // restart raises it.
-  needed_packets: Size,
 }
