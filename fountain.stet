@@ -363,6 +363,8 @@ table precedence(outcome: Outcome) -> Int {
 }
 
 fn Decoder.pool(edit self, contents: save.Contents) -> Outcome {
+  proved require contents.is_consistent()
+
   claim (result == :finished) == ((old self).book() is none and @book() is not none)
 
   broadcast = contents.broadcast else return :not_needed

@@ -46,9 +46,9 @@ pub fn Assembly.new(broadcast: Broadcast) -> Assembly {
   }
 }
 
-// Makes one that's finished, with a book that another decoder rebuilt.
-pub fn Assembly.with_book(broadcast: Broadcast, book: [u8]) -> Assembly {
-  require packet.fingerprint(book) == broadcast.fingerprint
+// Makes one that's finished.
+pub fn Assembly.with_book(broadcast: Broadcast, take book: List<u8>) -> Assembly {
+  proved require packet.fingerprint(book) == broadcast.fingerprint
 
   empty = Assembly.new(broadcast)
   Assembly { ..empty, book, solvable_count: empty.block_count, needed_count: 0 }
@@ -151,24 +151,21 @@ pub fn Assembly.has_every_block(self) -> Bool { @solvable_count == @block_count 
 pub fn Assembly.finish(edit self) -> Bool {
   require @has_every_block()
 
+  claim @broadcast == old @broadcast and result == (@book is not none)
+
   cut = @broadcast.layout
   precode = @precode.take() else panic("a solvable block has been peeled")
   blocks = List.filled_by(
     @solvable_count,
     index => @blocks.swap_remove(index) else panic("every block is solvable"),
   )
-  @blocks = Map()
-  @numbers = Numbers.new()
-  @stored_count = 0
-  @room = 0
-  book = rebuild(cut, precode, blocks, @payloads.take())
-  if packet.fingerprint(book) != @broadcast.fingerprint {
-    @solvable_count = 0
-    @needed_count = cut.symbol_count()
-    return false
-  }
+  payloads = @payloads.take()
 
-  @book = book
+  // Emptying it first frees its memory for the solver.
+  self = Assembly.new(@broadcast)
+  book = rebuild(cut, precode, blocks, payloads)
+  if packet.fingerprint(book) != @broadcast.fingerprint { return false }
+  self = Assembly.with_book(@broadcast, book)
   true
 }
 
