@@ -120,7 +120,6 @@ pub fn Encoder.packet(self, number: u64) -> List<u8> {
   var bytes = List.filled(size + packet.overhead, u8(0))
   symbols.sum_of(edit bytes[packet.header_size..][..size], block, columns)
   packet.seal(@broadcast, number, edit bytes)
-  proof packet.sealed_reads_back(bytes, @broadcast, number)
   bytes
 }
 

@@ -3,6 +3,7 @@ import random
 import ./channel { Channel, Conditions }
 import ./tests/helpers/books { ShortBook, Tiny, small }
 import ./tests/helpers/model { Model }
+import ./tests/helpers/packets { made_up_packet }
 import ./tests/helpers/plain
 
 fn made_up_book(size: Size, seed: Int = 1) -> List<u8> {
@@ -122,7 +123,7 @@ test "a wrong packet with a good checksum costs a restart, and never a wrong boo
   book = made_up_book(100)
   encoder = Encoder.new(book, small)
   var decoder = Decoder.new()
-  expect decoder.receive(packet.write(encoder.broadcast, 0, "oops")) == :kept
+  expect decoder.receive(made_up_packet(encoder.broadcast, 0, "oops")) == :kept
   expect listen(edit decoder, encoder) == :restarted
   expect decoder.book() is none
   expect decoder.progress() == Progress { decoded_blocks: 0, block_count: 3, needed_packets: 27 }
@@ -137,7 +138,7 @@ test "made-up packets can't crash a decoder, whatever their header announces" (
   cut = Layout { book_size, symbol_size: 1, block_symbols }
   var decoder = Decoder.new()
   for (number, byte) in sent {
-    bytes = packet.write(Broadcast { layout: cut, fingerprint: 7 }, number, [byte])
+    bytes = made_up_packet(Broadcast { layout: cut, fingerprint: 7 }, number, [byte])
     expect decoder.receive(bytes) is :kept | :not_needed | :restarted
   }
 
@@ -160,7 +161,8 @@ fn expect_to_survive(cut: Layout, numbers: [u64], seed: Int) {
         rng.bytes(cut.symbol_size)
       }
 
-      outcome = decoder.receive(packet.write(broadcast, numbers.get(sent) else rng.next(), payload))
+      outcome =
+        decoder.receive(made_up_packet(broadcast, numbers.get(sent) else rng.next(), payload))
       sent += 1
     }
 
@@ -203,7 +205,7 @@ test "made-up packets that announce a huge book can't crash a decoder" (
   payload = made_up_book(cut.symbol_size)
   var decoder = Decoder.new()
   for number in numbers {
-    bytes = packet.write(Broadcast { layout: huge, fingerprint: 7 }, number, payload)
+    bytes = made_up_packet(Broadcast { layout: huge, fingerprint: 7 }, number, payload)
     expect decoder.receive(bytes) is :kept | :not_needed
   }
 
@@ -253,7 +255,7 @@ test "a book whose blocks are large enough to be solved together is rebuilt" {
 
   var decoder = Decoder.new()
   wrong = List.filled(symbol_size, u8(1))
-  expect decoder.receive(packet.write(encoder.broadcast, 0, wrong)) == :kept
+  expect decoder.receive(made_up_packet(encoder.broadcast, 0, wrong)) == :kept
   expect listen(edit decoder, encoder) == :restarted
   expect listen(edit decoder, encoder) == :finished and decoder.book() == book
 }

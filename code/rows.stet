@@ -65,12 +65,6 @@ pub fn Rows.sized(sizes: [u32]) -> Rows {
   Rows { starts, columns: List.filled(total, u32(0)) }
 }
 
-pub fn Rows.of(lists: [List<u32>]) -> Rows {
-  var rows = Rows.sized(lists.map(columns => u32(columns.size)))
-  for row, columns in lists { rows.at(row).copy_from(columns) }
-  rows
-}
-
 pub inline fn Rows.count(self) -> Size { @starts.size - 1 }
 
 pub fn Rows.into_columns(take self) -> List<u32> { @columns }

@@ -1,8 +1,10 @@
+import ../tests/helpers/matrices { rows_of }
+
 type Column = u32 where it < 6
 
 test "transposing lists the rows that include each column" (drawn: List<List<Column>>) {
   lists = drawn.map(row => Set.of(row).keys().map(column => u32(column)))
-  rows = Rows.of(lists)
+  rows = rows_of(lists)
   expect rows.count() == lists.size and rows.columns == lists.flatten()
   for row, columns in lists { expect rows.at(row) == columns }
 

@@ -5,6 +5,7 @@ import fountain/channel { Channel, Conditions }
 import ./helpers/books {
   seeds_book, short_seeds, short_water, short_water_book, small, water_book, wrong_packet,
 }
+import ./helpers/packets { made_up_packet }
 import ./helpers/typing
 import ../wire/layout { Layout }
 import ../wire/packet { Broadcast }
@@ -120,7 +121,7 @@ test "text that isn't a label is refused" {
 test "a label for the largest book, in the most blocks, makes a decoder at once" {
   most = (1 << 48) - 1
   layout = Layout { book_size: most, symbol_size: 1, block_symbols: 1 }
-  bytes = packet.write(Broadcast { layout, fingerprint: 7 }, 0, "x")
+  bytes = made_up_packet(Broadcast { layout, fingerprint: 7 }, 0, "x")
   label = label_of(bytes) else panic("the packet is sound")
   var decoder = Decoder.for_label(label)
   expect decoder.progress() == none_of(most, most) and decoder.label() == label

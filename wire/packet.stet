@@ -48,19 +48,6 @@ pub data Packet { broadcast: Broadcast, number: u64, payload: [u8] }
 
 pub fn fingerprint(book: [u8]) -> u64 { xxh.xxh64(book) }
 
-pub fn write(broadcast: Broadcast, number: u64, payload: [u8]) -> List<u8> {
-  require payload.size == broadcast.layout.symbol_size
-
-  claim result.size == payload.size + overhead
-  claim passes_checksum(result) and has_header(result, broadcast, number)
-  claim result[header_size..result.size - checksum_size] == payload
-
-  var bytes = List.filled(payload.size + overhead, u8(0))
-  bytes[header_size..header_size + payload.size].copy_from(payload)
-  seal(broadcast, number, edit bytes)
-  bytes
-}
-
 // Writes the header and the checksum around a payload that's already in its place.
 pub fn seal(broadcast: Broadcast, number: u64, edit bytes: [u8], seed: u32 = 0) {
   require bytes.size == broadcast.layout.symbol_size + overhead
@@ -70,10 +57,17 @@ pub fn seal(broadcast: Broadcast, number: u64, edit bytes: [u8], seed: u32 = 0) 
   claim bytes[header_size..bytes.size - checksum_size]
     == (old bytes)[header_size..bytes.size - checksum_size]
 
+  // The packet reads back.
+  claim parse(bytes, seed) is some(packet)
+    and packet.broadcast == broadcast
+    and packet.number == number
+    and packet.payload == (old bytes)[header_size..bytes.size - checksum_size]
+
   store_broadcast(broadcast, edit bytes)
   bytes.store_le64(number_at, number)
   end = bytes.size - checksum_size
   bytes.store_le32(end, crc.crc32c(seed, bytes[..end]))
+  proof residue_shows_checksum(bytes, seed)
 }
 
 // Writes the start of a header, which is the same in all of a broadcast's packets.
@@ -154,30 +148,6 @@ pub spec fn passes_checksum(bytes: [u8]) -> Bool { passes_checksum_from(bytes, 0
 pub spec fn passes_checksum_from(bytes: [u8], seed: u32) -> Bool {
   bytes.size >= 4
     and crc.crc32c_of(seed, bytes[..bytes.size - 4]) == bytes.load_le32(bytes.size - 4)
-}
-
-pub proof fn reads_back(broadcast: Broadcast, number: u64, payload: [u8]) {
-  require payload.size == broadcast.layout.symbol_size
-
-  claim parse(write(broadcast, number, payload)) is some(packet)
-    and packet.broadcast == broadcast
-    and packet.number == number
-    and packet.payload == payload
-
-  sealed_reads_back(write(broadcast, number, payload), broadcast, number)
-}
-
-// The same for any bytes that `seal` has finished, as the encoder's are.
-pub proof fn sealed_reads_back(bytes: [u8], broadcast: Broadcast, number: u64) {
-  require bytes.size == broadcast.layout.symbol_size + overhead
-  require passes_checksum(bytes), has_header(bytes, broadcast, number)
-
-  claim parse(bytes) is some(packet)
-    and packet.broadcast == broadcast
-    and packet.number == number
-    and packet.payload == bytes[header_size..bytes.size - checksum_size]
-
-  residue_shows_checksum(bytes, 0)
 }
 
 // A change to any one byte of a packet makes it fail its checksum.

@@ -1,3 +1,4 @@
+import ../tests/helpers/packets { made_up_packet }
 import ../tests/helpers/plain { with_checksum }
 
 const sample_broadcast = Broadcast {
@@ -5,7 +6,9 @@ const sample_broadcast = Broadcast {
   fingerprint: 0x1817_1615_1413_1211,
 }
 
-fn sample() -> List<u8> { write(sample_broadcast, 0x2827_2625_2423_2221, "abc") }
+fn sample() -> List<u8> {
+  made_up_packet(sample_broadcast, 0x2827_2625_2423_2221, "abc")
+}
 
 test "the format, worked by hand" {
   expect sample() == with_checksum(concat([

@@ -1,5 +1,6 @@
 import xxh
 import ./layout { Layout }
+import ../tests/helpers/packets { made_up_packet }
 import ../tests/helpers/plain { with_checksum }
 
 const sample = Broadcast {
@@ -45,7 +46,7 @@ test "a header that doesn't fit its body gives nothing, even with a good checksu
     by_hand(0, sample_start(), []),
     by_hand(0, [0; 20], "hello"),
     by_hand(1, sample_start(), "hello"),
-    by_hand(1, sample_start(), packet.write(sample, 0, "abc")),
+    by_hand(1, sample_start(), made_up_packet(sample, 0, "abc")),
     by_hand(2, sample_start(), "jello"),
     of_book(Broadcast { ..sample, fingerprint: packet.fingerprint("hell") }, "hell"),
   )

@@ -1,6 +1,7 @@
 // The books and packets that several files of tests use.
 
 import fountain { Encoder, Options, SymbolSize }
+import ./packets { made_up_packet }
 import ../../wire/packet
 
 // With the default options, each of these books is one block of 2,051 symbols.
@@ -32,7 +33,7 @@ pub type Tiny = Int where 1 <= it <= 12
 // Returns a packet with another payload, and a good checksum.
 pub fn forged(sound: [u8], payload: [u8]) -> List<u8> {
   sent = packet.parse(sound) else panic("the packet is sound")
-  packet.write(sent.broadcast, sent.number, payload)
+  made_up_packet(sent.broadcast, sent.number, payload)
 }
 
 // Returns a wrong packet with a good checksum, for a book with the default size of symbol.

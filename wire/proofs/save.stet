@@ -121,15 +121,8 @@ pub proof fn packets_read_back(
   prove are_in_order(sound_packets(bytes, broadcast), bytes, numbers.size)
 }
 
-// This covers a save that's cut short, and one with bytes added at its end.
-pub proof fn only_one_size_is_whole(short: [u8], long: [u8], followed: Broadcast?) {
-  require short.is_prefix_of(long), short.size < long.size <= Size.max_items()
-
-  claim not (read(short, followed)?.is_whole else false)
-    or not (read(long, followed)?.is_whole else false)
-}
-
-// Whatever is added after a whole save, any reader gets just what was saved.
+// Whatever is added after a whole save, any reader gets just what was saved, but not as whole. So a
+// whole save that's cut short isn't whole either.
 pub proof fn added_bytes_change_nothing(saved: [u8], longer: [u8], followed: Broadcast?) {
   require saved.is_prefix_of(longer), saved.size < longer.size <= Size.max_items()
 
