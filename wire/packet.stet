@@ -49,25 +49,53 @@ pub data Packet { broadcast: Broadcast, number: u64, payload: [u8] }
 pub fn fingerprint(book: [u8]) -> u64 { xxh.xxh64(book) }
 
 // Writes the header and the checksum around a payload that's already in its place.
-pub fn seal(broadcast: Broadcast, number: u64, edit bytes: [u8], seed: u32 = 0) {
+pub fn seal(broadcast: Broadcast, number: u64, edit bytes: [u8]) {
   require bytes.size == broadcast.layout.symbol_size + overhead
 
-  claim passes_checksum_from(bytes, seed)
+  claim passes_checksum(bytes)
   claim has_header(bytes, broadcast, number)
   claim bytes[header_size..bytes.size - checksum_size]
     == (old bytes)[header_size..bytes.size - checksum_size]
 
   // The packet reads back.
-  claim parse(bytes, seed) is some(packet)
+  claim parse(bytes) is some(packet)
     and packet.broadcast == broadcast
     and packet.number == number
     and packet.payload == (old bytes)[header_size..bytes.size - checksum_size]
 
+  store_header(broadcast, number, edit bytes)
+  store_checksum(0, edit bytes)
+  proof residue_shows_checksum(bytes, 0)
+}
+
+// Writes a whole packet, whose checksum starts from this seed. Copying the payload first and then
+// calling `seal` would be slower, since the checksum would have to wait for the header's stores.
+pub inline fn store(packet: Packet, seed: u32, edit bytes: [u8]) {
+  require packet.payload.size == packet.broadcast.layout.symbol_size
+  require bytes.size == packet.payload.size + overhead
+
+  claim passes_checksum_from(bytes, seed) and has_header(bytes, packet.broadcast, packet.number)
+  claim bytes[header_size..bytes.size - checksum_size] == packet.payload
+  claim parse(bytes, seed) == packet
+
+  store_header(packet.broadcast, packet.number, edit bytes)
+  bytes[header_size..][..packet.payload.size].copy_from(packet.payload)
+  store_checksum(seed, edit bytes)
+  proof residue_shows_checksum(bytes, seed)
+}
+
+inline fn store_header(broadcast: Broadcast, number: u64, edit bytes: [u8]) {
+  require bytes.size >= header_size
+
   store_broadcast(broadcast, edit bytes)
   bytes.store_le64(number_at, number)
+}
+
+inline fn store_checksum(seed: u32, edit bytes: [u8]) {
+  require bytes.size >= checksum_size
+
   end = bytes.size - checksum_size
   bytes.store_le32(end, crc.crc32c(seed, bytes[..end]))
-  proof residue_shows_checksum(bytes, seed)
 }
 
 // Writes the start of a header, which is the same in all of a broadcast's packets.
@@ -84,7 +112,7 @@ pub inline fn store_broadcast(broadcast: Broadcast, edit bytes: [u8]) {
 }
 
 // Returns none if the checksum is wrong, or the bytes aren't a packet of this format.
-pub fn parse(bytes: [u8], seed: u32 = 0) -> Packet? {
+pub inline fn parse(bytes: [u8], seed: u32 = 0) -> Packet? {
   claim if not passes_checksum_from(bytes, seed) { result is none }
   claim if result is some(packet) { packet.payload.size == packet.broadcast.layout.symbol_size }
 

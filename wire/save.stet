@@ -271,8 +271,7 @@ fn store_record(kept: Packet, at: Size, edit record: [u8]) {
 
   claim is_record(record, at, kept)
 
-  record[packet.header_size..][..kept.payload.size].copy_from(kept.payload)
-  packet.seal(kept.broadcast, kept.number, edit record, seed: u32.wrap(at))
+  packet.store(kept, u32.wrap(at), edit record)
 }
 
 // Returns none unless a sound record starts here.

@@ -1,10 +1,10 @@
 // Makes packets that no encoder would send.
 
-import ../../wire/packet { Broadcast }
+import ../../wire/packet { Broadcast, Packet }
 
 // Returns a packet with any header and payload, and a good checksum.
 pub fn made_up_packet(broadcast: Broadcast, number: u64, payload: [u8]) -> List<u8> {
-  var bytes = concat([[0; packet.header_size], payload, [0; packet.checksum_size]])
-  packet.seal(broadcast, number, edit bytes)
+  var bytes = List.filled(payload.size + packet.overhead, u8(0))
+  packet.store(Packet { broadcast, number, payload }, 0, edit bytes)
   bytes
 }
