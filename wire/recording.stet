@@ -52,6 +52,7 @@ fn salvage(bytes: [u8], edit packets: List<[u8]>) {
   rest: Rest = Stretches.new(bytes, packet.max_size)
   var at: Size = 0, brakes = Brakes.new()
   while at < bytes.size {
+    // No search spends more than it was allowed.
     invariant brakes.allowance(at) >= 0
 
     if sound_packet(rest, at) is some(found) {
